@@ -1,0 +1,83 @@
+// Turns one stage's reports into its true cost per item and its output ratio.
+
+// What one worker did since its last report. The numbers aren't running totals.
+pub data Report {
+  items_in: Int,
+  items_out: Int,
+  busy: Duration,
+  starved: Duration = 0s,  // Waiting for input.
+  blocked: Duration = 0s,  // Waiting for room downstream.
+}
+
+pub fn Report.is_valid(self) -> Bool {
+  @items_in >= 0 and @items_out >= 0 and @busy >= 0s and @starved >= 0s and @blocked >= 0s
+}
+
+// The part of some reports that counts as processing. It has no place for time spent waiting, and
+// it's all that a Meter is given.
+pub data Work { items_in: i128 = 0, items_out: i128 = 0, busy_micros: i128 = 0 }
+
+pub fn Work.of(reports: [Report]) -> Work {
+  Work {
+    items_in: reports.sum(report => i128(report.items_in)),
+    items_out: reports.sum(report => i128(report.items_out)),
+    busy_micros: reports.sum(report => i128(report.busy.micros())),
+  }
+}
+
+fn Work.plus(self, other: Work) -> Work {
+  Work {
+    items_in: @items_in + other.items_in,
+    items_out: @items_out + other.items_out,
+    busy_micros: @busy_micros + other.busy_micros,
+  }
+}
+
+// How much work it takes to trust a measurement.
+pub data Threshold { items: Int, busy: Duration } where items > 0 and busy > 0s
+
+fn Threshold.is_enough_for_cost(self, work: Work) -> Bool {
+  work.items_in >= @items and work.busy_micros >= @busy.micros()
+}
+
+// The latest stretch of work that was enough by itself, and what has come since. The second part
+// counts too, so that a stage that's busy but finishes nothing is seen to slow down.
+type Recent { settled: Work = Work {}, pending: Work = Work {} }
+
+fn Recent.add(edit self, work: Work, is_enough: fn(Work) -> Bool) {
+  @pending = @pending.plus(work)
+  if is_enough(@pending) { @settled = replace(edit @pending, Work {}) }
+}
+
+fn Recent.total(self) -> Work { @settled.plus(@pending) }
+
+// The cost depends on the worker count and the ratio doesn't, so each has its own stretch of work.
+pub type Meter { threshold: Threshold, for_cost: Recent = Recent {}, for_ratio: Recent = Recent {} }
+
+pub fn Meter.new(threshold: Threshold) -> Meter { Meter { threshold } }
+
+pub fn Meter.add(edit self, work: Work) {
+  threshold = @threshold
+  @for_cost.add(work, total => threshold.is_enough_for_cost(total))
+
+  // This waits for enough items out as well. Otherwise a stage that sends one batch per thousand
+  // items would seem to send nothing in most windows.
+  @for_ratio.add(work, total => min(total.items_in, total.items_out) >= threshold.items)
+}
+
+// Drops the work that was done at the old worker count.
+pub fn Meter.restart_cost(edit self) { @for_cost = Recent {} }
+
+// The seconds that a worker is busy for each item in, or none without enough measurements.
+pub fn Meter.cost(self) -> F64? {
+  work = @for_cost.total()
+  if not @threshold.is_enough_for_cost(work) { return none }
+  F64(work.busy_micros) / F64(work.items_in) / 1e6
+}
+
+// The items out for each item in, or none without enough measurements.
+pub fn Meter.ratio(self) -> F64? {
+  work = @for_ratio.total()
+  if work.items_in < @threshold.items { return none }
+  F64(work.items_out) / F64(work.items_in)
+}
