@@ -1,0 +1,97 @@
+const memory = 10
+const min_gain = 0.05
+
+// Each measurement is a worker count and the capacity that it gave.
+fn learned(measurements: [(Int, F64)]) -> Curve {
+  (first_count, first_capacity) = measurements[0]
+  var curve = Curve(first_count, F64(first_count) / first_capacity)
+  for (count, capacity) in measurements[1..] { curve.record(count, F64(count) / capacity, memory) }
+  curve
+}
+
+fn useful(curve: Curve, load: F64) -> Int { curve.most_useful(load, 1, Int.max_value(), min_gain) }
+
+fn amdahl(workers: Int) -> F64 { 100.0 * F64(workers) / (1.0 + 0.125 * F64(workers - 1)) }
+
+test "one measurement scales in proportion, and rounding doesn't cost a worker" {
+  curve = learned([(2, 200.0)])
+  expect useful(curve, 0.0) == 1
+  expect useful(curve, (0.1 + 0.2) * 1000.0) == 3
+  expect useful(curve, 300.001) == 4
+}
+
+test "two measurements give Amdahl's law, between them and beyond" {
+  curve = learned([(2, amdahl(2)), (6, amdahl(6))])
+  workers = each(2..40)
+  expect curve.capacity(workers).is_near(amdahl(workers), 1e-9)
+}
+
+test "a load that's out of reach stops where a worker adds too little" {
+  workers = useful(learned([(2, amdahl(2)), (6, amdahl(6))]), 1e6)
+  expect amdahl(workers) - amdahl(workers - 1) >= min_gain * amdahl(workers) / F64(workers)
+  expect amdahl(workers + 2) - amdahl(workers + 1) < min_gain * amdahl(workers) / F64(workers)
+}
+
+test "workers that added next to nothing, or made it worse, are given back" {
+  expect useful(learned([(8, 400.0), (16, each(404.0, 400.0, 300.0))]), 600.0) == 8
+}
+
+test "workers that added little are kept if they cover the load" {
+  expect useful(learned([(8, 400.0), (16, 404.0)]), 404.0) == 16
+}
+
+test "a small change that seemed to do nothing doesn't rule out a large one" {
+  expect useful(learned([(10, 1000.0), (11, 990.0)]), 1800.0) == 20
+}
+
+test "it doesn't count on workers getting faster at counts that it hasn't seen" {
+  curve = learned([(4, 200.0), (8, 800.0)])
+  expect curve.capacity(16).is_near(1600.0, 1e-9) and curve.capacity(2).is_near(100.0, 1e-9)
+}
+
+test "costlier items aren't mistaken for diminishing returns" {
+  curve = learned([(2, 200.0), (4, 400.0), (4, 240.0)])
+  expect curve.capacity(2).is_near(120.0, 1e-9) and curve.capacity(8).is_near(480.0, 1e-9)
+}
+
+test "a lesson is forgotten when the workload is very different" {
+  expect useful(learned([(8, 400.0), (16, 400.0), (16, 250.0)]), 2000.0) == 8
+  expect useful(learned([(8, 400.0), (16, 400.0), (16, 100.0)]), 2000.0) == 320
+  expect useful(learned([(8, 400.0), (16, 400.0), (16, 1000.0)]), 2000.0) == 32
+}
+
+test "a lesson is forgotten when it's old" {
+  var curve = learned([(16, 400.0)])
+  for _ in 0..memory { curve.record(8, 0.02, memory) }
+  expect useful(curve, 600.0) == 8
+  curve.record(8, 0.02, memory)
+  expect useful(curve, 600.0) == 12
+}
+
+type Count = Int where 1 <= it <= 40
+type Capacity = Int where 1 <= it <= 1000
+
+test "the searches agree with trying every count" (
+  first: (Count, Capacity),
+  rest: List<(Count, Capacity)>,
+  load: Capacity,
+  a: Count,
+  b: Count,
+) {
+  var measurements: List<(Int, F64)> = [(first.0, F64(first.1))]
+  for (count, capacity) in rest { measurements.push((count, F64(capacity))) }
+  curve = learned(measurements)
+  (low, high) = (min(a, b), max(a, b))
+
+  var fewest: Int? = none
+  for count in reverse low..=high {
+    if curve.capacity(count) >= F64(load) * (1.0 - 1e-9) { fewest = count }
+  }
+
+  expect curve.fewest(F64(load), low, high) == fewest
+
+  // No smaller count would do better than the most useful one.
+  most = curve.most_useful(F64(load), low, high, min_gain)
+  expect low <= most <= high
+  for count in low..most { expect curve.capacity(count) < curve.capacity(most) }
+}
