@@ -1,0 +1,138 @@
+// Shares a budget of workers among all the stages at once.
+//
+// Every source rises toward its desired rate at the same pace, and each stage gets the fewest
+// workers that keep up. When a stage can go no further, the sources that feed it stop there, and
+// the others go on rising. So a limit on one branch doesn't hold back sources that never use it.
+
+import ./curve { Curve, rounding_slack }
+import ./topology { Topology }
+
+// The counts that a stage may be given. Without a curve, it stays at its floor and limits nothing.
+pub data Room { floor: Int, ceiling: Int, curve: Curve? } where 0 < floor <= ceiling
+
+// The stage that holds a source back, and the fraction of its desired rate that the source gets.
+pub data Limit { stage: Size, fraction: F64 }
+
+// Both lists have an item for each stage. Only a source that falls short has a limit.
+pub data Allocation { counts: List<Int>, limits: List<Limit?> }
+
+// A stage's load from the sources that have stopped, and from the others at their desired rates.
+data Demand { stopped: F64, rising: F64 }
+
+// `desired` has each source's rate, and 0 for the other stages.
+pub fn allocate(
+  topology: Topology,
+  desired: [F64],
+  ratios: [F64?],
+  rooms: [Room],
+  budget: Int,
+) -> Allocation {
+  var counts = rooms.map(room => room.floor), limits = List<Limit?>.filled(rooms.size, none)
+
+  // Each pass stops at least one source.
+  loop {
+    demands = demands_of(topology, desired, ratios, limits)
+    if staff(rooms, counts, demands, 1.0, budget) is some(enough) {
+      return Allocation { counts: enough, limits }
+    }
+
+    most = staff_for_highest_fraction(rooms, counts, demands, budget)
+    limit = tightest(rooms, most, demands)
+
+    // The search ends within a rounding error of the limit, where a stage that ties with the
+    // limiting one may have taken a worker that it doesn't need.
+    counts = staff(rooms, counts, demands, limit.fraction, budget) else most
+
+    for source, feeds in topology.feeders(limit.stage, ratios) {
+      if feeds and desired[source] > 0.0 and limits[source] is none { limits[source] = limit }
+    }
+  }
+}
+
+fn demands_of(
+  topology: Topology,
+  desired: [F64],
+  ratios: [F64?],
+  limits: [Limit?],
+) -> List<Demand> {
+  var stopped = List.filled(desired.size, 0.0), rising = copy desired
+  for source, limit in limits {
+    if limit is some(reached) {
+      stopped[source] = desired[source] * reached.fraction
+      rising[source] = 0.0
+    }
+  }
+
+  stopped_loads = topology.carry(stopped, ratios)
+  rising_loads = topology.carry(rising, ratios)
+  List.filled_by(desired.size, stage => {
+    Demand { stopped: stopped_loads[stage].rate, rising: rising_loads[stage].rate }
+  })
+}
+
+// Raises `counts` just enough for this fraction of the rising demand. Returns none if that would
+// pass a ceiling or the budget.
+fn staff(
+  rooms: [Room],
+  counts: [Int],
+  demands: [Demand],
+  fraction: F64,
+  budget: Int,
+) -> List<Int>? {
+  var raised = List<Int>(), left = budget
+  for stage, room in rooms {
+    demand = demands[stage]
+    count = if demand.rising > 0.0 and room.curve is some(curve) {
+      try curve.fewest(demand.stopped + fraction * demand.rising, counts[stage], room.ceiling)
+    } else {
+      counts[stage]
+    }
+
+    if count > left { return none }
+    left -= count
+    raised.push(count)
+  }
+
+  raised
+}
+
+// Bisects the floats from 0 to 1 by their bits, which takes 62 steps however small the answer is.
+fn staff_for_highest_fraction(
+  rooms: [Room],
+  counts: [Int],
+  demands: [Demand],
+  budget: Int,
+) -> List<Int> {
+  var most = copy counts, possible = F64.bits(0.0), impossible = F64.bits(1.0)
+  while impossible - possible > 1 {
+    middle = possible + (impossible - possible) / 2
+    if staff(rooms, most, demands, F64.from_bits(middle), budget) is some(raised) {
+      most = raised
+      possible = middle
+    } else {
+      impossible = middle
+    }
+  }
+
+  most
+}
+
+// The stage that carries the smallest fraction of the rising demand. In a tie it's one at its
+// ceiling, since a larger budget wouldn't help then.
+fn tightest(rooms: [Room], counts: [Int], demands: [Demand]) -> Limit {
+  var limits = List<Limit>()
+  for stage, demand in demands {
+    if demand.rising > 0.0 and rooms[stage].curve is some(curve) {
+      spare = max(curve.capacity(counts[stage]) - demand.stopped, 0.0)
+      limits.push(Limit { stage, fraction: spare / demand.rising })
+    }
+  }
+
+  lowest = limits.min_by(limit => limit.fraction) else panic("some stage couldn't be staffed")
+  at_ceiling = limits.first_where(limit => {
+    counts[limit.stage] == rooms[limit.stage].ceiling
+      and limit.fraction <= lowest.fraction * (1.0 + rounding_slack)
+  })
+
+  Limit { stage: at_ceiling?.stage else lowest.stage, fraction: lowest.fraction }
+}
