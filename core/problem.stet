@@ -6,6 +6,13 @@ pub type Problem =
   | duplicate_link(from: Text, to: Text)
   | bad_share(from: Text, to: Text)
   | cycle(List<Text>)
+  | bad_setting(Text)
+  | bad_workers(Text)
+  | bad_bounds(Text)
+  | bad_assumed_ratio(Text)
+  | negative_report(Text)
+  | too_many_reports(stage: Text, workers: Int)
+  | held_out_of_bounds(Text)
 
 pub Problem is Shown {
   fn text(self) -> Text {
@@ -15,6 +22,14 @@ pub Problem is Shown {
       :duplicate_link(from, to) => "{from} is linked to {to} twice"
       :bad_share(from, to) => "the share of the link from {from} to {to} must be from 0 to 1"
       :cycle(names) => "these stages feed each other in a cycle: {names.join(", ")}"
+      :bad_setting(rule) => "in the settings, {rule}"
+      :bad_workers(name) => "{name} must have at least one worker"
+      :bad_bounds(name) => "{name} must have 1 <= min_workers <= max_workers"
+      :bad_assumed_ratio(name) => "the assumed ratio of {name} must be finite and not negative"
+      :negative_report(name) => "a report for {name} has a negative count or time"
+      :too_many_reports(name, workers) => "{name} has more reports than its {workers} workers"
+      :held_out_of_bounds(name) =>
+        "{name} has too few measurements to be resized, but its count is outside its bounds"
     }
   }
 }

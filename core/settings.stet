@@ -1,0 +1,24 @@
+// How readily the adviser believes what it's told.
+
+import ./problem { Problem }
+
+pub data Settings {
+  // A stage has enough measurements once its workers, at their current count, have between them
+  // taken in this many items and been busy for this long.
+  min_items: Int = 30,
+  min_busy: Duration = 10ms,
+
+  // A worker that would add less than this fraction of an average one isn't worth trying.
+  min_gain: F64 = 0.05,
+
+  // What a stage did at an earlier count is forgotten after this many more measurements, so that a
+  // limit that has gone away gets tried again.
+  memory: Int = 100,
+}
+
+pub fn Settings.check(self) {
+  if @min_items <= 0 { fail Problem.bad_setting("min_items must be positive") }
+  if @min_busy <= 0s { fail Problem.bad_setting("min_busy must be positive") }
+  if not (0.0 < @min_gain < 1.0) { fail Problem.bad_setting("min_gain must be between 0 and 1") }
+  if @memory < 0 { fail Problem.bad_setting("memory can't be negative") }
+}

@@ -1,0 +1,114 @@
+// One stage: what the user says of it, what it has reported, and the counts that it may be given.
+
+import ./allocation { Room }
+import ./curve { Curve }
+import ./meter { Meter, Report, Threshold, Work }
+import ./problem { Problem }
+import ./settings { Settings }
+import ./topology { Load }
+
+pub data Stage {
+  name: Text,
+  workers: Int,  // How many are running now.
+  min_workers: Int = 1,
+  max_workers: Int = Int.max_value(),
+  assumed_ratio: F64? = none,  // Items out per item in, to use until that has been measured.
+}
+
+// A stage needs a worker, since one with none could never be measured again.
+fn Stage.check(self) {
+  if @workers < 1 { fail Problem.bad_workers(@name) }
+  if not (1 <= @min_workers <= @max_workers) { fail Problem.bad_bounds(@name) }
+  if @assumed_ratio is some(ratio) and not (ratio.is_finite() and ratio >= 0.0) {
+    fail Problem.bad_assumed_ratio(@name)
+  }
+}
+
+// A bottleneck is too slow for the desired rate at its current count, even if it never had to wait.
+// A stage that's fast enough is starved, blocked or busy, by where most of its time last went.
+pub type Condition = unmeasured | bottleneck | starved | blocked | busy
+
+pub type Tracker {
+  pub readonly stage: Stage,
+  pub readonly meter: Meter,
+  pub readonly curve: Curve? = none,  // It's none until the stage is first measured.
+  settings: Settings,
+  activity: Condition = :busy,
+} where stage.workers >= 1 and 1 <= stage.min_workers <= stage.max_workers
+
+pub fn Tracker.new(take stage: Stage, settings: Settings) -> Tracker {
+  stage.check()
+  meter = Meter(Threshold { items: settings.min_items, busy: settings.min_busy })
+  Tracker { stage, meter, settings }
+}
+
+pub fn Tracker.observe(edit self, reports: [Report]) {
+  if reports.any(report => not report.is_valid()) { fail Problem.negative_report(@stage.name) }
+
+  // This means that the stage grew without a resize, so the lesson would go to the wrong count.
+  if reports.size > @stage.workers { fail Problem.too_many_reports(@stage.name, @stage.workers) }
+
+  @activity = activity_of(reports) else @activity
+  @learn(Work.of(reports))
+}
+
+fn Tracker.learn(edit self, work: Work) {
+  // A window of nothing but waiting mustn't even age the curve.
+  if work == Work {} { return }
+
+  @meter.add(work)
+  cost = @meter.cost() else return
+  if edit @curve is some(curve) {
+    curve.record(@stage.workers, cost, @settings.memory)
+  } else {
+    @curve = Curve(@stage.workers, cost)
+  }
+}
+
+fn activity_of(reports: [Report]) -> Condition? {
+  busy = reports.sum(report => i128(report.busy.micros()))
+  starved = reports.sum(report => i128(report.starved.micros()))
+  blocked = reports.sum(report => i128(report.blocked.micros()))
+  if busy + starved + blocked == 0 { return none }
+  if busy >= max(starved, blocked) {
+    :busy
+  } else if starved >= blocked {
+    :starved
+  } else {
+    :blocked
+  }
+}
+
+pub fn Tracker.resize(edit self, workers: Int) {
+  if workers < 1 { fail Problem.bad_workers(@stage.name) }
+  if workers == @stage.workers { return }
+  @stage.workers = workers
+  @meter.restart_cost()
+}
+
+// Whether the stage has enough measurements at its current count.
+pub fn Tracker.is_measured(self) -> Bool { @meter.cost() is not none }
+
+pub fn Tracker.ratio(self) -> F64? { @meter.ratio() else @stage.assumed_ratio }
+
+pub fn Tracker.condition(self, load: Load) -> Condition {
+  curve = @curve else return :unmeasured
+  if not @is_measured() { return :unmeasured }
+  if curve.covers(@stage.workers, load.rate) { @activity } else { :bottleneck }
+}
+
+// The counts that the stage may be given, for its load at the desired rates.
+pub fn Tracker.room(self, load: Load) -> Room {
+  Stage { workers, min_workers, max_workers, .. } = @stage
+  if @is_measured() and @curve is some(curve) {
+    // The part of the load that isn't known may need all the workers that the stage has.
+    floor = if load.is_complete { min_workers } else { workers.clamp(min_workers, max_workers) }
+    ceiling = curve.most_useful(load.rate, floor, max_workers, @settings.min_gain)
+    return Room { floor, ceiling, curve }
+  }
+
+  if not (min_workers <= workers <= max_workers) { fail Problem.held_out_of_bounds(@stage.name) }
+
+  // If it was measured at another count, that still says how much it can carry.
+  Room { floor: workers, ceiling: workers, curve: @curve }
+}
