@@ -13,6 +13,12 @@ pub type Problem =
   | negative_report(Text)
   | too_many_reports(stage: Text, workers: Int)
   | held_out_of_bounds(Text)
+  | not_a_source(Text)
+  | missing_rate(Text)
+  | duplicate_rate(Text)
+  | bad_rate(Text)
+  | load_too_large(Text)
+  | budget_too_small(needed: i128)
 
 pub Problem is Shown {
   fn text(self) -> Text {
@@ -30,6 +36,12 @@ pub Problem is Shown {
       :too_many_reports(name, workers) => "{name} has more reports than its {workers} workers"
       :held_out_of_bounds(name) =>
         "{name} has too few measurements to be resized, but its count is outside its bounds"
+      :not_a_source(name) => "{name} is fed by another stage, so it can't be given a rate"
+      :missing_rate(name) => "the source {name} has no desired rate"
+      :duplicate_rate(name) => "the source {name} has two desired rates"
+      :bad_rate(name) => "the desired rate of {name} must be finite and not negative"
+      :load_too_large(name) => "the load on {name} is too large to compute"
+      :budget_too_small(needed) => "the budget must be at least {needed}, for the minimums and the stages that can't shrink yet"
     }
   }
 }

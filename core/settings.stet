@@ -16,9 +16,10 @@ pub data Settings {
   memory: Int = 100,
 }
 
-pub fn Settings.check(self) {
-  if @min_items <= 0 { fail Problem.bad_setting("min_items must be positive") }
-  if @min_busy <= 0s { fail Problem.bad_setting("min_busy must be positive") }
-  if not (0.0 < @min_gain < 1.0) { fail Problem.bad_setting("min_gain must be between 0 and 1") }
-  if @memory < 0 { fail Problem.bad_setting("memory can't be negative") }
+pub fn check(settings: Settings) {
+  Settings { min_items, min_busy, min_gain, memory } = settings
+  if min_items <= 0 { fail Problem.bad_setting("min_items must be positive") }
+  if min_busy <= 0s { fail Problem.bad_setting("min_busy must be positive") }
+  if not (0.0 < min_gain < 1.0) { fail Problem.bad_setting("min_gain must be between 0 and 1") }
+  if memory < 0 { fail Problem.bad_setting("memory can't be negative") }
 }

@@ -1,0 +1,135 @@
+// read feeds parse, which sends every item to both index and archive.
+fn described(max_parsers: Int = 100) -> List<Stage> {
+  [
+    Stage { name: "read", workers: 4 },
+    Stage { name: "parse", workers: 1, max_workers: max_parsers },
+    Stage { name: "index", workers: 1 },
+    Stage { name: "archive", workers: 6 },
+  ]
+}
+
+const links: List<Link> = [
+  Link { from: "read", to: "parse" },
+  Link { from: "parse", to: "index" },
+  Link { from: "parse", to: "archive" },
+]
+
+// A minute in which parse holds everything to 100 items a second. The true rates of a worker are
+// 1000 for read, 100 for parse, 500 for index and 2000 for archive, and parse doubles its items.
+fn observed(max_parsers: Int = 100, except: Str = "") -> Adviser {
+  var adviser = Adviser(described(max_parsers), links)
+  reader = Report { items_in: 1500, items_out: 1500, busy: 1.5s, blocked: 58.5s }
+  parser = Report { items_in: 6000, items_out: 12_000, busy: 60s }
+  indexer = Report { items_in: 12_000, items_out: 0, busy: 24s, starved: 36s }
+  archiver = Report { items_in: 2000, items_out: 0, busy: 1s, starved: 59s }
+  if except != "read" { adviser.observe("read", [reader; 4]) }
+  if except != "parse" { adviser.observe("parse", [parser]) }
+  if except != "index" { adviser.observe("index", [indexer]) }
+  if except != "archive" { adviser.observe("archive", [archiver; 6]) }
+  adviser
+}
+
+const goal: List<(Str, F64)> = [("read", 1000.0)]
+
+fn counts(plan: Advice) -> List<Int> { plan.stages.map(row => row.workers) }
+
+fn is_short(plan: Advice, name: Str, cause: Cause, achievable: F64) -> Bool {
+  plan.outlook is :short([only])
+    and only.stage == name
+    and only.cause == cause
+    and only.achievable.is_near(achievable, 1e-6)
+}
+
+test "one pass sizes every stage, including a bottleneck that's hidden behind another" {
+  plan = observed().advise(goal, 100)
+  expect counts(plan) == [1, 10, 4, 1] and plan.total_workers() == 16 and plan.outlook == :met
+  expect plan.stages.map(row => row.condition) == [:blocked, :bottleneck, :bottleneck, :starved]
+  expect plan.stage("index") == StageAdvice {
+    name: "index",
+    workers: 4,
+    current: 1,
+    condition: :bottleneck,
+    load: 2000.0,
+    is_load_complete: true,
+    true_rate: 500.0,
+    output_ratio: 0.0,
+    capacity: 2000.0,
+  }
+}
+
+test "a stage at its maximum is named" {
+  plan = observed(max_parsers: 4).advise(goal, 100)
+  expect counts(plan) == [1, 4, 2, 1] and is_short(plan, "parse", :max_workers, 400.0)
+  expect plan.outlook is :short([only]) and only.source == "read" and only.desired == 1000.0
+}
+
+test "a stage that the budget can't pay for is named" {
+  plan = observed().advise(goal, 13)
+  expect counts(plan) == [1, 8, 3, 1] and is_short(plan, "index", :budget, 750.0)
+}
+
+test "a stage that didn't gain from more workers is named, and gives them back" {
+  var adviser = observed()
+  adviser.resize("parse", 10)
+  adviser.observe("parse", [Report { items_in: 600, items_out: 1200, busy: 60s }; 10])
+  plan = adviser.advise(goal, 100)
+  expect counts(plan) == [1, 1, 1, 1] and is_short(plan, "parse", :diminishing_returns, 100.0)
+}
+
+test "a stage that was just resized is held, and named if that's too few" {
+  var adviser = observed()
+  adviser.resize("parse", 5)
+  plan = adviser.advise(goal, 100)
+  expect counts(plan) == [1, 5, 2, 1] and is_short(plan, "parse", :unmeasured, 500.0)
+}
+
+test "a stage that has never been measured keeps its count, and the rate isn't promised" {
+  plan = observed(except: "archive").advise(goal, 100)
+  expect counts(plan) == [1, 10, 4, 6] and plan.outlook == :unknown(["archive"])
+}
+
+test "the stages after an unknown ratio don't shrink on a guess" {
+  plan = observed(except: "parse").advise(goal, 100)
+  expect counts(plan) == [1, 1, 1, 6] and plan.outlook == :unknown(["parse"])
+  expect plan.stages.map(row => row.is_load_complete) == [true, true, false, false]
+}
+
+test "a rate of 0 is met, even by stages that have never been measured" {
+  plan = observed(except: "parse").advise([("read", 0.0)], 100)
+  expect counts(plan) == [1, 1, 1, 1] and plan.outlook == :met
+}
+
+test "an empty pipeline needs no workers" {
+  expect Adviser([], []).advise([], 0) == Advice { stages: [], outlook: :met }
+}
+
+test "a budget that can't keep the other rules is refused" {
+  expect counts(observed().advise(goal, 4)) == [1, 1, 1, 1]
+  expect observed().advise(goal, each(3, 0, Int.min_value())) fails :budget_too_small(4)
+  expect observed(except: "archive").advise(goal, 8) fails :budget_too_small(9)
+}
+
+test "each source needs one sensible rate" {
+  adviser = observed()
+  expect adviser.advise([], 100) fails :missing_rate("read")
+  expect adviser.advise(goal + goal, 100) fails :duplicate_rate("read")
+  expect adviser.advise([("parse", 1.0)], 100) fails :not_a_source("parse")
+  expect adviser.advise([("raed", 1.0)], 100) fails :unknown_stage("raed")
+  expect adviser.advise([("read", F64.max_value())], 100) fails :load_too_large("index")
+  expect adviser.advise([("read", each(-1.0, F64.nan(), F64.infinity()))], 100) fails :bad_rate(
+    "read"
+  )
+}
+
+test "bad settings are refused" {
+  options = each(
+    Settings { min_items: 0 },
+    Settings { min_busy: 0s },
+    Settings { min_gain: 0.0 },
+    Settings { min_gain: 1.0 },
+    Settings { min_gain: F64.nan() },
+    Settings { memory: -1 },
+  )
+
+  expect Adviser(described(), links, options) fails :bad_setting(_)
+}
