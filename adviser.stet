@@ -1,7 +1,7 @@
 // Works out how many workers every stage of a branching pipeline needs, in one pass.
 //
 // Describe the pipeline to an Adviser, pass it the workers' reports with `observe`, and ask it to
-// `advise`. Whenever a stage's count really changes, tell it with `resize`, so that it
+// `advise`. Whenever a stage's count really changes, tell it with `apply` or `resize`, so that it
 // can learn from the result.
 
 pub module
@@ -26,7 +26,7 @@ pub type Shortfall = advice.Shortfall
 pub type Cause = advice.Cause
 pub type Problem = problem.Problem
 
-pub type Adviser { topology: Topology, trackers: List<Tracker> }
+pub type Adviser { topology: Topology, trackers: List<Tracker>, options: Settings }
 
 // The links can branch and join, but not form a cycle. A stage that no link leads to is a source.
 pub fn Adviser.new(stages: [Stage], links: [Link], options: Settings = Settings {}) -> Adviser
@@ -35,7 +35,19 @@ pub fn Adviser.new(stages: [Stage], links: [Link], options: Settings = Settings 
   Adviser {
     topology: Topology(stages.map(described => described.name), links),
     trackers: stages.map(described => Tracker(described, options)),
+    options,
   }
+}
+
+// Replaces the description, such as when a bound or a share changes. A stage that keeps its name
+// keeps its measurements, and is resized if its count is different.
+pub fn Adviser.revise(edit self, stages: [Stage], links: [Link]) fails Problem {
+  var revised = Adviser(stages, links, @options)
+  for edit tracker in revised.trackers {
+    if @topology.find(tracker.stage.name) is some(at) { tracker.inherit(@trackers[at]) }
+  }
+
+  self = revised
 }
 
 // Takes one window's reports from a stage, with one for each worker that answered. The whole window
@@ -47,6 +59,19 @@ pub fn Adviser.observe(edit self, name: Str, reports: [Report]) fails Problem {
 // Records that a stage now runs this many workers.
 pub fn Adviser.resize(edit self, name: Str, workers: Int) fails Problem {
   @trackers[@topology.number_of(name)].resize(workers)
+}
+
+// Records that every stage now runs its advised count.
+pub fn Adviser.apply(edit self, plan: Advice) fails Problem {
+  var resized = self
+  for row in plan.stages { resized.resize(row.name, row.workers) }
+  self = resized
+}
+
+// Drops all that's been measured of a stage, such as after its code or its hardware has changed.
+pub fn Adviser.forget(edit self, name: Str) fails Problem {
+  at = @topology.number_of(name)
+  @trackers[at] = Tracker(@trackers[at].stage, @options)
 }
 
 // Advises a worker count for every stage. `rates` has the items per second that each source should

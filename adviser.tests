@@ -133,3 +133,46 @@ test "bad settings are refused" {
 
   expect Adviser(described(), links, options) fails :bad_setting(_)
 }
+
+test "advice that's been applied stands until there are new measurements" {
+  var adviser = observed(max_parsers: each(4, 100))
+  budget = each(4..20)
+  first = adviser.advise(goal, budget)
+  adviser.apply(first)
+  second = adviser.advise(goal, budget)
+  expect counts(second) == counts(first) and second.stages.all(row => row.current == row.workers)
+  expect (second.outlook == :met) == (first.outlook == :met)
+}
+
+test "a revised description keeps the measurements" {
+  var adviser = observed(max_parsers: 4), stages = described()
+  stages.reverse()
+  stages.push(Stage { name: "audit", workers: 3 })
+  adviser.revise(stages, links + [Link { from: "parse", to: "audit", share: 0.1 }])
+  plan = adviser.advise(goal, 100)
+  expect counts(plan) == [1, 4, 10, 1, 3] and plan.outlook == :unknown(["audit"])
+}
+
+test "a revised count is a resize" {
+  var adviser = observed(), stages = described()
+  stages[1].workers = 5
+  adviser.revise(stages, links)
+  expect is_short(adviser.advise(goal, 100), "parse", :unmeasured, 500.0)
+}
+
+test "a forgotten stage is like one that was never measured" {
+  var adviser = observed()
+  adviser.forget("parse")
+  expect adviser == observed(except: "parse")
+}
+
+test "a refused call changes nothing" {
+  var adviser = observed(), plan = adviser.advise(goal, 100)
+  plan.stages[3].workers = 0
+  expect adviser.apply(plan) fails :bad_workers("archive")
+  expect adviser.revise(described()[1..], links) fails :unknown_stage("read")
+  expect adviser.observe("pasre", []) fails :unknown_stage("pasre")
+  expect adviser.resize("pasre", 1) fails :unknown_stage("pasre")
+  expect adviser.forget("pasre") fails :unknown_stage("pasre")
+  expect adviser == observed()
+}

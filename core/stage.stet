@@ -86,6 +86,12 @@ pub fn Tracker.resize(edit self, workers: Int) {
   @meter.restart_cost()
 }
 
+// Takes over the measurements from an earlier description of the same stage.
+pub fn Tracker.inherit(edit self, earlier: Tracker) {
+  self = Tracker { ..earlier, stage: @stage }
+  if @stage.workers != earlier.stage.workers { @meter.restart_cost() }
+}
+
 // Whether the stage has enough measurements at its current count.
 pub fn Tracker.is_measured(self) -> Bool { @meter.cost() is not none }
 

@@ -56,8 +56,10 @@ fn flow_order(names: [Text], outlets: [List<Outlet>]) -> List<Size> {
   downstream_first.reversed().map(number => Size(number))
 }
 
+pub fn Topology.find(self, name: Str) -> Size? { @numbers.get(name) }
+
 pub fn Topology.number_of(self, name: Str) -> Size {
-  @numbers.get(name) else fail Problem.unknown_stage(name)
+  @find(name) else fail Problem.unknown_stage(name)
 }
 
 // Returns each stage's load, given the rates that enter from outside and each stage's items out per
