@@ -7,7 +7,7 @@
 pub module
 
 import ./core/advice
-import ./core/allocation { Allocation, Room }
+import ./core/allocation { Allocation, Limit, Request, Room }
 import ./core/meter
 import ./core/problem
 import ./core/settings
@@ -85,13 +85,13 @@ pub fn Adviser.advise(self, rates: [(Str, F64)], budget: Int) -> Advice fails Pr
   needed = rooms.sum(room => i128(room.floor))
   if needed > budget { fail Problem.budget_too_small(needed) }
 
-  plan = allocation.allocate(@topology, desired, ratios, rooms, budget)
+  plan = allocation.allocate(Request { topology: @topology, desired, ratios, rooms, budget })
   Advice {
     stages: List.filled_by(
       @trackers.size,
       at => describe(@trackers[at], loads[at], plan.counts[at]),
     ),
-    outlook: @outlook(desired, loads, rooms, plan),
+    outlook: @outlook(desired, loads, plan),
   }
 }
 
@@ -137,13 +137,7 @@ fn describe(tracker: Tracker, load: Load, workers: Int) -> StageAdvice {
   }
 }
 
-fn Adviser.outlook(
-  self,
-  desired: [F64],
-  loads: [Load],
-  rooms: [Room],
-  plan: Allocation,
-) -> Outlook {
+fn Adviser.outlook(self, desired: [F64], loads: [Load], plan: Allocation) -> Outlook {
   var shortfalls = List<Shortfall>(), unknown = List<Text>()
   for at, tracker in @trackers {
     if tracker.curve is none and not loads[at].is_nothing() { unknown.push(tracker.stage.name) }
@@ -153,7 +147,7 @@ fn Adviser.outlook(
       desired: desired[at],
       achievable: desired[at] * limit.fraction,
       stage: @name_of(limit.stage),
-      cause: cause_of(@trackers[limit.stage], rooms[limit.stage], plan.counts[limit.stage]),
+      cause: cause_of(@trackers[limit.stage], plan.counts[limit.stage], limit),
     })
   }
 
@@ -161,10 +155,10 @@ fn Adviser.outlook(
   if unknown.is_empty() { :met } else { :unknown(unknown) }
 }
 
-fn cause_of(tracker: Tracker, room: Room, workers: Int) -> Cause {
+fn cause_of(tracker: Tracker, workers: Int, limit: Limit) -> Cause {
   if workers == tracker.stage.max_workers { return :max_workers }
   if not tracker.is_measured() { return :unmeasured }
-  if workers == room.ceiling { :diminishing_returns } else { :budget }
+  if limit.is_at_ceiling { :diminishing_returns } else { :budget }
 }
 
 fn Adviser.name_of(self, at: Size) -> Str { @trackers[at].stage.name }

@@ -11,7 +11,8 @@ import ./topology { Topology }
 pub data Room { floor: Int, ceiling: Int, curve: Curve? } where 0 < floor <= ceiling
 
 // The stage that holds a source back, and the fraction of its desired rate that the source gets.
-pub data Limit { stage: Size, fraction: F64 }
+// If the stage isn't at its ceiling, then it's the budget that ran out.
+pub data Limit { stage: Size, fraction: F64, is_at_ceiling: Bool }
 
 // Both lists have an item for each stage. Only a source that falls short has a limit.
 pub data Allocation { counts: List<Int>, limits: List<Limit?> }
@@ -20,41 +21,69 @@ pub data Allocation { counts: List<Int>, limits: List<Limit?> }
 data Demand { stopped: F64, rising: F64 }
 
 // `desired` has each source's rate, and 0 for the other stages.
-pub fn allocate(
-  topology: Topology,
+pub data Request {
+  topology: read Topology,
   desired: [F64],
   ratios: [F64?],
   rooms: [Room],
   budget: Int,
-) -> Allocation {
-  var counts = rooms.map(room => room.floor), limits = List<Limit?>.filled(rooms.size, none)
+}
+
+pub fn allocate(request: Request) -> Allocation {
+  rooms = request.rooms
+  var plan = Allocation {
+    counts: rooms.map(room => room.floor),
+    limits: List<Limit?>.filled(rooms.size, none),
+  }
+
+  raise_sources(request, edit plan)
+  if plan.counts.sum() == request.budget { return plan }
+
+  // When stages tie, the workers that are left may be too few for all of them, but enough for one
+  // source. So each source gets a try alone. One that gains may free another's limiting stage, so
+  // this goes on until the counts stay the same.
+  loop {
+    before = copy plan.counts
+    for source in 0..rooms.size {
+      limit = plan.limits[source] else continue
+      if limit.is_at_ceiling { continue }
+      plan.limits[source] = none
+      raise_sources(request, edit plan)
+    }
+
+    if plan.counts == before { return plan }
+  }
+}
+
+// Raises the sources that have no limit, until each has its desired rate or a limit.
+fn raise_sources(request: Request, edit plan: Allocation) {
+  Request { topology, desired, ratios, rooms, budget } = request
 
   // Each pass stops at least one source.
   loop {
-    demands = demands_of(topology, desired, ratios, limits)
-    if staff(rooms, counts, demands, 1.0, budget) is some(enough) {
-      return Allocation { counts: enough, limits }
+    demands = demands_of(request, plan.limits)
+    if staff(rooms, plan.counts, demands, 1.0, budget) is some(enough) {
+      plan.counts = enough
+      return
     }
 
-    most = staff_for_highest_fraction(rooms, counts, demands, budget)
+    most = staff_for_highest_fraction(rooms, plan.counts, demands, budget)
     limit = tightest(rooms, most, demands)
 
     // The search ends within a rounding error of the limit, where a stage that ties with the
     // limiting one may have taken a worker that it doesn't need.
-    counts = staff(rooms, counts, demands, limit.fraction, budget) else most
+    plan.counts = staff(rooms, plan.counts, demands, limit.fraction, budget) else most
 
     for source, feeds in topology.feeders(limit.stage, ratios) {
-      if feeds and desired[source] > 0.0 and limits[source] is none { limits[source] = limit }
+      if feeds and desired[source] > 0.0 and plan.limits[source] is none {
+        plan.limits[source] = limit
+      }
     }
   }
 }
 
-fn demands_of(
-  topology: Topology,
-  desired: [F64],
-  ratios: [F64?],
-  limits: [Limit?],
-) -> List<Demand> {
+fn demands_of(request: Request, limits: [Limit?]) -> List<Demand> {
+  Request { topology, desired, ratios, .. } = request
   var stopped = List.filled(desired.size, 0.0), rising = copy desired
   for source, limit in limits {
     if limit is some(reached) {
@@ -124,15 +153,13 @@ fn tightest(rooms: [Room], counts: [Int], demands: [Demand]) -> Limit {
   for stage, demand in demands {
     if demand.rising > 0.0 and rooms[stage].curve is some(curve) {
       spare = max(curve.capacity(counts[stage]) - demand.stopped, 0.0)
-      limits.push(Limit { stage, fraction: spare / demand.rising })
+      is_at_ceiling = counts[stage] == rooms[stage].ceiling
+      limits.push(Limit { stage, fraction: spare / demand.rising, is_at_ceiling })
     }
   }
 
   lowest = limits.min_by(limit => limit.fraction) else panic("some stage couldn't be staffed")
-  at_ceiling = limits.first_where(limit => {
-    counts[limit.stage] == rooms[limit.stage].ceiling
-      and limit.fraction <= lowest.fraction * (1.0 + rounding_slack)
-  })
-
-  Limit { stage: at_ceiling?.stage else lowest.stage, fraction: lowest.fraction }
+  tie = lowest.fraction * (1.0 + rounding_slack)
+  named = limits.first_where(limit => limit.is_at_ceiling and limit.fraction <= tie) else lowest
+  Limit { ..named, fraction: lowest.fraction }
 }

@@ -8,7 +8,8 @@ fn room(rate: F64, ceiling: Int = 100) -> Room {
 fn allocated(links: [(Int, Int)], desired: [F64], rooms: [Room], budget: Int) -> Allocation {
   names = List.filled_by(rooms.size, stage => "{stage}")
   topology = Topology(names, links.map(((from, to)) => Link { from: "{from}", to: "{to}" }))
-  allocate(topology, desired, List<F64?>.filled(rooms.size, 1.0), rooms, budget)
+  ratios = List<F64?>.filled(rooms.size, 1.0)
+  allocate(Request { topology, desired, ratios, rooms, budget })
 }
 
 fn chain(rate: F64, rooms: [Room], budget: Int) -> Allocation {
@@ -52,6 +53,11 @@ test "sources that share a limiting stage get the same fraction" {
   rooms = [room(100.0), room(100.0), room(100.0, ceiling: 2)]
   plan = allocated([(0, 2), (1, 2)], [100.0, 300.0, 0.0], rooms, 1000)
   expect plan.counts == [1, 2, 2] and plan.limits_at(0, 2, 0.5) and plan.limits_at(1, 2, 0.5)
+}
+
+test "a last worker that's no use to one source goes to another" {
+  plan = allocated([(1, 2)], [4.0, 4.0, 0.0], [room(2.0), room(2.0), room(2.0)], 4)
+  expect plan.counts == [2, 1, 1] and plan.limits[0] is none and plan.limits_at(1, 1, 0.5)
 }
 
 test "a stage without a curve stays at its floor" {
