@@ -62,13 +62,12 @@ fn raise_sources(request: Request, edit plan: Allocation) {
   // Each pass stops at least one source.
   loop {
     demands = demands_of(request, plan.limits)
-    if staff(rooms, plan.counts, demands, 1.0, budget) is some(enough) {
-      plan.counts = enough
+    most = staff(rooms, plan.counts, demands, 1.0, budget)
+      else staff_for_highest_fraction(rooms, plan.counts, demands, budget)
+    limit = tightest(rooms, most, demands) else {
+      plan.counts = most
       return
     }
-
-    most = staff_for_highest_fraction(rooms, plan.counts, demands, budget)
-    limit = tightest(rooms, most, demands)
 
     // The search ends within a rounding error of the limit, where a stage that ties with the
     // limiting one may have taken a worker that it doesn't need.
@@ -146,19 +145,19 @@ fn staff_for_highest_fraction(
   most
 }
 
-// The stage that carries the smallest fraction of the rising demand. In a tie it's one at its
-// ceiling, since a larger budget wouldn't help then.
-fn tightest(rooms: [Room], counts: [Int], demands: [Demand]) -> Limit {
+// Of the stages that can't carry all the rising demand, the one that carries the smallest fraction.
+// In a tie it's one at its ceiling, since a larger budget wouldn't help then.
+fn tightest(rooms: [Room], counts: [Int], demands: [Demand]) -> Limit? {
   var limits = List<Limit>()
   for stage, demand in demands {
-    if demand.rising > 0.0 and rooms[stage].curve is some(curve) {
-      spare = max(curve.capacity(counts[stage]) - demand.stopped, 0.0)
-      is_at_ceiling = counts[stage] == rooms[stage].ceiling
-      limits.push(Limit { stage, fraction: spare / demand.rising, is_at_ceiling })
-    }
+    curve = rooms[stage].curve else continue
+    count = counts[stage]
+    if demand.rising == 0.0 or curve.covers(count, demand.stopped + demand.rising) { continue }
+    fraction = max(curve.capacity(count) - demand.stopped, 0.0) / demand.rising
+    limits.push(Limit { stage, fraction, is_at_ceiling: count == rooms[stage].ceiling })
   }
 
-  lowest = limits.min_by(limit => limit.fraction) else panic("some stage couldn't be staffed")
+  lowest = try limits.min_by(limit => limit.fraction)
   tie = lowest.fraction * (1.0 + rounding_slack)
   named = limits.first_where(limit => limit.is_at_ceiling and limit.fraction <= tie) else lowest
   Limit { ..named, fraction: lowest.fraction }

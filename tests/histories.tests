@@ -1,0 +1,139 @@
+// Checks the rules in NOTES.md after any history of calls, with numbers of any size.
+import adviser { Advice, Adviser, Link, Report, Settings, Stage }
+
+// Both sources feed join, and left also feeds side.
+type Name = left | right | join | side
+
+const links: List<Link> = [
+  Link { from: "left", to: "join", share: 0.7 },
+  Link { from: "left", to: "side", share: 0.3 },
+  Link { from: "right", to: "join" },
+]
+
+type Count = Int where it >= 1
+type Items = Int where it >= 0
+type Time = Duration where it >= 0s
+
+// `waits` has a starved and a blocked time for each of two advisers.
+data Window { items_in: Items, items_out: Items, busy: Time, waits: [(Time, Time); 2] }
+
+type Step =
+  | observe(Name, Window)
+  | resize(Name, Count)
+  | follow(left: Items, right: Items, budget: Int)
+
+// `items` and `busy` are what the stage has done since its count last changed, up to enough.
+data Known { stage: Stage, items: Int = 0, busy: Duration = 0s }
+
+const options = Settings { min_items: 3, min_busy: 2us, memory: 4 }
+
+fn Known.is_measured(self) -> Bool { @items >= 3 and @busy >= 2us }
+
+fn Known.is_in_bounds(self) -> Bool { @stage.min_workers <= @stage.workers <= @stage.max_workers }
+
+fn Known.resize(edit self, workers: Int) {
+  if workers != @stage.workers { self = Known { stage: Stage { ..@stage, workers } } }
+}
+
+test "the rules hold after any history" (
+  bounds: [(Count, Count); 4],
+  first: [Window; 4],
+  steps: List<Step>,
+) {
+  expect_history(bounds, first, steps)
+}
+
+test "a stage that keeps up to within rounding isn't named as the limit" {
+  idle = Window { items_in: 0, items_out: 0, busy: 0s, waits: [(0s, 0s); 2] }
+  left = Window {
+    ..idle,
+    items_in: 7904324397153208833,
+    items_out: 8165253342896179,
+    busy: 5870631.298389s,
+  }
+
+  join = Window { ..idle, items_in: 15438140988602183, busy: 2251799813.569872s }
+  bounds: List<(Count, Count)> = [(4626503, 1), (1, 1), (657007795, 1), (1, 1)]
+  expect_history(bounds, [left, idle, join, idle], [:follow(6229207510103239169, 0, 661634300)])
+}
+
+fn expect_history(bounds: [(Count, Count)], first: [Window], steps: [Step]) {
+  var known = Name.all.map(name => {
+    (a, b) = bounds[Int(name)]
+    Known {
+      stage: Stage { name: name.name, workers: a, min_workers: min(a, b), max_workers: max(a, b) },
+    }
+  })
+
+  // The twins are told the same, apart from the time that the workers waited.
+  var twins = List.filled(2, Adviser(known.map(one => one.stage), links, options))
+  opening = Name.all.map(name => Step.observe(name, first[Int(name)]))
+  for step in opening + steps {
+    match step {
+      :observe(name, Window { items_in, items_out, busy, waits }) => {
+        for twin, (starved, blocked) in waits {
+          twins[twin].observe(name.name, [Report { items_in, items_out, busy, starved, blocked }])
+        }
+
+        edit one = known[Int(name)]
+        one.items += min(items_in, 3)
+        one.busy += min(busy, 2us)
+      }
+      :resize(name, workers) => {
+        for edit twin in twins { twin.resize(name.name, workers) }
+        known[Int(name)].resize(workers)
+      }
+      :follow(left, right, budget) => {
+        rates: List<(Str, F64)> = [("left", F64(left)), ("right", F64(right))]
+        plan = twins[0].advise(rates, budget) catch problem {
+          expect twins[1].advise(rates, budget) fails _
+          expect problem is :budget_too_small(_) | :held_out_of_bounds(_)
+          expect not is_allowed_as_it_is(known, budget)
+          continue
+        }
+
+        expect apart_from_waits(twins[1].advise(rates, budget)) == apart_from_waits(plan)
+        expect_rules(plan, known, budget)
+        for edit twin in twins { twin.apply(plan) }
+        for at, row in plan.stages { known[at].resize(row.workers) }
+      }
+    }
+  }
+}
+
+fn is_allowed_as_it_is(known: [Known], budget: Int) -> Bool {
+  known.all(one => one.is_in_bounds()) and known.sum(one => i128(one.stage.workers)) <= budget
+}
+
+fn apart_from_waits(take plan: Advice) -> Advice {
+  for edit row in plan.stages {
+    if row.condition is :starved | :blocked { row.condition = :busy }
+  }
+
+  plan
+}
+
+fn expect_rules(plan: Advice, known: [Known], budget: Int) {
+  expect plan.total_workers() <= budget
+  for at, row in plan.stages {
+    stage = known[at].stage
+    expect stage.min_workers <= row.workers <= stage.max_workers
+    expect (row.condition != :unmeasured) == known[at].is_measured()
+    if not known[at].is_measured() { expect row.workers == stage.workers }
+    if row.capacity is some(capacity) { expect capacity.is_finite() and capacity > 0.0 }
+  }
+
+  // A stage that will be too slow is never passed over, and no other stage is blamed.
+  too_slow = plan.stages
+    .filter(row => row.capacity is some(capacity) and capacity < row.load * (1.0 - 1e-9))
+    .map(row => row.name)
+
+  expect (plan.outlook is :short(_)) == not too_slow.is_empty()
+  if plan.outlook is :short(shortfalls) {
+    expect shortfalls.all(one => too_slow.has(one.stage) and 0.0 <= one.achievable < one.desired)
+  }
+
+  // Advice never spoils a pipeline that's doing all that's asked of it.
+  is_healthy = plan.stages.all(row => row.condition is :starved | :blocked | :busy)
+  if is_healthy and is_allowed_as_it_is(known, budget) { expect plan.outlook == :met }
+}
