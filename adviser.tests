@@ -176,3 +176,17 @@ test "a refused call changes nothing" {
   expect adviser.forget("pasre") fails :unknown_stage("pasre")
   expect adviser == observed()
 }
+
+test "advice prints as a table" {
+  expect "{observed(max_parsers: 4, except: "archive").advise(goal, 100)}" == """
+    stage    condition   true rate  ratio  load  now  advised
+    read     blocked          1000      1  1000    4        1
+    parse    bottleneck        100      2  1000    1        4
+    index    bottleneck        500      0  2000    1        2
+    archive  unmeasured          ?      ?  2000    6        6
+    read will get 400 of 1000 items/s: parse is at its maximum.
+    """
+
+  text = "{observed(except: "parse").advise(goal, 100)}"
+  expect text.contains(" 0+ ") and text.ends_with("without measurements of parse.")
+}

@@ -1,5 +1,6 @@
 // What the adviser answers. Every rate is in items per second.
 
+import unicode
 import ./stage { Condition }
 
 // The stages are in the order that they were described.
@@ -38,3 +39,54 @@ pub fn Advice.stage(self, name: Str) -> read StageAdvice? {
 }
 
 pub fn Advice.total_workers(self) -> Int { @stages.sum(stage => stage.workers) }
+
+// A table with a row for each stage, and then the outlook.
+pub Advice is Shown {
+  fn text(self) -> Text {
+    header: List<Text> = ["stage", "condition", "true rate", "ratio", "load", "now", "advised"]
+    rows = [header] + @stages.map(cells)
+    aligned = unicode.format_table(rows, [:left, :left, :right, :right, :right, :right, :right])
+    "{aligned}{@outlook}"
+  }
+}
+
+fn cells(stage: StageAdvice) -> List<Text> {
+  [
+    stage.name,
+    stage.condition.name,
+    stage.true_rate.map(rounded) else "?",
+    stage.output_ratio.map(rounded) else "?",
+    if stage.is_load_complete { rounded(stage.load) } else { "{rounded(stage.load)}+" },
+    "{stage.current}",
+    "{stage.workers}",
+  ]
+}
+
+pub Outlook is Shown {
+  fn text(self) -> Text {
+    match self {
+      :met => "The desired rate will be met."
+      :short(shortfalls) => shortfalls.map(shortfall => "{shortfall}").join("\n")
+      :unknown(names) => "The rate can't be predicted without measurements of {names.join(", ")}."
+    }
+  }
+}
+
+pub Shortfall is Shown {
+  fn text(self) -> Text {
+    why = match @cause {
+      :max_workers => "is at its maximum"
+      :budget => "needs more workers than the budget has left"
+      :diminishing_returns => "gains too little from more workers"
+      :unmeasured => "hasn't been measured at its new count"
+    }
+
+    "{@source} will get {rounded(@achievable)} of {rounded(@desired)} items/s: {@stage} {why}."
+  }
+}
+
+// Small numbers get more places, so that a rare item doesn't look like none.
+fn rounded(number: F64) -> Text {
+  if number < 0.001 { return "{number}" }
+  "{number.round_to(if number < 1.0 { 4 } else if number < 100.0 { 2 } else { 1 })}"
+}
