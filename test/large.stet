@@ -1,0 +1,35 @@
+// Times the advice for pipelines that are far larger than usual, and fails if any is wrong.
+import adviser { Adviser, Link, Report, Stage }
+
+data WrongAdvice { label: Text }
+
+// `chains` separate chains of `length` stages, with a source each. Every stage's workers take in
+// 100 items a second, and the sources want `rate(chain)`.
+fn run(label: Str, chains: Int, length: Int, rate: fn(Int) -> F64, budget: Int, expected: Int) {
+  names = List.filled_by(chains * length, at => "stage {at}")
+  var links = List<Link>(), rates = List<(Str, F64)>()
+  for at, name in names {
+    if at % length == 0 {
+      rates.push((name, rate(at / length)))
+    } else {
+      links.push(Link { from: names[at - 1], to: name })
+    }
+  }
+
+  start = Clock.monotonic()
+  var pipeline = Adviser(names.map(name => Stage { name, workers: 1 }), links)
+  for name in names {
+    pipeline.observe(name, [Report { items_in: 100, items_out: 100, busy: 1s }])
+  }
+
+  total = pipeline.advise(rates, budget).total_workers()
+  Console.print("{label}: {total} workers in {(Clock.monotonic() - start).ms()} ms")
+  if total != expected { fail WrongAdvice { label } }
+}
+
+fn main() {
+  run("100,000 stages", 1, 100_000, _ => 1000.0, 2_000_000, 1_000_000)
+  run("100,000 stages, short of budget", 1, 100_000, _ => 1e12, 1_000_000_007, 1_000_000_000)
+  run("1,000 sources, short of budget", 1000, 3, chain => 1000.0 + F64(chain), 20_000, 19_998)
+  run("1,000 sources that all tie", 1000, 3, _ => 1000.0, 20_000, 19_998)
+}
