@@ -77,6 +77,14 @@ pub fn Adviser.forget(edit self, name: Str) fails Problem {
 // Advises a worker count for every stage. `rates` has the items per second that each source should
 // take in, and `budget` is the most workers that the stages may have between them.
 pub fn Adviser.advise(self, rates: [(Str, F64)], budget: Int) -> Advice fails Problem {
+  claim if succeeds {
+    result.stages.size == @trackers.size and every at, row in result.stages {
+      row.name == @trackers[at].stage.name and @trackers[at].allows(row.workers)
+    }
+  }
+
+  claim if succeeds { result.stages.sum(row => row.workers) <= budget }
+
   desired = @desired_rates(rates)
   ratios = @trackers.map(tracker => tracker.ratio())
   loads = @topology.carry(desired, ratios)
@@ -114,6 +122,12 @@ fn Adviser.desired_rates(self, rates: [(Str, F64)]) -> List<F64> {
 }
 
 fn Adviser.rooms(self, loads: [Load]) -> List<Room> {
+  claim if succeeds {
+    result.size == @trackers.size and every at, room in result {
+      @trackers[at].allows(room.floor) and @trackers[at].allows(room.ceiling)
+    }
+  }
+
   var rooms = List<Room>()
   for at, tracker in @trackers {
     if not loads[at].rate.is_finite() { fail Problem.load_too_large(tracker.stage.name) }

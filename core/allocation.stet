@@ -29,7 +29,17 @@ pub data Request {
   budget: Int,
 }
 
+// Whether every stage has a count within its room, and they add up to no more than the budget.
+pub spec fn fits(counts: [Int], rooms: [Room], budget: Int) -> Bool {
+  counts.size == rooms.size
+    and (every stage, room in rooms { room.floor <= counts[stage] <= room.ceiling })
+    and counts.sum() <= budget
+}
+
 pub fn allocate(request: Request) -> Allocation {
+  proved require request.rooms.sum(room => room.floor) <= request.budget
+  claim fits(result.counts, request.rooms, request.budget)
+
   rooms = request.rooms
   var plan = Allocation {
     counts: rooms.map(room => room.floor),
@@ -43,8 +53,12 @@ pub fn allocate(request: Request) -> Allocation {
   // source. So each source gets a try alone. One that gains may free another's limiting stage, so
   // this goes on until the counts stay the same.
   loop {
+    invariant fits(plan.counts, rooms, request.budget)
+
     before = copy plan.counts
     for source in 0..rooms.size {
+      invariant fits(plan.counts, rooms, request.budget)
+
       limit = plan.limits[source] else continue
       if limit.is_at_ceiling { continue }
       plan.limits[source] = none
@@ -57,10 +71,15 @@ pub fn allocate(request: Request) -> Allocation {
 
 // Raises the sources that have no limit, until each has its desired rate or a limit.
 fn raise_sources(request: Request, edit plan: Allocation) {
+  proved require fits(plan.counts, request.rooms, request.budget)
+  claim fits(plan.counts, request.rooms, request.budget)
+
   Request { topology, desired, ratios, rooms, budget } = request
 
   // Each pass stops at least one source.
   loop {
+    invariant fits(plan.counts, rooms, budget)
+
     demands = demands_of(request, plan.limits)
     most = staff(rooms, plan.counts, demands, 1.0, budget)
       else staff_for_highest_fraction(rooms, plan.counts, demands, budget)
@@ -107,8 +126,14 @@ fn staff(
   fraction: F64,
   budget: Int,
 ) -> List<Int>? {
+  proved require fits(counts, rooms, budget)
+  claim if result is some(staffed) { fits(staffed, rooms, budget) }
+
   var raised = List<Int>(), left = budget
   for stage, room in rooms {
+    invariant raised.size == stage and raised.sum() + left == budget and left >= 0
+    invariant every done in 0..stage { rooms[done].floor <= raised[done] <= rooms[done].ceiling }
+
     demand = demands[stage]
     count = if demand.rising > 0.0 and room.curve is some(curve) {
       try curve.fewest(demand.stopped + fraction * demand.rising, counts[stage], room.ceiling)
@@ -131,8 +156,13 @@ fn staff_for_highest_fraction(
   demands: [Demand],
   budget: Int,
 ) -> List<Int> {
+  proved require fits(counts, rooms, budget)
+  claim fits(result, rooms, budget)
+
   var most = copy counts, possible = F64.bits(0.0), impossible = F64.bits(1.0)
   while impossible - possible > 1 {
+    invariant fits(most, rooms, budget)
+
     middle = possible + (impossible - possible) / 2
     if staff(rooms, most, demands, F64.from_bits(middle), budget) is some(raised) {
       most = raised

@@ -82,6 +82,7 @@ pub fn Curve.covers(self, workers: Int, load: F64) -> Bool {
 // The fewest workers from `low` to `high` that cover the load, if any do.
 pub fn Curve.fewest(self, load: F64, low: Int, high: Int) -> Int? {
   require 0 < low <= high
+  claim if result is some(count) { low <= count <= high }
 
   if @covers(low, load) { return low }
   var too_few = low, enough = high
@@ -104,6 +105,7 @@ pub fn Curve.fewest(self, load: F64, low: Int, high: Int) -> Int? {
 // cover it, or else the count past which a worker adds less than `min_gain` of an average one.
 pub fn Curve.most_useful(self, load: F64, low: Int, high: Int, min_gain: F64) -> Int {
   require 0 < low <= high
+  claim low <= result <= high
 
   top = @reach(min_gain).clamp(low, high)
   if @fewest(load, low, top) is some(enough) { return enough }

@@ -18,6 +18,10 @@ pub fn Report.is_valid(self) -> Bool {
 pub data Work { items_in: i128 = 0, items_out: i128 = 0, busy_micros: i128 = 0 }
 
 pub fn Work.of(reports: [Report]) -> Work {
+  claim result.items_in == reports.sum(report => report.items_in)
+  claim result.items_out == reports.sum(report => report.items_out)
+  claim result.busy_micros == reports.sum(report => report.busy.micros())
+
   Work {
     items_in: reports.sum(report => i128(report.items_in)),
     items_out: reports.sum(report => i128(report.items_out)),

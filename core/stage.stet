@@ -103,8 +103,15 @@ pub fn Tracker.condition(self, load: Load) -> Condition {
   if curve.covers(@stage.workers, load.rate) { @activity } else { :bottleneck }
 }
 
+// Whether a count is within the stage's bounds, and is its current one if it lacks measurements.
+pub spec fn Tracker.allows(self, count: Int) -> Bool {
+  @stage.min_workers <= count <= @stage.max_workers and (@is_measured() or count == @stage.workers)
+}
+
 // The counts that the stage may be given, for its load at the desired rates.
 pub fn Tracker.room(self, load: Load) -> Room {
+  claim if succeeds { @allows(result.floor) and @allows(result.ceiling) }
+
   Stage { workers, min_workers, max_workers, .. } = @stage
   if @is_measured() and @curve is some(curve) {
     // The part of the load that isn't known may need all the workers that the stage has.
