@@ -37,6 +37,8 @@ pub type Tracker {
 } where stage.workers >= 1 and 1 <= stage.min_workers <= stage.max_workers
 
 pub fn Tracker.new(take stage: Stage, settings: Settings) -> Tracker {
+  claim if succeeds { not result.is_measured() }
+
   stage.check()
   meter = Meter(Threshold { items: settings.min_items, busy: settings.min_busy })
   Tracker { stage, meter, settings }
@@ -80,6 +82,9 @@ fn activity_of(reports: [Report]) -> Condition? {
 }
 
 pub fn Tracker.resize(edit self, workers: Int) {
+  claim if succeeds { @stage.workers == workers }
+  claim if @stage.workers != old @stage.workers { not @is_measured() }
+
   if workers < 1 { fail Problem.bad_workers(@stage.name) }
   if workers == @stage.workers { return }
   @stage.workers = workers
@@ -88,6 +93,8 @@ pub fn Tracker.resize(edit self, workers: Int) {
 
 // Takes over the measurements from an earlier description of the same stage.
 pub fn Tracker.inherit(edit self, earlier: Tracker) {
+  claim if @stage.workers != earlier.stage.workers { not @is_measured() }
+
   self = Tracker { ..earlier, stage: @stage }
   if @stage.workers != earlier.stage.workers { @meter.restart_cost() }
 }
