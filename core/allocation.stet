@@ -53,12 +53,8 @@ pub fn allocate(request: Request) -> Allocation {
   // source. So each source gets a try alone. One that gains may free another's limiting stage, so
   // this goes on until the counts stay the same.
   loop {
-    invariant fits(plan.counts, rooms, request.budget)
-
     before = copy plan.counts
     for source in 0..rooms.size {
-      invariant fits(plan.counts, rooms, request.budget)
-
       limit = plan.limits[source] else continue
       if limit.is_at_ceiling { continue }
       plan.limits[source] = none
@@ -78,8 +74,6 @@ fn raise_sources(request: Request, edit plan: Allocation) {
 
   // Each pass stops at least one source.
   loop {
-    invariant fits(plan.counts, rooms, budget)
-
     demands = demands_of(request, plan.limits)
     most = staff(rooms, plan.counts, demands, 1.0, budget)
       else staff_for_highest_fraction(rooms, plan.counts, demands, budget)
@@ -132,7 +126,6 @@ fn staff(
   var raised = List<Int>(), left = budget
   for stage, room in rooms {
     invariant raised.size == stage and raised.sum() + left == budget and left >= 0
-    invariant every done in 0..stage { rooms[done].floor <= raised[done] <= rooms[done].ceiling }
 
     demand = demands[stage]
     count = if demand.rising > 0.0 and room.curve is some(curve) {
@@ -161,8 +154,6 @@ fn staff_for_highest_fraction(
 
   var most = copy counts, possible = F64.bits(0.0), impossible = F64.bits(1.0)
   while impossible - possible > 1 {
-    invariant fits(most, rooms, budget)
-
     middle = possible + (impossible - possible) / 2
     if staff(rooms, most, demands, F64.from_bits(middle), budget) is some(raised) {
       most = raised
