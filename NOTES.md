@@ -17,3 +17,25 @@
 4. A stage without enough measurements keeps the count that it has.
 5. If I won't get the rate that I asked for, I'm told, and told which stage limits it.
 6. I'm not told to run a worker that the pipeline has no use for.
+
+## Other rules that a user would notice
+- When the rate can't be met, the other stages are sized for the rate that can, and some of the
+  budget may go unspent.
+- Sources that share a limit get the same fraction of their desired rates. A source that doesn't
+  feed the limiting stage isn't held back by it. Workers that are too few to help them all go to
+  the first source that can use them.
+- If stages tie as the limit, one that a larger budget wouldn't help is named.
+- A stage's rate comes from its latest stretch of enough work, plus any windows since. It isn't
+  smoothed over a longer time, so longer windows give steadier advice.
+- An output ratio survives a resize, and is taken over enough windows to include `min_items` items
+  out, so that a rare output isn't missed.
+- A stage that was just resized is held, but its earlier results still predict what it can carry.
+- Between measured counts, the cost per item changes in a straight line. Past the highest count, it
+  follows the trend from a count that's at least a fifth lower, and never falls. Below the lowest,
+  it stays the same.
+- If the cost changes while the count doesn't, the items have changed, and all the earlier results
+  are scaled to match. One that would be scaled by more than a factor of two is forgotten.
+- A stage that's limited by diminishing returns is tried with more workers again, once `memory`
+  measurements have passed.
+- A capacity within a billionth of a load covers it.
+- A window may have fewer reports than the stage has workers, but not more.
