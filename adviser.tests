@@ -16,8 +16,8 @@ const links: List<Link> = [
 
 // A minute in which parse holds everything to 100 items a second. The true rates of a worker are
 // 1000 for read, 100 for parse, 500 for index and 2000 for archive, and parse doubles its items.
-fn observed(max_parsers: Int = 100, except: Str = "") -> Adviser {
-  var adviser = Adviser(described(max_parsers), links)
+fn observed(max_parsers: Int = 100, except: Str = "", options: Settings = Settings {}) -> Adviser {
+  var adviser = Adviser(described(max_parsers), links, options)
   reader = Report { items_in: 1500, items_out: 1500, busy: 1.5s, blocked: 58.5s }
   parser = Report { items_in: 6000, items_out: 12_000, busy: 60s }
   indexer = Report { items_in: 12_000, items_out: 0, busy: 24s, starved: 36s }
@@ -83,6 +83,12 @@ test "a stage that was just resized is held, and named if that's too few" {
   expect counts(plan) == [1, 5, 2, 1] and is_short(plan, "parse", :unmeasured, 500.0)
 }
 
+test "a held stage that's at its maximum is named for that, since measuring it wouldn't help" {
+  var adviser = observed(max_parsers: 5)
+  adviser.resize("parse", 5)
+  expect is_short(adviser.advise(goal, 100), "parse", :max_workers, 500.0)
+}
+
 test "a stage that has never been measured keeps its count, and the rate isn't promised" {
   plan = observed(except: "archive").advise(goal, 100)
   expect counts(plan) == [1, 10, 4, 6] and plan.outlook == :unknown(["archive"])
@@ -92,6 +98,21 @@ test "the stages after an unknown ratio don't shrink on a guess" {
   plan = observed(except: "parse").advise(goal, 100)
   expect counts(plan) == [1, 1, 1, 6] and plan.outlook == :unknown(["parse"])
   expect plan.stages.map(row => row.is_load_complete) == [true, true, false, false]
+}
+
+test "a stage that has never been measured is listed, even if its load isn't known" {
+  var adviser = observed(except: "parse")
+  adviser.forget("index")
+  expect adviser.advise(goal, 100).outlook == :unknown(["parse", "index"])
+}
+
+test "the stages after a ratio of 0 shrink, even if the load before it isn't known" {
+  var adviser = observed(except: "read")
+  adviser.forget("parse")
+  adviser.observe("parse", [Report { items_in: 6000, items_out: 0, busy: 60s }])
+  plan = adviser.advise(goal, 100)
+  expect counts(plan) == [4, 1, 1, 1] and plan.outlook == :unknown(["read"])
+  expect plan.stages.map(row => row.is_load_complete) == [true, false, true, true]
 }
 
 test "a rate of 0 is met, even by stages that have never been measured" {
@@ -132,6 +153,53 @@ test "bad settings are refused" {
   )
 
   expect Adviser(described(), links, options) fails :bad_setting(_)
+}
+
+// Runs parse with 10 workers, who between them take in only twice what one did.
+fn Adviser.crowd_parse(edit self) {
+  @resize("parse", 10)
+  @observe("parse", [Report { items_in: 1200, items_out: 2400, busy: 60s }; 10])
+}
+
+test "min_gain decides how far diminishing returns are followed" {
+  // The cost is (5 + 4n) / 900 s, so the nth worker adds 5 / (5 + 4n) of an average one.
+  (min_gain, parsers) = each((0.01, 100), (0.05, 23), (0.1, 11))
+  var adviser = observed(options: Settings { min_gain })
+  adviser.crowd_parse()
+  expect counts(adviser.advise(goal, 1000))[1] == parsers
+}
+
+test "memory decides how long an earlier count's result is kept" {
+  memory = each(0, 3, 150)
+  var adviser = observed(options: Settings { memory })
+  for _ in 0..memory {
+    adviser.crowd_parse()
+    expect counts(adviser.advise(goal, 1000))[1] == 23
+  }
+
+  adviser.crowd_parse()
+  expect counts(adviser.advise(goal, 1000))[1] == 50
+}
+
+test "windows of nothing but waiting don't age what was learned" {
+  var adviser = observed(options: Settings { memory: 1 })
+  adviser.crowd_parse()
+  before = adviser.advise(goal, 1000)
+  idle = Report { items_in: 0, items_out: 0, busy: 0s, starved: 40s, blocked: 20s }
+  for _ in 0..3 { adviser.observe("parse", List.filled(each(0, 10), idle)) }
+  after = adviser.advise(goal, 1000)
+  expect counts(after) == counts(before) and after.outlook == before.outlook
+}
+
+test "the settings outlast a revision, and a stage that's forgotten" {
+  options = Settings { min_items: 7000, min_busy: 2m, min_gain: 0.5, memory: 1 }
+  var revised = Adviser([], [], options)
+  revised.revise(described(), links)
+  expect revised == Adviser(described(), links, options)
+
+  var forgetful = observed(options: options)
+  forgetful.forget("parse")
+  expect forgetful == observed(except: "parse", options: options)
 }
 
 test "advice that's been applied stands until there are new measurements" {
