@@ -1,5 +1,5 @@
 // Checks the rules in NOTES.md after any history of calls, with numbers of any size.
-import adviser { Advice, Adviser, Link, Report, Settings, Stage }
+import adviser { Advice, Adviser, Cause, Link, Report, Settings, Stage }
 
 // Both sources feed join, and left also feeds side.
 type Name = left | right | join | side
@@ -17,13 +17,24 @@ type Time = Duration where it >= 0s
 // `waits` has a starved and a blocked time for each of two advisers.
 data Window { items_in: Items, items_out: Items, busy: Time, waits: [(Time, Time); 2] }
 
+// A revised description. A stage without a new count keeps the one that it has.
+data Revision {
+  bounds: [(Count, Count); 4],
+  workers: [Count?; 4],
+  has_side: Bool,
+  is_reversed: Bool,
+}
+
 type Step =
   | observe(Name, Window)
   | resize(Name, Count)
+  | forget(Name)
+  | revise(Revision)
   | follow(left: Items, right: Items, budget: Int)
 
 // `items` and `busy` are what the stage has done since its count last changed, up to enough.
-data Known { stage: Stage, items: Int = 0, busy: Duration = 0s }
+// `was_measured` says whether it has had enough at any count.
+data Known { stage: Stage, items: Int = 0, busy: Duration = 0s, was_measured: Bool = false }
 
 const options = Settings { min_items: 3, min_busy: 2us, memory: 4 }
 
@@ -31,9 +42,34 @@ fn Known.is_measured(self) -> Bool { @items >= 3 and @busy >= 2us }
 
 fn Known.is_in_bounds(self) -> Bool { @stage.min_workers <= @stage.workers <= @stage.max_workers }
 
-fn Known.resize(edit self, workers: Int) {
-  if workers != @stage.workers { self = Known { stage: Stage { ..@stage, workers } } }
+fn Known.observe(edit self, window: Window) {
+  @items += min(window.items_in, 3)
+  @busy += min(window.busy, 2us)
+  @was_measured = @was_measured or @is_measured()
 }
+
+fn Known.resize(edit self, workers: Int) {
+  if workers != @stage.workers {
+    self = Known { stage: Stage { ..@stage, workers }, was_measured: @was_measured }
+  }
+}
+
+// A name that isn't among those known starts afresh, even if an earlier revision had it.
+fn revised(known: [Known], revision: Revision) -> List<Known> {
+  var names = Name.all.filter(name => name != :side or revision.has_side)
+  if revision.is_reversed { names.reverse() }
+  names.map(name => {
+    (a, b) = revision.bounds[Int(name)]
+    var one = known.first_where(one => one.stage.name == name.name)
+      else Known { stage: Stage { name: name.name, workers: a } }
+    one.stage.min_workers = min(a, b)
+    one.stage.max_workers = max(a, b)
+    if revision.workers[Int(name)] is some(workers) { one.resize(workers) }
+    one
+  })
+}
+
+fn position(known: [Known], name: Str) -> Size? { known.find_where(one => one.stage.name == name) }
 
 test "the rules hold after any history" (
   bounds: [(Count, Count); 4],
@@ -53,35 +89,44 @@ test "a stage that keeps up to within rounding isn't named as the limit" {
   }
 
   join = Window { ..idle, items_in: 15438140988602183, busy: 2251799813.569872s }
-  bounds: List<(Count, Count)> = [(4626503, 1), (1, 1), (657007795, 1), (1, 1)]
+  bounds: [(Count, Count); 4] = [(4626503, 1), (1, 1), (657007795, 1), (1, 1)]
   expect_history(bounds, [left, idle, join, idle], [:follow(6229207510103239169, 0, 661634300)])
 }
 
-fn expect_history(bounds: [(Count, Count)], first: [Window], steps: [Step]) {
-  var known = Name.all.map(name => {
-    (a, b) = bounds[Int(name)]
-    Known {
-      stage: Stage { name: name.name, workers: a, min_workers: min(a, b), max_workers: max(a, b) },
-    }
-  })
+fn expect_history(bounds: [(Count, Count); 4], first: [Window], steps: [Step]) {
+  var known =
+    revised([], Revision { bounds, workers: [none; 4], has_side: true, is_reversed: false })
 
   // The twins are told the same, apart from the time that the workers waited.
   var twins = List.filled(2, Adviser(known.map(one => one.stage), links, options))
   opening = Name.all.map(name => Step.observe(name, first[Int(name)]))
   for step in opening + steps {
     match step {
-      :observe(name, Window { items_in, items_out, busy, waits }) => {
+      :observe(name, window) => {
+        at = position(known, name.name) else continue
+        Window { items_in, items_out, busy, waits } = window
         for twin, (starved, blocked) in waits {
           twins[twin].observe(name.name, [Report { items_in, items_out, busy, starved, blocked }])
         }
 
-        edit one = known[Int(name)]
-        one.items += min(items_in, 3)
-        one.busy += min(busy, 2us)
+        // One of them also hears of a whole window of waiting.
+        twins[1].observe(name.name, [Report { items_in: 0, items_out: 0, busy: 0s, starved: 1s }])
+        known[at].observe(window)
       }
       :resize(name, workers) => {
+        at = position(known, name.name) else continue
         for edit twin in twins { twin.resize(name.name, workers) }
-        known[Int(name)].resize(workers)
+        known[at].resize(workers)
+      }
+      :forget(name) => {
+        at = position(known, name.name) else continue
+        for edit twin in twins { twin.forget(name.name) }
+        known[at] = Known { stage: known[at].stage }
+      }
+      :revise(revision) => {
+        known = revised(known, revision)
+        kept_links = links.filter(link => position(known, link.to) is not none)
+        for edit twin in twins { twin.revise(known.map(one => one.stage), kept_links) }
       }
       :follow(left, right, budget) => {
         rates: List<(Str, F64)> = [("left", F64(left)), ("right", F64(right))]
@@ -114,9 +159,11 @@ fn apart_from_waits(take plan: Advice) -> Advice {
 }
 
 fn expect_rules(plan: Advice, known: [Known], budget: Int) {
-  expect plan.total_workers() <= budget
+  expect plan.total_workers() <= budget and plan.stages.size == known.size
   for at, row in plan.stages {
     stage = known[at].stage
+    expect row.name == stage.name and row.current == stage.workers
+    expect (row.capacity is not none) == known[at].was_measured
     expect stage.min_workers <= row.workers <= stage.max_workers
     expect (row.condition != :unmeasured) == known[at].is_measured()
     if not known[at].is_measured() { expect row.workers == stage.workers }
@@ -131,9 +178,26 @@ fn expect_rules(plan: Advice, known: [Known], budget: Int) {
   expect (plan.outlook is :short(_)) == not too_slow.is_empty()
   if plan.outlook is :short(shortfalls) {
     expect shortfalls.all(one => too_slow.has(one.stage) and 0.0 <= one.achievable < one.desired)
+    for one in shortfalls {
+      at = position(known, one.stage) else panic("a shortfall names a stage")
+      expect_cause(one.cause, known[at], plan.stages[at].workers)
+    }
+  } else {
+    // Nor is the rate promised while items may reach a stage that has never been measured.
+    unknown = plan.stages
+      .filter(row => row.capacity is none and (row.load > 0.0 or not row.is_load_complete))
+      .map(row => row.name)
+
+    expect plan.outlook == if unknown.is_empty() { :met } else { :unknown(unknown) }
   }
 
   // Advice never spoils a pipeline that's doing all that's asked of it.
   is_healthy = plan.stages.all(row => row.condition is :starved | :blocked | :busy)
   if is_healthy and is_allowed_as_it_is(known, budget) { expect plan.outlook == :met }
+}
+
+fn expect_cause(cause: Cause, limiting: Known, workers: Int) {
+  is_at_maximum = workers == limiting.stage.max_workers
+  expect (cause == :max_workers) == is_at_maximum
+  expect (cause == :unmeasured) == (not is_at_maximum and not limiting.is_measured())
 }
