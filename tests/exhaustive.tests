@@ -1,5 +1,5 @@
 // Compares the advice for small pipelines with trying every way to staff them.
-import adviser { Advice, Adviser, Link, Report, Stage }
+import adviser { Advice, Adviser, Cause, Link, Report, Settings, Stage }
 
 type Few = Int where 1 <= it <= 4
 type Quarters = Int where 0 <= it <= 4
@@ -7,6 +7,13 @@ type Ratio = Int where 0 <= it <= 6
 type Rate = Int where 1 <= it <= 12
 type Desired = Int where 0 <= it <= 40
 type Spare = Int where 0 <= it <= 12
+
+// What the adviser has seen of a stage.
+type History =
+  | steady             // It was measured at its current count, and scales in proportion.
+  | varied([Rate; 4])  // It was measured at every count, and had these rates for each worker.
+  | resized            // It scales in proportion, and was only measured at another count.
+  | unseen(has_assumed_ratio: Bool)
 
 // A stage as it really is. `from` has its link from each earlier stage, where 0 quarters is no
 // link.
@@ -17,10 +24,28 @@ data Truth {
   halves_out: Ratio,
   from: [Quarters; 3],
   desired: Desired,
+  history: History = :steady,
 }
 
 fn Truth.low(self) -> Int { min(@bounds.0, @bounds.1) }
 fn Truth.high(self) -> Int { max(@bounds.0, @bounds.1) }
+
+fn Truth.is_held(self) -> Bool { @history is :resized | :unseen(_) }
+fn Truth.has_ratio(self) -> Bool { @history != :unseen(false) }
+
+// A held stage is put within its bounds, since there would be no advice otherwise.
+fn Truth.current(self) -> Int {
+  if @is_held() { @workers.clamp(@low(), @high()) } else { @workers }
+}
+
+// A stage that has never been measured isn't known to limit anything.
+fn Truth.capacity(self, count: Int) -> F64 {
+  match @history {
+    :steady | :resized => F64(count * @rate)
+    :varied(rates) => F64(count * rates[count - 1])
+    :unseen(_) => F64.infinity()
+  }
+}
 
 fn is_source(truths: [Truth], at: Int) -> Bool { truths[at].from[..at].all(share => share == 0) }
 
@@ -31,9 +56,14 @@ fn advised(truths: [Truth], budget: Int) -> Advice {
     name = names[at]
     stages.push(Stage {
       name,
-      workers: truth.workers,
+      workers: truth.current(),
       min_workers: truth.low(),
       max_workers: truth.high(),
+      assumed_ratio: if truth.history == :unseen(true) {
+        F64(truth.halves_out) / 2.0
+      } else {
+        none
+      },
     })
 
     if is_source(truths, at) { rates.push((name, F64(truth.desired))) }
@@ -44,30 +74,74 @@ fn advised(truths: [Truth], budget: Int) -> Advice {
     }
   }
 
-  var pipeline = Adviser(stages, links)
+  // With so low a min_gain, any gain that these rates can show is worth having.
+  var pipeline = Adviser(stages, links, Settings { min_gain: 0.001 })
   for at, truth in truths {
-    items_in = truth.rate * 100
-    report = Report {
-      items_in,
-      items_out: items_in * truth.halves_out / 2,
-      busy: 100s,
-      starved: 7s,
+    current = truth.current()
+    measured_counts: List<Int> = match truth.history {
+      :steady => [current]
+      :varied(_) => [1, 2, 3, 4].filter(count => count != current) + [current]
+      :resized => [current + 1]
+      :unseen(_) => []
     }
 
-    pipeline.observe(names[at], List.filled(truth.workers, report))
+    for count in measured_counts {
+      items_in = 100 * if truth.history is :varied(all) { all[count - 1] } else { truth.rate }
+      items_out = items_in * truth.halves_out / 2
+      report = Report { items_in, items_out, busy: 100s, starved: 7s }
+      pipeline.resize(names[at], count)
+      pipeline.observe(names[at], List.filled(count, report))
+    }
+
+    pipeline.resize(names[at], current)
   }
 
   pipeline.advise(rates, budget)
 }
 
+// The part of a stage's load that's known.
 fn load(truths: [Truth], at: Int, source_rates: [F64]) -> F64 {
   if is_source(truths, at) { return source_rates[at] }
   var total = 0.0
   for earlier, share in truths[at].from[..at] {
+    if not truths[earlier].has_ratio() { continue }
     total += load(truths, earlier, source_rates) * F64(truths[earlier].halves_out * share) / 8.0
   }
 
   total
+}
+
+fn desired_rates(truths: [Truth]) -> List<F64> { truths.map(truth => F64(truth.desired)) }
+
+fn may_get_items(truths: [Truth], at: Int) -> Bool {
+  load(truths, at, desired_rates(truths)) > 0.0 or may_get_more(truths, at)
+}
+
+// Whether items may reach a stage by way of one whose ratio isn't known.
+fn may_get_more(truths: [Truth], at: Int) -> Bool {
+  for earlier, share in truths[at].from[..at] {
+    feeder = truths[earlier]
+    sends_more = if feeder.has_ratio() {
+      feeder.halves_out > 0 and may_get_more(truths, earlier)
+    } else {
+      may_get_items(truths, earlier)
+    }
+
+    if share > 0 and sends_more { return true }
+  }
+
+  false
+}
+
+// The lowest and the highest count that the rules allow.
+fn choices(truths: [Truth], at: Int) -> (Int, Int) {
+  truth = truths[at]
+  if truth.is_held() { return (truth.current(), truth.current()) }
+  if may_get_more(truths, at) {
+    return (truth.workers.clamp(truth.low(), truth.high()), truth.high())
+  }
+
+  (truth.low(), truth.high())
 }
 
 // The largest fraction of these rates that the counts can carry, up to all of them.
@@ -76,7 +150,7 @@ fn carried(truths: [Truth], counts: [Int], source_rates: [F64]) -> F64 {
   for at, truth in truths {
     needed = load(truths, at, source_rates)
     if needed > 0.0 {
-      fraction = min(fraction, F64(counts[at] * truth.rate) / needed)
+      fraction = min(fraction, truth.capacity(counts[at]) / needed)
     }
   }
 
@@ -85,10 +159,11 @@ fn carried(truths: [Truth], counts: [Int], source_rates: [F64]) -> F64 {
 
 fn every_staffing(truths: [Truth]) -> List<List<Int>> {
   var staffings: List<List<Int>> = [[]]
-  for truth in truths {
+  for at in 0..truths.size {
+    (low, high) = choices(truths, at)
     var longer = List<List<Int>>()
     for counts in staffings {
-      for count in truth.low()..=truth.high() { longer.push(counts + [count]) }
+      for count in low..=high { longer.push(counts + [count]) }
     }
 
     staffings = longer
@@ -103,6 +178,9 @@ const tolerance = 1e-9
 
 test "the advice is the best that any staffing can do" (truths: [Truth; 4], spare: Spare) {
   expect_best(truths, spare)
+
+  // Stages that scale in proportion tie more often.
+  expect_best(truths.map(truth => Truth { ..truth, history: :steady }), spare)
 }
 
 test "a stage that grew for another source is no longer named as the limit" {
@@ -114,13 +192,17 @@ test "a stage that grew for another source is no longer named as the limit" {
 }
 
 fn expect_best(truths: [Truth], spare: Int) {
-  budget = truths.sum(truth => truth.low()) + spare
+  staffings = every_staffing(truths)
+  least = staffings[0].sum()
+  expect advised(truths, least - 1) fails :budget_too_small(_)
+
+  budget = least + spare
   plan = advised(truths, budget)
   counts = plan.stages.map(row => row.workers)
-  allowed = every_staffing(truths).filter(staffing => staffing.sum() <= budget)
+  allowed = staffings.filter(staffing => staffing.sum() <= budget)
   expect allowed.has(counts)
 
-  desired = truths.map(truth => F64(truth.desired))
+  desired = desired_rates(truths)
   shortfalls = if plan.outlook is :short(all) { all } else { [] }
   var promised = copy desired
   for shortfall in shortfalls {
@@ -128,8 +210,18 @@ fn expect_best(truths: [Truth], spare: Int) {
     promised[number(shortfall.source)] = shortfall.achievable
   }
 
+  var unknown = List<Text>()
+  for at, truth in truths {
+    if truth.history is :unseen(_) and may_get_items(truths, at) { unknown.push("{at}") }
+  }
+
+  if carried(truths, counts, desired) < 1.0 {
+    expect not shortfalls.is_empty()
+  } else {
+    expect plan.outlook == if unknown.is_empty() { :met } else { :unknown(unknown) }
+  }
+
   // What's promised is delivered, and no staffing treats the worst-off source better.
-  expect (plan.outlook == :met) == (carried(truths, counts, desired) == 1.0)
   expect carried(truths, counts, promised) >= 1.0 - tolerance
   for other in allowed {
     expect carried(truths, other, desired) <= carried(truths, counts, desired) + tolerance
@@ -143,14 +235,24 @@ fn expect_best(truths: [Truth], spare: Int) {
   // The stage that's named is full, takes items from that source, and can't grow for that cause.
   for shortfall in shortfalls {
     at = number(shortfall.stage)
-    expect load(truths, at, promised).is_near(F64(counts[at] * truths[at].rate), tolerance)
+    expect load(truths, at, promised).is_near(truths[at].capacity(counts[at]), tolerance)
     alone = List.filled_by(4, source => if source == number(shortfall.source) { 1.0 } else { 0.0 })
     expect load(truths, at, alone) > 0.0
-    expect shortfall.cause == if counts[at] == truths[at].high() { :max_workers } else { :budget }
+    expect shortfall.cause == true_cause(truths[at], counts[at])
 
     // Nor could the source get more without another getting less.
     var raised = copy promised
     raised[number(shortfall.source)] += 1e-4
     expect allowed.all(other => carried(truths, other, raised) < 1.0 - tolerance)
   }
+}
+
+fn true_cause(truth: Truth, count: Int) -> Cause {
+  if count == truth.high() { return :max_workers }
+  if truth.is_held() { return :unmeasured }
+  for more in count..=truth.high() {
+    if truth.capacity(more) > truth.capacity(count) { return :budget }
+  }
+
+  :diminishing_returns
 }
