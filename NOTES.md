@@ -23,7 +23,7 @@
   budget may go unspent.
 - Sources that share a limit get the same fraction of their desired rates. A source that doesn't
   feed the limiting stage isn't held back by it. Workers that are too few to help them all go to
-  the first source that can use them.
+  any source that can use them, which needn't be the first, and no other source gets less for it.
 - If stages tie as the limit, one that a larger budget wouldn't help is named.
 - A stage's rate comes from its latest stretch of enough work, plus any windows since. It isn't
   smoothed over a longer time, so longer windows give steadier advice.

@@ -46,7 +46,7 @@ pub fn allocate(request: Request) -> Allocation {
     limits: List<Limit?>.filled(rooms.size, none),
   }
 
-  raise_sources(request, edit plan)
+  raise_sources(request, none, edit plan)
   if plan.counts.sum() == request.budget { return plan }
 
   // When stages tie, the workers that are left may be too few for all of them, but enough for one
@@ -58,15 +58,24 @@ pub fn allocate(request: Request) -> Allocation {
       limit = plan.limits[source] else continue
       if limit.is_at_ceiling { continue }
       plan.limits[source] = none
-      raise_sources(request, edit plan)
+
+      // If no other source is short, they all try together, which checks the whole of each load.
+      is_last = plan.limits.all(other => other is none)
+      raise_sources(request, if is_last { none } else { source }, edit plan)
     }
 
     if plan.counts == before { return plan }
   }
 }
 
-// Raises the sources that have no limit, until each has its desired rate or a limit.
-fn raise_sources(request: Request, edit plan: Allocation) {
+// A source rises while it has no limit. But if `alone` names one, the others keep the rates that
+// they have, since lowering one would leave its workers idle.
+fn is_rising(source: Size, limits: [Limit?], alone: Size?) -> Bool {
+  limits[source] is none and (alone is none or alone == source)
+}
+
+// Raises the rising sources, until each has its desired rate or a limit.
+fn raise_sources(request: Request, alone: Size?, edit plan: Allocation) {
   proved require fits(plan.counts, request.rooms, request.budget)
   claim fits(plan.counts, request.rooms, request.budget)
 
@@ -74,7 +83,7 @@ fn raise_sources(request: Request, edit plan: Allocation) {
 
   // Each pass stops at least one source.
   loop {
-    demands = demands_of(request, plan.limits)
+    demands = demands_of(request, plan.limits, alone)
     most = staff(rooms, plan.counts, demands, 1.0, budget)
       else staff_for_highest_fraction(rooms, plan.counts, demands, budget)
     limit = tightest(rooms, most, demands) else {
@@ -87,21 +96,20 @@ fn raise_sources(request: Request, edit plan: Allocation) {
     plan.counts = staff(rooms, plan.counts, demands, limit.fraction, budget) else most
 
     for source, feeds in topology.feeders(limit.stage, ratios) {
-      if feeds and desired[source] > 0.0 and plan.limits[source] is none {
+      if feeds and desired[source] > 0.0 and is_rising(source, plan.limits, alone) {
         plan.limits[source] = limit
       }
     }
   }
 }
 
-fn demands_of(request: Request, limits: [Limit?]) -> List<Demand> {
+fn demands_of(request: Request, limits: [Limit?], alone: Size?) -> List<Demand> {
   Request { topology, desired, ratios, .. } = request
   var stopped = List.filled(desired.size, 0.0), rising = copy desired
   for source, limit in limits {
-    if limit is some(reached) {
-      stopped[source] = desired[source] * reached.fraction
-      rising[source] = 0.0
-    }
+    if is_rising(source, limits, alone) { continue }
+    stopped[source] = desired[source] * (limit?.fraction else 1.0)
+    rising[source] = 0.0
   }
 
   stopped_loads = topology.carry(stopped, ratios)
