@@ -63,6 +63,11 @@ test "a stage at its maximum is named" {
   expect plan.outlook is :short([only]) and only.source == "read" and only.desired == 1000.0
 }
 
+test "a stage is given all of a maximum that's so large that rounding could spare a worker" {
+  plan = observed(max_parsers: 4_000_000_000).advise([("read", 1e15)], Int.max_value())
+  expect counts(plan)[1] == 4_000_000_000 and is_short(plan, "parse", :max_workers, 4e11)
+}
+
 test "a stage that the budget can't pay for is named" {
   plan = observed().advise(goal, 13)
   expect counts(plan) == [1, 8, 3, 1] and is_short(plan, "index", :budget, 750.0)

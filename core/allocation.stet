@@ -91,10 +91,7 @@ fn raise_sources(request: Request, alone: Size?, edit plan: Allocation) {
       return
     }
 
-    // The search ends within a rounding error of the limit, where a stage that ties with the
-    // limiting one may have taken a worker that it doesn't need.
-    plan.counts = staff(rooms, plan.counts, demands, limit.fraction, budget) else most
-
+    plan.counts = trimmed(rooms, plan.counts, most, demands, limit)
     for source, feeds in topology.feeders(limit.stage, ratios) {
       if feeds and desired[source] > 0.0 and is_rising(source, plan.limits, alone) {
         plan.limits[source] = limit
@@ -119,6 +116,15 @@ fn demands_of(request: Request, limits: [Limit?], alone: Size?) -> List<Demand> 
   })
 }
 
+// The fewest workers from `low` to `high` that carry this fraction of the rising demand, if any do.
+inline fn needed(room: Room, demand: Demand, fraction: F64, low: Int, high: Int) -> Int? {
+  if demand.rising > 0.0 and room.curve is some(curve) {
+    curve.fewest(demand.stopped + fraction * demand.rising, low, high)
+  } else {
+    low
+  }
+}
+
 // Raises `counts` just enough for this fraction of the rising demand. Returns none if that would
 // pass a ceiling or the budget.
 fn staff(
@@ -135,13 +141,7 @@ fn staff(
   for stage, room in rooms {
     invariant raised.size == stage and raised.sum() + left == budget and left >= 0
 
-    demand = demands[stage]
-    count = if demand.rising > 0.0 and room.curve is some(curve) {
-      try curve.fewest(demand.stopped + fraction * demand.rising, counts[stage], room.ceiling)
-    } else {
-      counts[stage]
-    }
-
+    count = try needed(room, demands[stage], fraction, counts[stage], room.ceiling)
     if count > left { return none }
     left -= count
     raised.push(count)
@@ -172,6 +172,23 @@ fn staff_for_highest_fraction(
   }
 
   most
+}
+
+// The search ends within a rounding error of the limit, where a stage that ties with the limiting
+// one may have taken a worker that it doesn't need. The limiting stage keeps all of its own, since
+// the limit was worked out from them.
+fn trimmed(
+  rooms: [Room],
+  counts: [Int],
+  most: [Int],
+  demands: [Demand],
+  limit: Limit,
+) -> List<Int> {
+  List.filled_by(rooms.size, stage => {
+    if stage == limit.stage { return most[stage] }
+    needed(rooms[stage], demands[stage], limit.fraction, counts[stage], most[stage])
+      else most[stage]
+  })
 }
 
 // Of the stages that can't carry all the rising demand, the one that carries the smallest fraction.
