@@ -1,22 +1,101 @@
 // Laws about several calls. This file is only here for its proofs, and users can't import it.
+//
+// Time spent waiting never counts as cost. Take two advisers that start the same, and are told the
+// same apart from how long the workers were starved or blocked. The first two laws say that they
+// accept the same calls and stay the same but for waiting, and the third that they advise the same.
 
-import ./core/meter { Report }
-import ./core/stage { Tracker }
+import ./adviser { Advice, Adviser, Link, Report, Stage, StageAdvice }
 
-// Reports that differ only in time spent starved or blocked leave a stage with the same
-// measurements and the same curve.
-pub fn waiting_is_free(take one: Tracker, reports: [Report], others: [Report]) -> ProofOnly<Bool> {
-  require reports.size == others.size
-  require every at, report in reports {
+pub fn waiting_is_not_learned(
+  take one: Adviser,
+  take twin: Adviser,
+  name: Str,
+  reports: [Report],
+  others: [Report],
+) -> ProofOnly<Bool> {
+  proved require one.is_same_but_for_waiting(twin) and have_same_work(reports, others)
+  claim result
+
+  one_accepts = accepts(edit one, :observe(name, reports))
+  twin_accepts = accepts(edit twin, :observe(name, others))
+  proof_only(one_accepts == twin_accepts and one.is_same_but_for_waiting(twin))
+}
+
+pub fn waiting_never_comes_back(
+  take one: Adviser,
+  take twin: Adviser,
+  change: Change,
+) -> ProofOnly<Bool> {
+  proved require one.is_same_but_for_waiting(twin)
+  claim result
+
+  one_accepts = accepts(edit one, change)
+  twin_accepts = accepts(edit twin, change)
+  proof_only(one_accepts == twin_accepts and one.is_same_but_for_waiting(twin))
+}
+
+pub fn waiting_never_changes_advice(
+  one: Adviser,
+  twin: Adviser,
+  rates: [(Str, F64)],
+  budget: Int,
+) -> ProofOnly<Bool> {
+  proved require one.is_same_but_for_waiting(twin)
+  claim result
+
+  plan = advice_if_any(one, rates, budget)
+  twin_plan = advice_if_any(twin, rates, budget)
+  proof_only(
+    match (plan, twin_plan) {
+      (some(first), some(second)) => differ_only_in_conditions(first, second)
+      (none, none) => true
+      else => false
+    }
+  )
+}
+
+// Each of the calls that can change an adviser.
+pub type Change =
+  | observe(Str, [Report])
+  | resize(Str, Int)
+  | apply(Advice)
+  | revise([Stage], [Link])
+  | forget(Str)
+
+fn make(edit changed: Adviser, change: Change) {
+  match change {
+    :observe(name, reports) => changed.observe(name, reports)
+    :resize(name, workers) => changed.resize(name, workers)
+    :apply(plan) => changed.apply(plan)
+    :revise(stages, links) => changed.revise(stages, links)
+    :forget(name) => changed.forget(name)
+  }
+}
+
+fn accepts(edit changed: Adviser, change: Change) -> Bool {
+  make(edit changed, change) catch _ { return false }
+  true
+}
+
+fn advice_if_any(asked: Adviser, rates: [(Str, F64)], budget: Int) -> Advice? {
+  asked.advise(rates, budget) catch _ { return none }
+}
+
+// The waiting times may be anything that isn't negative.
+spec fn have_same_work(reports: [Report], others: [Report]) -> Bool {
+  reports.size == others.size and every at, report in reports {
     report.items_in == others[at].items_in
       and report.items_out == others[at].items_out
       and report.busy == others[at].busy
+      and min(report.starved, report.blocked) >= 0s
+      and min(others[at].starved, others[at].blocked) >= 0s
   }
+}
 
-  claim if succeeds { result }
-
-  var twin = copy one
-  one.observe(reports)
-  twin.observe(others)
-  proof_only(identical(one.meter, twin.meter) and identical(one.curve, twin.curve))
+spec fn differ_only_in_conditions(plan: Advice, other: Advice) -> Bool {
+  identical(plan.outlook, other.outlook)
+    and plan.stages.size == other.stages.size
+    and every at, row in plan.stages {
+      identical(other.stages[at], StageAdvice { ..row, condition: other.stages[at].condition })
+    }
 }

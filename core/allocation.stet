@@ -36,6 +36,11 @@ pub spec fn fits(counts: [Int], rooms: [Room], budget: Int) -> Bool {
     and counts.sum() <= budget
 }
 
+// Whether each stage has at least as many workers in `more` as in `fewer`.
+spec fn is_at_least(more: [Int], fewer: [Int]) -> Bool {
+  more.size == fewer.size and every stage, count in fewer { count <= more[stage] }
+}
+
 pub fn allocate(request: Request) -> Allocation {
   proved require request.rooms.sum(room => room.floor) <= request.budget
   claim fits(result.counts, request.rooms, request.budget)
@@ -135,7 +140,9 @@ fn staff(
   budget: Int,
 ) -> List<Int>? {
   proved require fits(counts, rooms, budget)
-  claim if result is some(staffed) { fits(staffed, rooms, budget) }
+  claim if result is some(staffed) {
+    fits(staffed, rooms, budget) and is_at_least(staffed, counts)
+  }
 
   var raised = List<Int>(), left = budget
   for stage, room in rooms {
@@ -158,7 +165,7 @@ fn staff_for_highest_fraction(
   budget: Int,
 ) -> List<Int> {
   proved require fits(counts, rooms, budget)
-  claim fits(result, rooms, budget)
+  claim fits(result, rooms, budget) and is_at_least(result, counts)
 
   var most = copy counts, possible = F64.bits(0.0), impossible = F64.bits(1.0)
   while impossible - possible > 1 {
@@ -184,6 +191,10 @@ fn trimmed(
   demands: [Demand],
   limit: Limit,
 ) -> List<Int> {
+  proved require counts.size == rooms.size and is_at_least(most, counts)
+  claim is_at_least(result, counts) and is_at_least(most, result)
+  claim result.sum() <= most.sum()
+
   List.filled_by(rooms.size, stage => {
     if stage == limit.stage { return most[stage] }
     needed(rooms[stage], demands[stage], limit.fraction, counts[stage], most[stage])

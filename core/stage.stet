@@ -33,7 +33,6 @@ pub type Tracker {
   pub readonly meter: Meter,
   pub readonly curve: Curve? = none,  // It's none until the stage is first measured.
   settings: Settings,
-  activity: Condition = :busy,
 } where stage.workers >= 1 and 1 <= stage.min_workers <= stage.max_workers
 
 pub fn Tracker.new(take stage: Stage, settings: Settings) -> Tracker {
@@ -50,7 +49,6 @@ pub fn Tracker.observe(edit self, reports: [Report]) {
   // This means that the stage grew without a resize, so the lesson would go to the wrong count.
   if reports.size > @stage.workers { fail Problem.too_many_reports(@stage.name, @stage.workers) }
 
-  @activity = activity_of(reports) else @activity
   @learn(Work.of(reports))
 }
 
@@ -67,7 +65,8 @@ fn Tracker.learn(edit self, work: Work) {
   }
 }
 
-fn activity_of(reports: [Report]) -> Condition? {
+// Where most of the time in these reports went, if they have any.
+pub fn activity_of(reports: [Report]) -> Condition? {
   busy = reports.sum(report => i128(report.busy.micros()))
   starved = reports.sum(report => i128(report.starved.micros()))
   blocked = reports.sum(report => i128(report.blocked.micros()))
@@ -104,10 +103,10 @@ pub fn Tracker.is_measured(self) -> Bool { @meter.cost() is not none }
 
 pub fn Tracker.ratio(self) -> F64? { @meter.ratio() else @stage.assumed_ratio }
 
-pub fn Tracker.condition(self, load: Load) -> Condition {
+pub fn Tracker.condition(self, load: Load, activity: Condition) -> Condition {
   curve = @curve else return :unmeasured
   if not @is_measured() { return :unmeasured }
-  if curve.covers(@stage.workers, load.rate) { @activity } else { :bottleneck }
+  if curve.covers(@stage.workers, load.rate) { activity } else { :bottleneck }
 }
 
 // Whether a count is within the stage's bounds, and is its current one if it lacks measurements.

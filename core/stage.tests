@@ -11,6 +11,11 @@ fn measured(stage: Stage = parse, given: Report = report()) -> Tracker {
   tracker
 }
 
+fn condition_after(given: Report, load: Load) -> Condition {
+  measured(given: given)
+    .condition(load, activity_of([given]) else panic("the report has some time"))
+}
+
 fn Tracker.range(self, rate: F64, is_complete: Bool = true) -> (Int, Int) {
   room = @room(Load { rate, is_complete })
   (room.floor, room.ceiling)
@@ -35,17 +40,18 @@ test "a stage is held until it's measured, and again after each resize" {
   tracker.resize(4)
   expect tracker.range(650.0) == (2, 7)
   tracker.resize(5)
-  expect tracker.range(650.0) == (5, 5) and tracker.condition(Load { rate: 650.0 }) == :unmeasured
+  expect tracker.range(650.0) == (5, 5)
+    and tracker.condition(Load { rate: 650.0 }, :busy) == :unmeasured
   tracker.resize(each(1, 11))
   expect tracker.range(650.0) fails :held_out_of_bounds("parse")
 }
 
 test "a stage is a bottleneck by its true rate, and not by how much it waits" {
   (light, heavy) = (Load { rate: 400.0 }, Load { rate: 401.0 })
-  expect measured().condition(light) == :busy
-  expect measured(given: report(starved: 50s, blocked: 20s)).condition(light) == :starved
-  expect measured(given: report(starved: 20s, blocked: 50s)).condition(light) == :blocked
-  expect measured(given: report(starved: each(0s, 50s))).condition(heavy) == :bottleneck
+  expect condition_after(report(), light) == :busy
+  expect condition_after(report(starved: 50s, blocked: 20s), light) == :starved
+  expect condition_after(report(starved: 20s, blocked: 50s), light) == :blocked
+  expect condition_after(report(starved: each(0s, 50s)), heavy) == :bottleneck
 }
 
 test "a measured ratio replaces the assumed one" {

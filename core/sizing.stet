@@ -1,0 +1,89 @@
+// Works out every stage's count, and the outlook. Nothing that it's given says how long a worker
+// waited.
+
+import ./advice { Cause, Outlook, Shortfall }
+import ./allocation { Allocation, Limit, Request, Room }
+import ./problem { Problem }
+import ./stage { Tracker }
+import ./topology { Load, Topology }
+
+// Both lists have an item for each stage.
+pub data Sizing { loads: List<Load>, counts: List<Int>, outlook: Outlook }
+
+pub fn size_stages(
+  topology: Topology,
+  trackers: [Tracker],
+  rates: [(Str, F64)],
+  budget: Int,
+) -> Sizing {
+  desired = desired_rates(topology, trackers, rates)
+  ratios = trackers.map(tracker => tracker.ratio())
+  loads = topology.carry(desired, ratios)
+  rooms = rooms_of(trackers, loads)
+
+  needed = rooms.sum(room => i128(room.floor))
+  if needed > budget { fail Problem.budget_too_small(needed) }
+
+  plan = allocation.allocate(Request { topology, desired, ratios, rooms, budget })
+  Sizing { loads, counts: plan.counts, outlook: outlook(trackers, desired, loads, plan) }
+}
+
+// Each source's rate, and 0 for the other stages.
+fn desired_rates(topology: Topology, trackers: [Tracker], rates: [(Str, F64)]) -> List<F64> {
+  var given = List<F64?>.filled(trackers.size, none)
+  for (name, rate) in rates {
+    source = topology.number_of(name)
+    if not topology.is_source[source] { fail Problem.not_a_source(name) }
+    if given[source] is not none { fail Problem.duplicate_rate(name) }
+    if not (rate.is_finite() and rate >= 0.0) { fail Problem.bad_rate(name) }
+    given[source] = rate
+  }
+
+  for at, rate in given {
+    if topology.is_source[at] and rate is none {
+      fail Problem.missing_rate(trackers[at].stage.name)
+    }
+  }
+
+  given.map(rate => rate else 0.0)
+}
+
+fn rooms_of(trackers: [Tracker], loads: [Load]) -> List<Room> {
+  claim if succeeds {
+    result.size == trackers.size and every at, room in result {
+      trackers[at].allows(room.floor) and trackers[at].allows(room.ceiling)
+    }
+  }
+
+  var rooms = List<Room>()
+  for at, tracker in trackers {
+    if not loads[at].rate.is_finite() { fail Problem.load_too_large(tracker.stage.name) }
+    rooms.push(tracker.room(loads[at]))
+  }
+
+  rooms
+}
+
+fn outlook(trackers: [Tracker], desired: [F64], loads: [Load], plan: Allocation) -> Outlook {
+  var shortfalls = List<Shortfall>(), unknown = List<Text>()
+  for at, tracker in trackers {
+    if tracker.curve is none and not loads[at].is_nothing() { unknown.push(tracker.stage.name) }
+    limit = plan.limits[at] else continue
+    shortfalls.push(Shortfall {
+      source: tracker.stage.name,
+      desired: desired[at],
+      achievable: desired[at] * limit.fraction,
+      stage: trackers[limit.stage].stage.name,
+      cause: cause_of(trackers[limit.stage], plan.counts[limit.stage], limit),
+    })
+  }
+
+  if not shortfalls.is_empty() { return :short(shortfalls) }
+  if unknown.is_empty() { :met } else { :unknown(unknown) }
+}
+
+fn cause_of(tracker: Tracker, workers: Int, limit: Limit) -> Cause {
+  if workers == tracker.stage.max_workers { return :max_workers }
+  if not tracker.is_measured() { return :unmeasured }
+  if limit.is_at_ceiling { :diminishing_returns } else { :budget }
+}
