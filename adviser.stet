@@ -6,6 +6,9 @@
 
 pub module
 
+// A panic would end the program that imports this.
+must only panic explicitly
+
 import ./core/advice
 import ./core/meter
 import ./core/problem
@@ -34,6 +37,8 @@ pub type Adviser {
   activities: List<Condition>,
   options: Settings,
 }
+  claim @trackers.size == @topology.size() and @activities.size == @topology.size()
+  claim @options.is_valid()
 
 // Whether two advisers are the same, apart from which stages they'd call starved, blocked or busy.
 pub spec fn Adviser.is_same_but_for_waiting(self, other: Adviser) -> Bool {
@@ -45,6 +50,8 @@ pub spec fn Adviser.is_same_but_for_waiting(self, other: Adviser) -> Bool {
 // The links can branch and join, but not form a cycle. A stage that no link leads to is a source.
 pub fn Adviser.new(stages: [Stage], links: [Link], options: Settings = Settings {}) -> Adviser
     fails Problem {
+  claim never panics
+
   settings.check(options)
   Adviser {
     topology: Topology(stages.map(described => described.name), links),
@@ -57,6 +64,8 @@ pub fn Adviser.new(stages: [Stage], links: [Link], options: Settings = Settings 
 // Replaces the description, such as when a bound or a share changes. A stage that keeps its name
 // keeps its measurements, and is resized if its count is different.
 pub fn Adviser.revise(edit self, stages: [Stage], links: [Link]) fails Problem {
+  claim never panics
+
   var revised = Adviser(stages, links, @options)
   inherit(edit revised.trackers, @topology, @trackers)
   revised.activities = stages.map(described => {
@@ -67,6 +76,8 @@ pub fn Adviser.revise(edit self, stages: [Stage], links: [Link]) fails Problem {
 }
 
 fn inherit(edit trackers: List<Tracker>, earlier_topology: Topology, earlier: [Tracker]) {
+  proved require earlier.size == earlier_topology.size()
+
   for edit tracker in trackers {
     if earlier_topology.find(tracker.stage.name) is some(at) { tracker.inherit(earlier[at]) }
   }
@@ -75,6 +86,8 @@ fn inherit(edit trackers: List<Tracker>, earlier_topology: Topology, earlier: [T
 // Takes one window's reports from a stage, with one for each worker that answered. The whole window
 // has to have run at the stage's current count.
 pub fn Adviser.observe(edit self, name: Str, reports: [Report]) fails Problem {
+  claim never panics except [meter.sum_of]
+
   at = @topology.number_of(name)
   @trackers[at].observe(reports)
   if activity_of(reports) is some(activity) { @activities[at] = activity }
@@ -82,15 +95,21 @@ pub fn Adviser.observe(edit self, name: Str, reports: [Report]) fails Problem {
 
 // Records that a stage now runs this many workers.
 pub fn Adviser.resize(edit self, name: Str, workers: Int) fails Problem {
+  claim never panics
+
   @trackers[@topology.number_of(name)].resize(workers)
 }
 
 // Records that every stage now runs its advised count.
 pub fn Adviser.apply(edit self, plan: Advice) fails Problem {
+  claim never panics
+
   @trackers = resized(@topology, @trackers, plan.stages)
 }
 
 fn resized(numbering: Topology, trackers: [Tracker], rows: [StageAdvice]) -> List<Tracker> {
+  proved require trackers.size == numbering.size()
+
   var changed = copy trackers
   for row in rows { changed[numbering.number_of(row.name)].resize(row.workers) }
   changed
@@ -98,6 +117,8 @@ fn resized(numbering: Topology, trackers: [Tracker], rows: [StageAdvice]) -> Lis
 
 // Drops all that's been measured of a stage, such as after its code or its hardware has changed.
 pub fn Adviser.forget(edit self, name: Str) fails Problem {
+  claim never panics
+
   at = @topology.number_of(name)
   @trackers[at] = Tracker(@trackers[at].stage, @options)
   @activities[at] = :busy
@@ -106,6 +127,7 @@ pub fn Adviser.forget(edit self, name: Str) fails Problem {
 // Advises a worker count for every stage. `rates` has the items per second that each source should
 // take in, and `budget` is the most workers that the stages may have between them.
 pub fn Adviser.advise(self, rates: [(Str, F64)], budget: Int) -> Advice fails Problem {
+  claim never panics
   claim if succeeds {
     result.stages.size == @trackers.size and every at, row in result.stages {
       row.name == @trackers[at].stage.name and @trackers[at].allows(row.workers)
@@ -125,6 +147,8 @@ pub fn Adviser.advise(self, rates: [(Str, F64)], budget: Int) -> Advice fails Pr
 }
 
 fn describe(tracker: Tracker, activity: Condition, load: Load, workers: Int) -> StageAdvice {
+  proved require workers > 0
+
   StageAdvice {
     name: tracker.stage.name,
     workers,

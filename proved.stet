@@ -1,10 +1,19 @@
 // Laws about several calls. This file is only here for its proofs, and users can't import it.
-//
+
+import ./adviser { Advice, Adviser, Link, Report, Stage, StageAdvice }
+
+// Advice and problems can be read and printed without a panic.
+pub fn reading_is_safe(asked: Adviser, rates: [(Str, F64)], budget: Int, name: Str) -> Text {
+  claim never panics
+
+  plan = asked.advise(rates, budget) catch problem { return "{problem}" }
+  _ = plan.stage(name)
+  "{plan} {plan.total_workers()}"
+}
+
 // Time spent waiting never counts as cost. Take two advisers that start the same, and are told the
 // same apart from how long the workers were starved or blocked. The first two laws say that they
 // accept the same calls and stay the same but for waiting, and the third that they advise the same.
-
-import ./adviser { Advice, Adviser, Link, Report, Stage, StageAdvice }
 
 pub fn waiting_is_not_learned(
   take one: Adviser,

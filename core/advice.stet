@@ -38,7 +38,12 @@ pub fn Advice.stage(self, name: Str) -> read StageAdvice? {
   @stages.first_where(stage => stage.name == name)
 }
 
-pub fn Advice.total_workers(self) -> Int { @stages.sum(stage => stage.workers) }
+pub fn Advice.total_workers(self) -> Int {
+  claim result == @stages.sum(stage => stage.workers)
+
+  Int.of(@stages.sum(stage => i128(stage.workers)))
+    else panic("advice fits in its budget, unless it's been edited")
+}
 
 // A table with a row for each stage, and then the outlook.
 pub Advice is Shown {

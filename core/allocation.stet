@@ -29,6 +29,10 @@ pub data Request {
   budget: Int,
 }
 
+pub spec fn Request.is_valid(self) -> Bool {
+  @rooms.size == @topology.size() and @desired.size == @rooms.size and @ratios.size == @rooms.size
+}
+
 // Whether every stage has a count within its room, and they add up to no more than the budget.
 pub spec fn fits(counts: [Int], rooms: [Room], budget: Int) -> Bool {
   counts.size == rooms.size
@@ -41,9 +45,18 @@ spec fn is_at_least(more: [Int], fewer: [Int]) -> Bool {
   more.size == fewer.size and every stage, count in fewer { count <= more[stage] }
 }
 
+// Whether there's a place for each stage's limit, and each limit names a stage.
+pub spec fn names_stages(limits: [Limit?], size: Int) -> Bool {
+  limits.size == size and every limit in limits {
+    if limit is some(reached) { reached.stage < size }
+  }
+}
+
 pub fn allocate(request: Request) -> Allocation {
+  proved require request.is_valid()
   proved require request.rooms.sum(room => room.floor) <= request.budget
   claim fits(result.counts, request.rooms, request.budget)
+  claim names_stages(result.limits, request.rooms.size)
 
   rooms = request.rooms
   var plan = Allocation {
@@ -52,7 +65,7 @@ pub fn allocate(request: Request) -> Allocation {
   }
 
   raise_sources(request, none, edit plan)
-  if plan.counts.sum() == request.budget { return plan }
+  if plan.counts.sum(count => i128(count)) == request.budget { return plan }
 
   // When stages tie, the workers that are left may be too few for all of them, but enough for one
   // source. So each source gets a try alone. One that gains may free another's limiting stage, so
@@ -76,13 +89,17 @@ pub fn allocate(request: Request) -> Allocation {
 // A source rises while it has no limit. But if `alone` names one, the others keep the rates that
 // they have, since lowering one would leave its workers idle.
 fn is_rising(source: Size, limits: [Limit?], alone: Size?) -> Bool {
+  proved require source < limits.size
+
   limits[source] is none and (alone is none or alone == source)
 }
 
 // Raises the rising sources, until each has its desired rate or a limit.
 fn raise_sources(request: Request, alone: Size?, edit plan: Allocation) {
+  proved require request.is_valid() and names_stages(plan.limits, request.rooms.size)
   proved require fits(plan.counts, request.rooms, request.budget)
   claim fits(plan.counts, request.rooms, request.budget)
+  claim names_stages(plan.limits, request.rooms.size)
 
   Request { topology, desired, ratios, rooms, budget } = request
 
@@ -106,6 +123,9 @@ fn raise_sources(request: Request, alone: Size?, edit plan: Allocation) {
 }
 
 fn demands_of(request: Request, limits: [Limit?], alone: Size?) -> List<Demand> {
+  proved require request.is_valid() and limits.size == request.rooms.size
+  claim result.size == request.rooms.size
+
   Request { topology, desired, ratios, .. } = request
   var stopped = List.filled(desired.size, 0.0), rising = copy desired
   for source, limit in limits {
@@ -139,7 +159,7 @@ fn staff(
   fraction: F64,
   budget: Int,
 ) -> List<Int>? {
-  proved require fits(counts, rooms, budget)
+  proved require fits(counts, rooms, budget) and demands.size == rooms.size
   claim if result is some(staffed) {
     fits(staffed, rooms, budget) and is_at_least(staffed, counts)
   }
@@ -164,7 +184,7 @@ fn staff_for_highest_fraction(
   demands: [Demand],
   budget: Int,
 ) -> List<Int> {
-  proved require fits(counts, rooms, budget)
+  proved require fits(counts, rooms, budget) and demands.size == rooms.size
   claim fits(result, rooms, budget) and is_at_least(result, counts)
 
   var most = copy counts, possible = F64.bits(0.0), impossible = F64.bits(1.0)
@@ -191,7 +211,8 @@ fn trimmed(
   demands: [Demand],
   limit: Limit,
 ) -> List<Int> {
-  proved require counts.size == rooms.size and is_at_least(most, counts)
+  proved require counts.size == rooms.size and demands.size == rooms.size
+  proved require is_at_least(most, counts) and every count in counts { count > 0 }
   claim is_at_least(result, counts) and is_at_least(most, result)
   claim result.sum() <= most.sum()
 
@@ -205,6 +226,10 @@ fn trimmed(
 // Of the stages that can't carry all the rising demand, the one that carries the smallest fraction.
 // In a tie it's one at its ceiling, since a larger budget wouldn't help then.
 fn tightest(rooms: [Room], counts: [Int], demands: [Demand]) -> Limit? {
+  proved require counts.size == rooms.size and demands.size == rooms.size
+  proved require every count in counts { count > 0 }
+  claim if result is some(limit) { limit.stage < rooms.size }
+
   var limits = List<Limit>()
   for stage, demand in demands {
     curve = rooms[stage].curve else continue

@@ -16,29 +16,32 @@ const trend_span = 1.25
 // workload, and the measurement is dropped.
 const max_drift = 2.0
 
+pub type Workers = Int where it > 0
+
 // `drift` is how far the cost has moved since, while the count wasn't changing. `age` counts the
 // measurements that came after this one.
-data Point { workers: Int, measured_cost: F64, drift: F64 = 1.0, age: Int = 0 }
+data Point { workers: Workers, measured_cost: F64, drift: F64 = 1.0, age: Int = 0 }
 
 fn Point.cost(self) -> F64 { @measured_cost * @drift }
 
 // The points are in order of their counts.
 pub type Curve { points: List<Point> } where points.size > 0
 
-pub fn Curve.new(workers: Int, cost: F64) -> Curve {
+pub fn Curve.new(workers: Workers, cost: F64) -> Curve {
   Curve { points: [Point { workers, measured_cost: cost }] }
 }
 
 // Adds a measurement, and forgets those that are more than `memory` measurements old.
-pub fn Curve.record(edit self, workers: Int, cost: F64, memory: Int) {
+pub fn Curve.record(edit self, workers: Workers, cost: F64, memory: Int) {
   // If the count is the same as last time, then it's the items that changed, and they would have
   // changed the cost at every count.
   previous = @points.first_where(point => point.age == 0 and point.workers == workers)
   drift = if previous is some(same) { cost / same.cost() } else { 1.0 }
 
   var points = @points
+    .filter(point => point.workers != workers and point.age < memory)
     .map(point => Point { ..point, drift: point.drift * drift, age: point.age + 1 })
-    .filter(point => point.workers != workers and point.is_current(memory))
+    .filter(point => 1.0 / max_drift <= point.drift <= max_drift)
 
   points.insert(points.count(point => point.workers < workers), Point {
     workers,
@@ -46,10 +49,6 @@ pub fn Curve.record(edit self, workers: Int, cost: F64, memory: Int) {
   })
 
   @points = points
-}
-
-fn Point.is_current(self, memory: Int) -> Bool {
-  @age <= memory and 1.0 / max_drift <= @drift <= max_drift
 }
 
 fn Curve.highest(self) -> Point { @points[@points.size - 1] }
@@ -63,7 +62,7 @@ fn Curve.trend(self) -> F64 {
   max((top.cost() - lower.cost()) / F64(top.workers - lower.workers), 0.0)
 }
 
-fn Curve.cost_at(self, workers: Int) -> F64 {
+fn Curve.cost_at(self, workers: Workers) -> F64 {
   next = @points.partition_point(point => point.workers <= workers)
   if next == 0 { return @points[0].cost() }
   below = @points[next - 1]
@@ -73,9 +72,9 @@ fn Curve.cost_at(self, workers: Int) -> F64 {
 }
 
 // The items per second that this many workers would take in, if they never had to wait.
-pub fn Curve.capacity(self, workers: Int) -> F64 { F64(workers) / @cost_at(workers) }
+pub fn Curve.capacity(self, workers: Workers) -> F64 { F64(workers) / @cost_at(workers) }
 
-pub fn Curve.covers(self, workers: Int, load: F64) -> Bool {
+pub fn Curve.covers(self, workers: Workers, load: F64) -> Bool {
   @capacity(workers) >= load * (1.0 - rounding_slack)
 }
 
@@ -118,7 +117,7 @@ pub fn Curve.most_useful(self, load: F64, low: Int, high: Int, min_gain: F64) ->
   if @pays(best, top, min_gain) { top } else { best }
 }
 
-fn Curve.pays(self, from: Int, to: Int, min_gain: F64) -> Bool {
+fn Curve.pays(self, from: Workers, to: Workers, min_gain: F64) -> Bool {
   @capacity(to) - @capacity(from) >= min_gain * F64(to - from) / @cost_at(to)
 }
 

@@ -31,10 +31,14 @@ pub fn Work.of(reports: [Report]) -> Work {
 
 fn Work.plus(self, other: Work) -> Work {
   Work {
-    items_in: @items_in + other.items_in,
-    items_out: @items_out + other.items_out,
-    busy_micros: @busy_micros + other.busy_micros,
+    items_in: sum_of(@items_in, other.items_in),
+    items_out: sum_of(@items_out, other.items_out),
+    busy_micros: sum_of(@busy_micros, other.busy_micros),
   }
+}
+
+pub fn sum_of(total: i128, more: i128) -> i128 {
+  total.checked_add(more) else panic("a stage gets fewer than 2^64 reports")
 }
 
 // How much work it takes to trust a measurement.
@@ -44,16 +48,15 @@ fn Threshold.is_enough_for_cost(self, work: Work) -> Bool {
   work.items_in >= @items and work.busy_micros >= @busy.micros()
 }
 
-// The latest stretch of work that was enough by itself, and what has come since. The second part
-// counts too, so that a stage that's busy but finishes nothing is seen to slow down.
-type Recent { settled: Work = Work {}, pending: Work = Work {} }
+// `total` is the latest stretch of work that was enough by itself, and `pending`, which has come
+// since. That counts too, so that a stage that's busy but finishes nothing is seen to slow down.
+type Recent { total: Work = Work {}, pending: Work = Work {} }
 
 fn Recent.add(edit self, work: Work, is_enough: fn(Work) -> Bool) {
+  @total = @total.plus(work)
   @pending = @pending.plus(work)
-  if is_enough(@pending) { @settled = replace(edit @pending, Work {}) }
+  if is_enough(@pending) { @total = replace(edit @pending, Work {}) }
 }
-
-fn Recent.total(self) -> Work { @settled.plus(@pending) }
 
 // The cost depends on the worker count and the ratio doesn't, so each has its own stretch of work.
 pub type Meter { threshold: Threshold, for_cost: Recent = Recent {}, for_ratio: Recent = Recent {} }
@@ -74,14 +77,14 @@ pub fn Meter.restart_cost(edit self) { @for_cost = Recent {} }
 
 // The seconds that a worker is busy for each item in, or none without enough measurements.
 pub fn Meter.cost(self) -> F64? {
-  work = @for_cost.total()
+  work = @for_cost.total
   if not @threshold.is_enough_for_cost(work) { return none }
   F64(work.busy_micros) / F64(work.items_in) / 1e6
 }
 
 // The items out for each item in, or none without enough measurements.
 pub fn Meter.ratio(self) -> F64? {
-  work = @for_ratio.total()
+  work = @for_ratio.total
   if work.items_in < @threshold.items { return none }
   F64(work.items_out) / F64(work.items_in)
 }

@@ -16,7 +16,13 @@ pub data Settings {
   memory: Int = 100,
 }
 
+pub spec fn Settings.is_valid(self) -> Bool {
+  @min_items > 0 and @min_busy > 0s and 0.0 < @min_gain < 1.0 and @memory >= 0
+}
+
 pub fn check(settings: Settings) {
+  claim succeeds == settings.is_valid()
+
   Settings { min_items, min_busy, min_gain, memory } = settings
   if min_items <= 0 { fail Problem.bad_setting("min_items must be positive") }
   if min_busy <= 0s { fail Problem.bad_setting("min_busy must be positive") }

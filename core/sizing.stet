@@ -16,6 +16,17 @@ pub fn size_stages(
   rates: [(Str, F64)],
   budget: Int,
 ) -> Sizing {
+  proved require trackers.size == topology.size()
+  claim if succeeds {
+    result.loads.size == trackers.size and result.counts.size == trackers.size
+  }
+
+  claim if succeeds {
+    every at, count in result.counts { trackers[at].allows(count) }
+  }
+
+  claim if succeeds { result.counts.sum() <= budget }
+
   desired = desired_rates(topology, trackers, rates)
   ratios = trackers.map(tracker => tracker.ratio())
   loads = topology.carry(desired, ratios)
@@ -30,6 +41,9 @@ pub fn size_stages(
 
 // Each source's rate, and 0 for the other stages.
 fn desired_rates(topology: Topology, trackers: [Tracker], rates: [(Str, F64)]) -> List<F64> {
+  proved require trackers.size == topology.size()
+  claim if succeeds { result.size == trackers.size }
+
   var given = List<F64?>.filled(trackers.size, none)
   for (name, rate) in rates {
     source = topology.number_of(name)
@@ -49,6 +63,7 @@ fn desired_rates(topology: Topology, trackers: [Tracker], rates: [(Str, F64)]) -
 }
 
 fn rooms_of(trackers: [Tracker], loads: [Load]) -> List<Room> {
+  proved require loads.size == trackers.size
   claim if succeeds {
     result.size == trackers.size and every at, room in result {
       trackers[at].allows(room.floor) and trackers[at].allows(room.ceiling)
@@ -65,6 +80,10 @@ fn rooms_of(trackers: [Tracker], loads: [Load]) -> List<Room> {
 }
 
 fn outlook(trackers: [Tracker], desired: [F64], loads: [Load], plan: Allocation) -> Outlook {
+  proved require desired.size == trackers.size and loads.size == trackers.size
+  proved require plan.counts.size == trackers.size
+    and allocation.names_stages(plan.limits, trackers.size)
+
   var shortfalls = List<Shortfall>(), unknown = List<Text>()
   for at, tracker in trackers {
     if tracker.curve is none and not loads[at].is_nothing() { unknown.push(tracker.stage.name) }

@@ -36,6 +36,7 @@ pub type Tracker {
 } where stage.workers >= 1 and 1 <= stage.min_workers <= stage.max_workers
 
 pub fn Tracker.new(take stage: Stage, settings: Settings) -> Tracker {
+  proved require settings.is_valid()
   claim if succeeds { not result.is_measured() }
 
   stage.check()

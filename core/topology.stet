@@ -1,7 +1,7 @@
 // Which stages feed which, and how a rate at the sources spreads through them. Stages are numbered
 // in the order that the user gave them, and every list here has an item for each.
 
-import graph
+import ./order { Outlet, stays_inside }
 import ./problem { Problem }
 
 // `share` is the part of `from`'s output that `to` receives. A stage that sends every item down
@@ -9,14 +9,18 @@ import ./problem { Problem }
 // add up to 1.
 pub data Link { from: Text, to: Text, share: F64 = 1.0 }
 
-data Outlet { to: Size, share: F64 }
-
 pub type Topology {
   numbers: Map<Text, Size>,
   outlets: List<List<Outlet>>,
   upstream_first: List<Size>,
   pub readonly is_source: List<Bool>,
 }
+  claim @outlets.size == @size()
+  claim every _, number in @numbers { number < @size() }
+  claim every stage in @upstream_first { stage < @size() }
+  claim stays_inside(@outlets)
+
+pub fn Topology.size(self) -> Size { @is_source.size }
 
 // The items per second that reach a stage. If it isn't complete, more may come through a stage
 // whose output ratio isn't known.
@@ -25,6 +29,8 @@ pub data Load { rate: F64, is_complete: Bool = true }
 pub fn Load.is_nothing(self) -> Bool { @is_complete and @rate == 0.0 }
 
 pub fn Topology.new(names: [Text], links: [Link]) -> Topology {
+  claim if succeeds { result.size() == names.size }
+
   var numbers = Map<Text, Size>()
   for number, name in names {
     if numbers.has(name) { fail Problem.duplicate_stage(name) }
@@ -43,17 +49,8 @@ pub fn Topology.new(names: [Text], links: [Link]) -> Topology {
     is_source[to] = false
   }
 
-  upstream_first = flow_order(names, outlets)
+  upstream_first = order.downstream_first(names, outlets).reversed()
   Topology { numbers, outlets, upstream_first, is_source }
-}
-
-fn flow_order(names: [Text], outlets: [List<Outlet>]) -> List<Size> {
-  feeds = graph.Graph.of(outlets, (edges, own) => edges.add_all(own.map(outlet => outlet.to)))
-  downstream_first = feeds.reverse_toposort() catch cycle {
-    fail Problem.cycle(cycle.nodes.map(number => names[number]))
-  }
-
-  downstream_first.reversed().map(number => Size(number))
 }
 
 pub fn Topology.find(self, name: Str) -> Size? { @numbers.get(name) }
@@ -65,6 +62,9 @@ pub fn Topology.number_of(self, name: Str) -> Size {
 // Returns each stage's load, given the rates that enter from outside and each stage's items out per
 // item in.
 pub fn Topology.carry(self, inflows: [F64], ratios: [F64?]) -> List<Load> {
+  proved require inflows.size == @size() and ratios.size == @size()
+  claim result.size == @size()
+
   var loads = inflows.map(rate => Load { rate })
   for stage in @upstream_first {
     output = output_of(loads[stage], ratios[stage])
@@ -86,6 +86,9 @@ fn output_of(load: Load, ratio: F64?) -> Load {
 
 // Flags `target`, and each stage whose items add to its known load.
 pub fn Topology.feeders(self, target: Size, ratios: [F64?]) -> List<Bool> {
+  proved require target < @size() and ratios.size == @size()
+  claim result.size == @size()
+
   var feeds = List.filled(ratios.size, false)
   feeds[target] = true
   for stage in reverse @upstream_first {
