@@ -9,6 +9,7 @@ pub module
 // A panic would end the program that imports this.
 must only panic explicitly
 
+import ./core/account { Account }
 import ./core/advice
 import ./core/meter
 import ./core/problem
@@ -38,7 +39,28 @@ pub type Adviser {
   options: Settings,
 }
   claim @trackers.size == @topology.size() and @activities.size == @topology.size()
+  claim @topology.numbers_just(@trackers.map(tracker => tracker.stage.name))
   claim @options.is_valid()
+
+  // Every stage goes by the settings that the adviser was made with.
+  claim every tracker in @trackers { identical(tracker.settings, @options) }
+  claim every pub method { identical(@options, old @options) }
+
+  // A refused call changes nothing.
+  claim every pub method {
+    if fails { identical(self, old self) }
+  }
+
+// Each method claims what it does to these, so they follow from the user's calls alone.
+spec fn Adviser.accounts(self) -> [Account] { @trackers.map(tracker => account_of(tracker)) }
+
+spec fn account_of(tracker: Tracker) -> Account {
+  Account {
+    stage: tracker.stage,
+    items: tracker.meter.items_counted(),
+    busy_micros: tracker.meter.busy_counted(),
+  }
+}
 
 // Whether two advisers are the same, apart from which stages they'd call starved, blocked or busy.
 pub spec fn Adviser.is_same_but_for_waiting(self, other: Adviser) -> Bool {
@@ -51,6 +73,13 @@ pub spec fn Adviser.is_same_but_for_waiting(self, other: Adviser) -> Bool {
 pub fn Adviser.new(stages: [Stage], links: [Link], options: Settings = Settings {}) -> Adviser
     fails Problem {
   claim never panics
+  claim if succeeds {
+    identical(result.options, options)
+      and result.accounts().size == stages.size
+      and every at, described in stages {
+        identical(result.accounts()[at], Account.fresh(described))
+      }
+  }
 
   settings.check(options)
   Adviser {
@@ -65,6 +94,17 @@ pub fn Adviser.new(stages: [Stage], links: [Link], options: Settings = Settings 
 // keeps its measurements, and is resized if its count is different.
 pub fn Adviser.revise(edit self, stages: [Stage], links: [Link]) fails Problem {
   claim never panics
+  claim if succeeds {
+    @accounts().size == stages.size and every at, described in stages {
+      identical(
+        @accounts()[at],
+        match (old self).accounts().first_where(one => one.stage.name == described.name) {
+          some(earlier) => earlier.revised(described)
+          none => Account.fresh(described)
+        },
+      )
+    }
+  }
 
   var revised = Adviser(stages, links, @options)
   inherit(edit revised.trackers, @topology, @trackers)
@@ -77,6 +117,13 @@ pub fn Adviser.revise(edit self, stages: [Stage], links: [Link]) fails Problem {
 
 fn inherit(edit trackers: List<Tracker>, earlier_topology: Topology, earlier: [Tracker]) {
   proved require earlier.size == earlier_topology.size()
+  claim trackers.size == old trackers.size and every at, tracker in old trackers {
+    match earlier_topology.find(tracker.stage.name) {
+      some(found) => identical(trackers[at].settings, earlier[found].settings)
+        and identical(account_of(trackers[at]), account_of(earlier[found]).revised(tracker.stage))
+      none => identical(trackers[at], tracker)
+    }
+  }
 
   for edit tracker in trackers {
     if earlier_topology.find(tracker.stage.name) is some(at) { tracker.inherit(earlier[at]) }
@@ -86,7 +133,20 @@ fn inherit(edit trackers: List<Tracker>, earlier_topology: Topology, earlier: [T
 // Takes one window's reports from a stage, with one for each worker that answered. The whole window
 // has to have run at the stage's current count.
 pub fn Adviser.observe(edit self, name: Str, reports: [Report]) fails Problem {
+  spec before = (old self).accounts()
+
   claim never panics except [meter.sum_of]
+  claim succeeds
+    == (reports.all(report => report.is_valid())
+      and before.any(one => one.stage.name == name and reports.size <= one.stage.workers))
+  claim if succeeds {
+    @accounts().size == before.size and every at, one in before {
+      identical(
+        @accounts()[at],
+        if one.stage.name == name { one.observed(reports, @options) } else { one },
+      )
+    }
+  }
 
   at = @topology.number_of(name)
   @trackers[at].observe(reports)
@@ -95,29 +155,71 @@ pub fn Adviser.observe(edit self, name: Str, reports: [Report]) fails Problem {
 
 // Records that a stage now runs this many workers.
 pub fn Adviser.resize(edit self, name: Str, workers: Int) fails Problem {
+  spec before = (old self).accounts()
+
   claim never panics
+  claim succeeds == (workers >= 1 and before.any(one => one.stage.name == name))
+  claim if succeeds {
+    @accounts().size == before.size
+      and every at, one in before { identical(@accounts()[at], one.resized(name, workers)) }
+  }
 
   @trackers[@topology.number_of(name)].resize(workers)
 }
 
 // Records that every stage now runs its advised count.
 pub fn Adviser.apply(edit self, plan: Advice) fails Problem {
+  spec before = (old self).accounts()
+
   claim never panics
+  claim succeeds
+    == plan.stages.all(row => row.workers >= 1 and before.any(one => one.stage.name == row.name))
+  claim if succeeds {
+    @accounts().size == before.size
+      and every at, one in before { identical(@accounts()[at], one.applied(plan.stages)) }
+  }
 
   @trackers = resized(@topology, @trackers, plan.stages)
 }
 
 fn resized(numbering: Topology, trackers: [Tracker], rows: [StageAdvice]) -> List<Tracker> {
   proved require trackers.size == numbering.size()
+  proved require numbering.numbers_just(trackers.map(tracker => tracker.stage.name))
+  claim succeeds == rows.all(row => row.workers >= 1 and numbering.find(row.name) is not none)
+  claim if succeeds { are_resized(result, trackers, rows) }
 
   var changed = copy trackers
-  for row in rows { changed[numbering.number_of(row.name)].resize(row.workers) }
+  for done, row in rows {
+    invariant are_resized(changed, trackers, rows[..done])
+
+    changed[numbering.number_of(row.name)].resize(row.workers)
+  }
+
   changed
+}
+
+spec fn are_resized(changed: [Tracker], trackers: [Tracker], rows: [StageAdvice]) -> Bool {
+  changed.size == trackers.size and every at, tracker in trackers {
+    changed[at].stage.name == tracker.stage.name
+      and identical(changed[at].settings, tracker.settings)
+      and identical(account_of(changed[at]), account_of(tracker).applied(rows))
+  }
 }
 
 // Drops all that's been measured of a stage, such as after its code or its hardware has changed.
 pub fn Adviser.forget(edit self, name: Str) fails Problem {
+  spec before = (old self).accounts()
+
   claim never panics
+  claim succeeds == before.any(one => one.stage.name == name)
+  claim if succeeds {
+    @accounts().size == before.size and every at, one in before {
+      identical(
+        @accounts()[at],
+        if one.stage.name == name { Account.fresh(one.stage) } else { one },
+      )
+    }
+  }
 
   at = @topology.number_of(name)
   @trackers[at] = Tracker(@trackers[at].stage, @options)
@@ -129,8 +231,10 @@ pub fn Adviser.forget(edit self, name: Str) fails Problem {
 pub fn Adviser.advise(self, rates: [(Str, F64)], budget: Int) -> Advice fails Problem {
   claim never panics
   claim if succeeds {
-    result.stages.size == @trackers.size and every at, row in result.stages {
-      row.name == @trackers[at].stage.name and @trackers[at].allows(row.workers)
+    result.stages.size == @accounts().size and every at, one in @accounts() {
+      result.stages[at].name == one.stage.name
+        and result.stages[at].current == one.stage.workers
+        and one.allows(result.stages[at].workers, @options)
     }
   }
 

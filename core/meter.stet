@@ -16,8 +16,10 @@ pub fn Report.is_valid(self) -> Bool {
 // The part of some reports that counts as processing. It has no place for time spent waiting, and
 // it's all that a Meter is given.
 pub data Work { items_in: i128 = 0, items_out: i128 = 0, busy_micros: i128 = 0 }
+  where items_in >= 0 and items_out >= 0 and busy_micros >= 0
 
 pub fn Work.of(reports: [Report]) -> Work {
+  proved require every report in reports { report.is_valid() }
   claim result.items_in == reports.sum(report => report.items_in)
   claim result.items_out == reports.sum(report => report.items_out)
   claim result.busy_micros == reports.sum(report => report.busy.micros())
@@ -51,6 +53,7 @@ fn Threshold.is_enough_for_cost(self, work: Work) -> Bool {
 // `total` is the latest stretch of work that was enough by itself, and `pending`, which has come
 // since. That counts too, so that a stage that's busy but finishes nothing is seen to slow down.
 type Recent { total: Work = Work {}, pending: Work = Work {} }
+  claim @pending.items_in <= @total.items_in and @pending.busy_micros <= @total.busy_micros
 
 fn Recent.add(edit self, work: Work, is_enough: fn(Work) -> Bool) {
   @total = @total.plus(work)
@@ -59,7 +62,18 @@ fn Recent.add(edit self, work: Work, is_enough: fn(Work) -> Bool) {
 }
 
 // The cost depends on the worker count and the ratio doesn't, so each has its own stretch of work.
-pub type Meter { threshold: Threshold, for_cost: Recent = Recent {}, for_ratio: Recent = Recent {} }
+pub type Meter {
+  pub readonly threshold: Threshold,
+  for_cost: Recent = Recent {},
+  for_ratio: Recent = Recent {},
+}
+
+// The work at the current count, as far as the threshold.
+pub spec fn Meter.items_counted(self) -> Int { min(@for_cost.total.items_in, @threshold.items) }
+
+pub spec fn Meter.busy_counted(self) -> Int {
+  min(@for_cost.total.busy_micros, @threshold.busy.micros())
+}
 
 pub fn Meter.new(threshold: Threshold) -> Meter { Meter { threshold } }
 

@@ -32,8 +32,12 @@ pub type Tracker {
   pub readonly stage: Stage,
   pub readonly meter: Meter,
   pub readonly curve: Curve? = none,  // It's none until the stage is first measured.
-  settings: Settings,
+  pub readonly settings: Settings,
 } where stage.workers >= 1 and 1 <= stage.min_workers <= stage.max_workers
+  claim @meter.threshold.items == @settings.min_items
+    and @meter.threshold.busy == @settings.min_busy
+  claim if @stage.assumed_ratio is some(ratio) { ratio.is_finite() and ratio >= 0.0 }
+  claim if @is_measured() { @curve is not none }
 
 pub fn Tracker.new(take stage: Stage, settings: Settings) -> Tracker {
   proved require settings.is_valid()

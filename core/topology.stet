@@ -20,6 +20,12 @@ pub type Topology {
   claim every stage in @upstream_first { stage < @size() }
   claim stays_inside(@outlets)
 
+// Whether each name finds its own position, and no other name finds anything.
+pub spec fn Topology.numbers_just(self, names: [Text]) -> Bool {
+  (every at, name in names { @numbers.get(name) == at })
+    and every name, at in @numbers { at < names.size and names[at] == name }
+}
+
 pub fn Topology.size(self) -> Size { @is_source.size }
 
 // The items per second that reach a stage. If it isn't complete, more may come through a stage
@@ -29,7 +35,7 @@ pub data Load { rate: F64, is_complete: Bool = true }
 pub fn Load.is_nothing(self) -> Bool { @is_complete and @rate == 0.0 }
 
 pub fn Topology.new(names: [Text], links: [Link]) -> Topology {
-  claim if succeeds { result.size() == names.size }
+  claim if succeeds { result.size() == names.size and result.numbers_just(names) }
 
   var numbers = Map<Text, Size>()
   for number, name in names {

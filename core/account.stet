@@ -1,0 +1,47 @@
+// A stage as its user knows it, for the claims in adviser.stet. None of this is built.
+
+import ./advice { StageAdvice }
+import ./meter { Report }
+import ./settings { Settings }
+import ./stage { Stage }
+
+// How a stage was last described, and the work that it has reported since its count last changed.
+// The work is only counted as far as `min_items` and `min_busy`.
+pub spec data Account { stage: Stage, items: Int, busy_micros: Int }
+
+pub spec fn Account.fresh(stage: Stage) -> Account { Account { stage, items: 0, busy_micros: 0 } }
+
+pub spec fn Account.observed(self, reports: [Report], options: Settings) -> Account {
+  Account {
+    stage: @stage,
+    items: min(@items + reports.sum(report => report.items_in), options.min_items),
+    busy_micros: min(
+      @busy_micros + reports.sum(report => report.busy.micros()),
+      options.min_busy.micros(),
+    ),
+  }
+}
+
+pub spec fn Account.revised(self, stage: Stage) -> Account {
+  if stage.workers == @stage.workers { Account { ..self, stage } } else { Account.fresh(stage) }
+}
+
+// After the stage with this name is resized, which may be another one.
+pub spec fn Account.resized(self, name: Str, workers: Int) -> Account {
+  if name == @stage.name { @revised(Stage { ..@stage, workers }) } else { self }
+}
+
+pub spec fn Account.applied(self, rows: [StageAdvice]) -> Account {
+  last = rows.last() else return self
+  @applied(rows[..rows.size - 1]).resized(last.name, last.workers)
+}
+
+pub spec fn Account.has_enough(self, options: Settings) -> Bool {
+  @items >= options.min_items and @busy_micros >= options.min_busy.micros()
+}
+
+// Whether a count is within the stage's bounds, and is its current one if it lacks measurements.
+pub spec fn Account.allows(self, count: Int, options: Settings) -> Bool {
+  @stage.min_workers <= count <= @stage.max_workers
+    and (@has_enough(options) or count == @stage.workers)
+}
