@@ -41,6 +41,7 @@ pub type Adviser {
   claim @trackers.size == @topology.size() and @activities.size == @topology.size()
   claim @topology.numbers_just(@trackers.map(tracker => tracker.stage.name))
   claim @options.is_valid()
+  claim every activity in @activities { activity is :starved | :blocked | :busy }
 
   // Every stage goes by the settings that the adviser was made with.
   claim every tracker in @trackers { identical(tracker.settings, @options) }
@@ -148,6 +149,13 @@ pub fn Adviser.observe(edit self, name: Str, reports: [Report]) fails Problem {
     }
   }
 
+  // A window of nothing but waiting teaches nothing, and doesn't age what was learned.
+  claim if reports.all(
+    report => report.items_in == 0 and report.items_out == 0 and report.busy == 0s
+  ) {
+    @is_same_but_for_waiting(old self)
+  }
+
   at = @topology.number_of(name)
   @trackers[at].observe(reports)
   if activity_of(reports) is some(activity) { @activities[at] = activity }
@@ -239,6 +247,18 @@ pub fn Adviser.advise(self, rates: [(Str, F64)], budget: Int) -> Advice fails Pr
   }
 
   claim if succeeds { result.stages.sum(row => row.workers) <= budget }
+
+  // A stage is only called unmeasured if it is.
+  claim if succeeds {
+    every at, one in @accounts() {
+      (result.stages[at].condition == :unmeasured) == not one.has_enough(@options)
+    }
+  }
+
+  // Bounds and budget are never the reason for a refusal, if the pipeline keeps to them as it is.
+  claim if fails :held_out_of_bounds(_) | :budget_too_small(_) {
+    not sizing.is_allowed_as_it_is(@trackers, budget)
+  }
 
   sized = sizing.size_stages(@topology, @trackers, rates, budget)
   Advice {

@@ -10,6 +10,11 @@ import ./topology { Load, Topology }
 // Both lists have an item for each stage.
 pub data Sizing { loads: List<Load>, counts: List<Int>, outlook: Outlook }
 
+pub spec fn is_allowed_as_it_is(trackers: [Tracker], budget: Int) -> Bool {
+  (every tracker in trackers { tracker.allows(tracker.stage.workers) })
+    and trackers.sum(tracker => tracker.stage.workers) <= budget
+}
+
 pub fn size_stages(
   topology: Topology,
   trackers: [Tracker],
@@ -26,6 +31,9 @@ pub fn size_stages(
   }
 
   claim if succeeds { result.counts.sum() <= budget }
+  claim if fails :held_out_of_bounds(_) | :budget_too_small(_) {
+    not is_allowed_as_it_is(trackers, budget)
+  }
 
   desired = desired_rates(topology, trackers, rates)
   ratios = trackers.map(tracker => tracker.ratio())
@@ -67,6 +75,14 @@ fn rooms_of(trackers: [Tracker], loads: [Load]) -> List<Room> {
   claim if succeeds {
     result.size == trackers.size and every at, room in result {
       trackers[at].allows(room.floor) and trackers[at].allows(room.ceiling)
+    }
+  }
+
+  claim if every tracker in trackers { tracker.allows(tracker.stage.workers) } {
+    if succeeds {
+      result.sum(room => room.floor) <= trackers.sum(tracker => tracker.stage.workers)
+    } else {
+      fails :load_too_large(_)
     }
   }
 
