@@ -74,6 +74,7 @@ pub spec fn Adviser.is_same_but_for_waiting(self, other: Adviser) -> Bool {
 pub fn Adviser.new(stages: [Stage], links: [Link], options: Settings = Settings {}) -> Adviser
     fails Problem {
   claim never panics
+  claim terminates
   claim if succeeds {
     identical(result.options, options)
       and result.accounts().size == stages.size
@@ -95,6 +96,7 @@ pub fn Adviser.new(stages: [Stage], links: [Link], options: Settings = Settings 
 // keeps its measurements, and is resized if its count is different.
 pub fn Adviser.revise(edit self, stages: [Stage], links: [Link]) fails Problem {
   claim never panics
+  claim terminates
   claim if succeeds {
     @accounts().size == stages.size and every at, described in stages {
       identical(
@@ -137,6 +139,7 @@ pub fn Adviser.observe(edit self, name: Str, reports: [Report]) fails Problem {
   spec before = (old self).accounts()
 
   claim never panics except [meter.sum_of]
+  claim terminates
   claim succeeds
     == (reports.all(report => report.is_valid())
       and before.any(one => one.stage.name == name and reports.size <= one.stage.workers))
@@ -166,6 +169,7 @@ pub fn Adviser.resize(edit self, name: Str, workers: Int) fails Problem {
   spec before = (old self).accounts()
 
   claim never panics
+  claim terminates
   claim succeeds == (workers >= 1 and before.any(one => one.stage.name == name))
   claim if succeeds {
     @accounts().size == before.size
@@ -180,6 +184,7 @@ pub fn Adviser.apply(edit self, plan: Advice) fails Problem {
   spec before = (old self).accounts()
 
   claim never panics
+  claim terminates
   claim succeeds
     == plan.stages.all(row => row.workers >= 1 and before.any(one => one.stage.name == row.name))
   claim if succeeds {
@@ -219,6 +224,7 @@ pub fn Adviser.forget(edit self, name: Str) fails Problem {
   spec before = (old self).accounts()
 
   claim never panics
+  claim terminates
   claim succeeds == before.any(one => one.stage.name == name)
   claim if succeeds {
     @accounts().size == before.size and every at, one in before {
@@ -238,6 +244,7 @@ pub fn Adviser.forget(edit self, name: Str) fails Problem {
 // take in, and `budget` is the most workers that the stages may have between them.
 pub fn Adviser.advise(self, rates: [(Str, F64)], budget: Int) -> Advice fails Problem {
   claim never panics
+  claim terminates
   claim if succeeds {
     result.stages.size == @accounts().size and every at, one in @accounts() {
       result.stages[at].name == one.stage.name

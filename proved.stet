@@ -2,9 +2,10 @@
 
 import ./adviser { Advice, Adviser, Link, Report, Stage, StageAdvice }
 
-// Advice and problems can be read and printed without a panic.
+// Advice and problems can be read and printed without a panic or a hang.
 pub fn reading_is_safe(asked: Adviser, rates: [(Str, F64)], budget: Int, name: Str) -> Text {
   claim never panics
+  claim terminates
 
   plan = asked.advise(rates, budget) catch problem { return "{problem}" }
   _ = plan.stage(name)

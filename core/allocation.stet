@@ -30,7 +30,10 @@ pub data Request {
 }
 
 pub spec fn Request.is_valid(self) -> Bool {
-  @rooms.size == @topology.size() and @desired.size == @rooms.size and @ratios.size == @rooms.size
+  @rooms.size == @topology.size()
+    and @desired.size == @rooms.size
+    and @ratios.size == @rooms.size
+    and every rate in @desired { rate >= 0.0 }
 }
 
 // Whether every stage has a count within its room, and they add up to no more than the budget.
@@ -57,6 +60,7 @@ pub fn allocate(request: Request) -> Allocation {
   proved require request.rooms.sum(room => room.floor) <= request.budget
   claim fits(result.counts, request.rooms, request.budget)
   claim names_stages(result.limits, request.rooms.size)
+  claim terminates
 
   rooms = request.rooms
   var plan = Allocation {
@@ -71,8 +75,12 @@ pub fn allocate(request: Request) -> Allocation {
   // source. So each source gets a try alone. One that gains may free another's limiting stage, so
   // this goes on until the counts stay the same.
   loop {
+    decreases request.budget - plan.counts.sum()
+
     before = copy plan.counts
     for source in 0..rooms.size {
+      invariant is_at_least(plan.counts, before)
+
       limit = plan.limits[source] else continue
       if limit.is_at_ceiling { continue }
       plan.limits[source] = none
@@ -83,6 +91,7 @@ pub fn allocate(request: Request) -> Allocation {
     }
 
     if plan.counts == before { return plan }
+    prove plan.counts.sum() > before.sum()
   }
 }
 
@@ -100,11 +109,15 @@ fn raise_sources(request: Request, alone: Size?, edit plan: Allocation) {
   proved require fits(plan.counts, request.rooms, request.budget)
   claim fits(plan.counts, request.rooms, request.budget)
   claim names_stages(plan.limits, request.rooms.size)
+  claim is_at_least(plan.counts, old plan.counts)
+  claim terminates
 
-  Request { topology, desired, ratios, rooms, budget } = request
+  Request { rooms, budget, .. } = request
 
   // Each pass stops at least one source.
   loop {
+    decreases plan.limits.count(limit => limit is none)
+
     demands = demands_of(request, plan.limits, alone)
     most = staff(rooms, plan.counts, demands, 1.0, budget)
       else staff_for_highest_fraction(rooms, plan.counts, demands, budget)
@@ -114,10 +127,44 @@ fn raise_sources(request: Request, alone: Size?, edit plan: Allocation) {
     }
 
     plan.counts = trimmed(rooms, plan.counts, most, demands, limit)
-    for source, feeds in topology.feeders(limit.stage, ratios) {
-      if feeds and desired[source] > 0.0 and is_rising(source, plan.limits, alone) {
-        plan.limits[source] = limit
-      }
+    stop_feeders(request, alone, limit, edit plan.limits)
+  }
+}
+
+// Whether a rising source sends any items to this stage.
+spec fn is_fed(request: Request, limits: [Limit?], alone: Size?, stage: Size) -> Bool {
+  require request.is_valid() and limits.size == request.rooms.size and stage < limits.size
+
+  any source in 0..limits.size {
+    request.topology.feeders(stage, request.ratios)[source]
+      and request.desired[source] > 0.0
+      and is_rising(source, limits, alone)
+  }
+}
+
+// Gives the limit to each rising source that feeds its stage.
+fn stop_feeders(request: Request, alone: Size?, limit: Limit, edit limits: List<Limit?>) {
+  proved require request.is_valid()
+    and limits.size == request.rooms.size
+    and limit.stage < limits.size
+  proved require is_fed(request, limits, alone, limit.stage)
+  claim limits.count(one => one is none) < (old limits).count(one => one is none)
+  claim limits.size == old limits.size and every source in 0..limits.size {
+    identical(
+      limits[source],
+      if request.topology.feeders(limit.stage, request.ratios)[source]
+          and request.desired[source] > 0.0
+          and is_rising(source, old limits, alone) {
+        some(limit)
+      } else {
+        (old limits)[source]
+      },
+    )
+  }
+
+  for source, feeds in request.topology.feeders(limit.stage, request.ratios) {
+    if feeds and request.desired[source] > 0.0 and is_rising(source, limits, alone) {
+      limits[source] = limit
     }
   }
 }
@@ -125,6 +172,9 @@ fn raise_sources(request: Request, alone: Size?, edit plan: Allocation) {
 fn demands_of(request: Request, limits: [Limit?], alone: Size?) -> List<Demand> {
   proved require request.is_valid() and limits.size == request.rooms.size
   claim result.size == request.rooms.size
+  claim every stage, demand in result {
+    demand.rising == 0.0 or is_fed(request, limits, alone, stage)
+  }
 
   Request { topology, desired, ratios, .. } = request
   var stopped = List.filled(desired.size, 0.0), rising = copy desired
@@ -228,7 +278,9 @@ fn trimmed(
 fn tightest(rooms: [Room], counts: [Int], demands: [Demand]) -> Limit? {
   proved require counts.size == rooms.size and demands.size == rooms.size
   proved require every count in counts { count > 0 }
-  claim if result is some(limit) { limit.stage < rooms.size }
+  claim if result is some(limit) {
+    limit.stage < rooms.size and demands[limit.stage].rising != 0.0
+  }
 
   var limits = List<Limit>()
   for stage, demand in demands {

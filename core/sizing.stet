@@ -50,7 +50,9 @@ pub fn size_stages(
 // Each source's rate, and 0 for the other stages.
 fn desired_rates(topology: Topology, trackers: [Tracker], rates: [(Str, F64)]) -> List<F64> {
   proved require trackers.size == topology.size()
-  claim if succeeds { result.size == trackers.size }
+  claim if succeeds {
+    result.size == trackers.size and every rate in result { rate >= 0.0 }
+  }
 
   var given = List<F64?>.filled(trackers.size, none)
   for (name, rate) in rates {

@@ -1,7 +1,7 @@
 // Which stages feed which, and how a rate at the sources spreads through them. Stages are numbered
 // in the order that the user gave them, and every list here has an item for each.
 
-import ./order { Outlet, stays_inside }
+import ./order { Outlet, is_downstream_first, stays_inside }
 import ./problem { Problem }
 
 // `share` is the part of `from`'s output that `to` receives. A stage that sends every item down
@@ -12,13 +12,14 @@ pub data Link { from: Text, to: Text, share: F64 = 1.0 }
 pub type Topology {
   numbers: Map<Text, Size>,
   outlets: List<List<Outlet>>,
-  upstream_first: List<Size>,
+  downstream_first: List<Size>,
   pub readonly is_source: List<Bool>,
 }
   claim @outlets.size == @size()
   claim every _, number in @numbers { number < @size() }
-  claim every stage in @upstream_first { stage < @size() }
-  claim stays_inside(@outlets)
+  claim every stage in @downstream_first { stage < @size() }
+  claim every stage in 0..@size() { @downstream_first.has(stage) }
+  claim stays_inside(@outlets) and is_downstream_first(@downstream_first, @outlets)
 
 // Whether each name finds its own position, and no other name finds anything.
 pub spec fn Topology.numbers_just(self, names: [Text]) -> Bool {
@@ -55,8 +56,8 @@ pub fn Topology.new(names: [Text], links: [Link]) -> Topology {
     is_source[to] = false
   }
 
-  upstream_first = order.downstream_first(names, outlets).reversed()
-  Topology { numbers, outlets, upstream_first, is_source }
+  downstream_first = order.downstream_first(names, outlets)
+  Topology { numbers, outlets, downstream_first, is_source }
 }
 
 pub fn Topology.find(self, name: Str) -> Size? { @numbers.get(name) }
@@ -65,14 +66,48 @@ pub fn Topology.number_of(self, name: Str) -> Size {
   @find(name) else fail Problem.unknown_stage(name)
 }
 
+// Whether a stage is known to pass items straight to one that's flagged.
+spec fn Topology.passes_to(self, stage: Size, flags: [Bool], ratios: [F64?]) -> Bool {
+  ratios.get(stage) is some(some(ratio))
+    and ratio > 0.0
+    and @outlets.get(stage) is some(own)
+    and any outlet in own { outlet.share > 0.0 and flags.get(outlet.to) == true }
+}
+
+// Whether every stage that passes items to a flagged one is flagged too.
+pub spec fn Topology.is_closed(self, flags: [Bool], ratios: [F64?]) -> Bool {
+  flags.size == @size() and every stage in 0..@size() {
+    if @passes_to(stage, flags, ratios) { flags[stage] }
+  }
+}
+
+pub spec fn is_zero_where(flags: [Bool], rates: [F64]) -> Bool {
+  every stage, rate in rates {
+    if flags.get(stage) == true { rate == 0.0 }
+  }
+}
+
 // Returns each stage's load, given the rates that enter from outside and each stage's items out per
 // item in.
 pub fn Topology.carry(self, inflows: [F64], ratios: [F64?]) -> List<Load> {
   proved require inflows.size == @size() and ratios.size == @size()
   claim result.size == @size()
 
+  // No load comes from nowhere.
+  claim if every rate in inflows { rate == 0.0 } {
+    every load in result { load.rate == 0.0 }
+  }
+
+  claim every flags: List<Bool> {
+    if @is_closed(flags, ratios) and is_zero_where(flags, inflows) {
+      every stage, load in result {
+        if flags[stage] { load.rate == 0.0 }
+      }
+    }
+  }
+
   var loads = inflows.map(rate => Load { rate })
-  for stage in @upstream_first {
+  for stage in reverse @downstream_first {
     output = output_of(loads[stage], ratios[stage])
     for outlet in @outlets[stage] {
       if outlet.share == 0.0 { continue }
@@ -87,17 +122,35 @@ pub fn Topology.carry(self, inflows: [F64], ratios: [F64?]) -> List<Load> {
 
 fn output_of(load: Load, ratio: F64?) -> Load {
   known = ratio else return Load { rate: 0.0, is_complete: load.is_nothing() }
-  Load { rate: load.rate * known, is_complete: load.is_complete or known == 0.0 }
+
+  // Both kinds of nothing are handled apart, since 0 times an infinity isn't 0.
+  if not (known > 0.0) { return Load { rate: 0.0 } }
+  if load.rate == 0.0 { return load }
+  Load { rate: load.rate * known, is_complete: load.is_complete }
 }
 
 // Flags `target`, and each stage whose items add to its known load.
 pub fn Topology.feeders(self, target: Size, ratios: [F64?]) -> List<Bool> {
   proved require target < @size() and ratios.size == @size()
+  claim never panics
+  claim terminates
   claim result.size == @size()
+  claim every stage in 0..@size() {
+    result[stage] == (stage == target or @passes_to(stage, result, ratios))
+  }
 
   var feeds = List.filled(ratios.size, false)
   feeds[target] = true
-  for stage in reverse @upstream_first {
+  for done, stage in @downstream_first {
+    invariant feeds.size == @size() and feeds[target]
+    invariant every flagged in 0..@size() {
+      if feeds[flagged] { flagged == target or @passes_to(flagged, feeds, ratios) }
+    }
+
+    invariant every at in 0..done {
+      if @passes_to(@downstream_first[at], feeds, ratios) { feeds[@downstream_first[at]] }
+    }
+
     has_output = ratios[stage] is some(ratio) and ratio > 0.0
     if has_output and @outlets[stage].any(outlet => outlet.share > 0.0 and feeds[outlet.to]) {
       feeds[stage] = true
