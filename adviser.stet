@@ -255,6 +255,20 @@ pub fn Adviser.advise(self, rates: [(Str, F64)], budget: Int) -> Advice fails Pr
 
   claim if succeeds { result.stages.sum(row => row.workers) <= budget }
 
+  // A stage that's known to be too slow is never passed over.
+  claim if succeeds and result.outlook is not :short(_) {
+    every row in result.stages { not row.is_too_slow() }
+  }
+
+  // Nor is the rate promised while items may reach a stage that has never been measured.
+  claim if succeeds and result.outlook is :met {
+    every row in result.stages { not row.is_unknown() }
+  }
+
+  claim if succeeds and result.outlook is :unknown(names) {
+    not names.is_empty() and every row in result.stages { names.has(row.name) == row.is_unknown() }
+  }
+
   // A stage is only called unmeasured if it is.
   claim if succeeds {
     every at, one in @accounts() {

@@ -22,6 +22,16 @@ pub data StageAdvice {
   capacity: F64?,      // What the advised workers are expected to be able to take in together.
 }
 
+// Whether the advised workers are known to fall more than a billionth short of the load.
+pub spec fn StageAdvice.is_too_slow(self) -> Bool {
+  @load != 0.0 and @capacity is some(capacity) and not (capacity >= @load * (1.0 - 1e-9))
+}
+
+// Whether items may reach the stage, and it has never been measured.
+pub spec fn StageAdvice.is_unknown(self) -> Bool {
+  @capacity is none and (@load != 0.0 or not @is_load_complete)
+}
+
 // Whether the advised counts will carry the desired rates. `short` has an entry for each source
 // that won't reach its rate. `unknown` means that no limit was found, but that items reach these
 // stages, which have never been measured.

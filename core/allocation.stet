@@ -55,11 +55,27 @@ pub spec fn names_stages(limits: [Limit?], size: Int) -> Bool {
   }
 }
 
+// Whether each stage that has a curve can carry all that reaches it at the desired rates.
+pub spec fn carries_all(request: Request, counts: [Int]) -> Bool {
+  require request.is_valid() and counts.size == request.rooms.size
+
+  every stage, load in request.topology.carry(request.desired, request.ratios) {
+    if request.rooms[stage].curve is some(curve) and load.rate != 0.0 {
+      counts[stage] > 0 and curve.covers(counts[stage], load.rate)
+    }
+  }
+}
+
+pub spec fn has_no_limit(limits: [Limit?]) -> Bool {
+  every limit in limits { limit is none }
+}
+
 pub fn allocate(request: Request) -> Allocation {
   proved require request.is_valid()
   proved require request.rooms.sum(room => room.floor) <= request.budget
   claim fits(result.counts, request.rooms, request.budget)
   claim names_stages(result.limits, request.rooms.size)
+  claim if has_no_limit(result.limits) { carries_all(request, result.counts) }
   claim terminates
 
   rooms = request.rooms
@@ -110,6 +126,11 @@ fn raise_sources(request: Request, alone: Size?, edit plan: Allocation) {
   claim fits(plan.counts, request.rooms, request.budget)
   claim names_stages(plan.limits, request.rooms.size)
   claim is_at_least(plan.counts, old plan.counts)
+  claim every source, limit in old plan.limits {
+    if limit is not none { identical(plan.limits[source], limit) }
+  }
+
+  claim if alone is none and has_no_limit(plan.limits) { carries_all(request, plan.counts) }
   claim terminates
 
   Request { rooms, budget, .. } = request
@@ -174,6 +195,12 @@ fn demands_of(request: Request, limits: [Limit?], alone: Size?) -> List<Demand> 
   claim result.size == request.rooms.size
   claim every stage, demand in result {
     demand.rising == 0.0 or is_fed(request, limits, alone, stage)
+  }
+
+  claim if alone is none and has_no_limit(limits) {
+    every stage, load in request.topology.carry(request.desired, request.ratios) {
+      result[stage].stopped == 0.0 and identical(result[stage].rising, load.rate)
+    }
   }
 
   Request { topology, desired, ratios, .. } = request
@@ -280,6 +307,14 @@ fn tightest(rooms: [Room], counts: [Int], demands: [Demand]) -> Limit? {
   proved require every count in counts { count > 0 }
   claim if result is some(limit) {
     limit.stage < rooms.size and demands[limit.stage].rising != 0.0
+  }
+
+  claim if result is none {
+    every stage, demand in demands {
+      if rooms[stage].curve is some(curve) and demand.rising != 0.0 {
+        curve.covers(counts[stage], demand.stopped + demand.rising)
+      }
+    }
   }
 
   var limits = List<Limit>()

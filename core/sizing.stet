@@ -15,6 +15,26 @@ pub spec fn is_allowed_as_it_is(trackers: [Tracker], budget: Int) -> Bool {
     and trackers.sum(tracker => tracker.stage.workers) <= budget
 }
 
+// Whether an outlook that isn't short lists just the stages that items may reach, and that have
+// never been measured.
+pub spec fn lists_unknown(told: Outlook, trackers: [Tracker], loads: [Load]) -> Bool {
+  require loads.size == trackers.size
+
+  match told {
+    :met => every at, tracker in trackers { not is_unknown(tracker, loads[at]) }
+    :unknown(names) => not names.is_empty() and every name: Text {
+      names.has(name) == any at, tracker in trackers {
+        tracker.stage.name == name and is_unknown(tracker, loads[at])
+      }
+    }
+    :short(_) => true
+  }
+}
+
+spec fn is_unknown(tracker: Tracker, load: Load) -> Bool {
+  tracker.curve is none and (load.rate != 0.0 or not load.is_complete)
+}
+
 pub fn size_stages(
   topology: Topology,
   trackers: [Tracker],
@@ -31,6 +51,16 @@ pub fn size_stages(
   }
 
   claim if succeeds { result.counts.sum() <= budget }
+  claim if succeeds and result.outlook is not :short(_) {
+    every at, load in result.loads {
+      if trackers[at].curve is some(curve) and load.rate != 0.0 {
+        result.counts[at] > 0 and curve.covers(result.counts[at], load.rate)
+      }
+    }
+  }
+
+  claim if succeeds { lists_unknown(result.outlook, trackers, result.loads) }
+
   claim if fails :held_out_of_bounds(_) | :budget_too_small(_) {
     not is_allowed_as_it_is(trackers, budget)
   }
@@ -76,7 +106,9 @@ fn rooms_of(trackers: [Tracker], loads: [Load]) -> List<Room> {
   proved require loads.size == trackers.size
   claim if succeeds {
     result.size == trackers.size and every at, room in result {
-      trackers[at].allows(room.floor) and trackers[at].allows(room.ceiling)
+      trackers[at].allows(room.floor)
+        and trackers[at].allows(room.ceiling)
+        and identical(room.curve, trackers[at].curve)
     }
   }
 
@@ -101,6 +133,8 @@ fn outlook(trackers: [Tracker], desired: [F64], loads: [Load], plan: Allocation)
   proved require desired.size == trackers.size and loads.size == trackers.size
   proved require plan.counts.size == trackers.size
     and allocation.names_stages(plan.limits, trackers.size)
+  claim (result is not :short(_)) == allocation.has_no_limit(plan.limits)
+  claim lists_unknown(result, trackers, loads)
 
   var shortfalls = List<Shortfall>(), unknown = List<Text>()
   for at, tracker in trackers {

@@ -91,6 +91,8 @@ pub spec fn is_zero_where(flags: [Bool], rates: [F64]) -> Bool {
 // item in.
 pub fn Topology.carry(self, inflows: [F64], ratios: [F64?]) -> List<Load> {
   proved require inflows.size == @size() and ratios.size == @size()
+  claim never panics
+  claim terminates
   claim result.size == @size()
 
   // No load comes from nowhere.
