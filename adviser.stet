@@ -55,6 +55,13 @@ pub type Adviser {
 // Each method claims what it does to these, so they follow from the user's calls alone.
 spec fn Adviser.accounts(self) -> [Account] { @trackers.map(tracker => account_of(tracker)) }
 
+spec fn Adviser.is_fed_by(self, name: Str, at: Size) -> Bool {
+  require at < @trackers.size
+
+  feeds = @topology.feeders(at, @trackers.map(tracker => tracker.ratio()))
+  any source, tracker in @trackers { tracker.stage.name == name and feeds[source] }
+}
+
 spec fn account_of(tracker: Tracker) -> Account {
   Account {
     stage: tracker.stage,
@@ -257,7 +264,7 @@ pub fn Adviser.advise(self, rates: [(Str, F64)], budget: Int) -> Advice fails Pr
 
   // A stage that's known to be too slow is never passed over.
   claim if succeeds and result.outlook is not :short(_) {
-    every row in result.stages { not row.is_too_slow() }
+    every row in result.stages { row.load == 0.0 or not row.is_too_slow() }
   }
 
   // Nor is the rate promised while items may reach a stage that has never been measured.
@@ -267,6 +274,18 @@ pub fn Adviser.advise(self, rates: [(Str, F64)], budget: Int) -> Advice fails Pr
 
   claim if succeeds and result.outlook is :unknown(names) {
     not names.is_empty() and every row in result.stages { names.has(row.name) == row.is_unknown() }
+  }
+
+  // Each shortfall names a stage that's too slow, and that its source feeds. It says that the stage
+  // is at its maximum just if it is, and otherwise that it's unmeasured just if it is.
+  claim if succeeds and result.outlook is :short(shortfalls) {
+    not shortfalls.is_empty() and every shortfall in shortfalls {
+      any at, one in @accounts() {
+        one.is_blamed_by(shortfall, result.stages[at].workers, @options)
+          and result.stages[at].is_too_slow()
+          and @is_fed_by(shortfall.source, at)
+      }
+    }
   }
 
   // A stage is only called unmeasured if it is.

@@ -1,6 +1,6 @@
 // A stage as its user knows it, for the claims in adviser.stet. None of this is built.
 
-import ./advice { StageAdvice }
+import ./advice { Shortfall, StageAdvice }
 import ./meter { Report }
 import ./settings { Settings }
 import ./stage { Stage }
@@ -44,4 +44,17 @@ pub spec fn Account.has_enough(self, options: Settings) -> Bool {
 pub spec fn Account.allows(self, count: Int, options: Settings) -> Bool {
   @stage.min_workers <= count <= @stage.max_workers
     and (@has_enough(options) or count == @stage.workers)
+}
+
+// Whether a shortfall names this stage, with a cause that's true of it at this count.
+pub spec fn Account.is_blamed_by(
+  self,
+  shortfall: Shortfall,
+  count: Int,
+  options: Settings,
+) -> Bool {
+  is_at_maximum = count == @stage.max_workers
+  shortfall.stage == @stage.name
+    and (shortfall.cause == :max_workers) == is_at_maximum
+    and (shortfall.cause == :unmeasured) == (not is_at_maximum and not @has_enough(options))
 }

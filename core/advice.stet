@@ -24,7 +24,7 @@ pub data StageAdvice {
 
 // Whether the advised workers are known to fall more than a billionth short of the load.
 pub spec fn StageAdvice.is_too_slow(self) -> Bool {
-  @load != 0.0 and @capacity is some(capacity) and not (capacity >= @load * (1.0 - 1e-9))
+  @capacity is some(capacity) and not (capacity >= @load * (1.0 - 1e-9))
 }
 
 // Whether items may reach the stage, and it has never been measured.

@@ -5,7 +5,7 @@
 // the others go on rising. So a limit on one branch doesn't hold back sources that never use it.
 
 import ./curve { Curve, rounding_slack }
-import ./topology { Topology }
+import ./topology { Load, Topology }
 
 // The counts that a stage may be given. Without a curve, it stays at its floor and limits nothing.
 pub data Room { floor: Int, ceiling: Int, curve: Curve? } where 0 < floor <= ceiling
@@ -20,11 +20,13 @@ pub data Allocation { counts: List<Int>, limits: List<Limit?> }
 // A stage's load from the sources that have stopped, and from the others at their desired rates.
 data Demand { stopped: F64, rising: F64 }
 
-// `desired` has each source's rate, and 0 for the other stages.
+// `desired` has each source's rate, and 0 for the other stages. `loads` is what those rates lead
+// to.
 pub data Request {
   topology: read Topology,
   desired: [F64],
   ratios: [F64?],
+  loads: [Load],
   rooms: [Room],
   budget: Int,
 }
@@ -33,7 +35,8 @@ pub spec fn Request.is_valid(self) -> Bool {
   @rooms.size == @topology.size()
     and @desired.size == @rooms.size
     and @ratios.size == @rooms.size
-    and every rate in @desired { rate >= 0.0 }
+    and (every rate in @desired { rate >= 0.0 })
+    and identical(@loads, @topology.carry(@desired, @ratios))
 }
 
 // Whether every stage has a count within its room, and they add up to no more than the budget.
@@ -59,11 +62,42 @@ pub spec fn names_stages(limits: [Limit?], size: Int) -> Bool {
 pub spec fn carries_all(request: Request, counts: [Int]) -> Bool {
   require request.is_valid() and counts.size == request.rooms.size
 
-  every stage, load in request.topology.carry(request.desired, request.ratios) {
+  every stage, load in request.loads {
     if request.rooms[stage].curve is some(curve) and load.rate != 0.0 {
       counts[stage] > 0 and curve.covers(counts[stage], load.rate)
     }
   }
+}
+
+// Whether the stage that a limit names is too slow for its load, and is at its ceiling just if the
+// limit says so.
+pub spec fn is_to_blame(limit: Limit, room: Room, count: Int, load: Load) -> Bool {
+  count > 0
+    and room.curve is some(curve)
+    and not curve.covers(count, load.rate)
+    and limit.is_at_ceiling == (count == room.ceiling)
+}
+
+// Whether a source is known to send items to a stage.
+pub spec fn Request.sends(self, source: Size, stage: Size) -> Bool {
+  require @is_valid() and source < @rooms.size and stage < @rooms.size
+
+  @desired[source] > 0.0 and @topology.feeders(stage, @ratios)[source]
+}
+
+// Whether a source's limit, if it has one, names a stage that it feeds and that's to blame.
+pub spec fn is_explained(request: Request, plan: Allocation, source: Size) -> Bool {
+  require request.is_valid() and source < request.rooms.size
+  require plan.counts.size == request.rooms.size and names_stages(plan.limits, request.rooms.size)
+
+  limit = plan.limits[source] else return true
+  request.sends(source, limit.stage)
+    and is_to_blame(
+      limit,
+      request.rooms[limit.stage],
+      plan.counts[limit.stage],
+      request.loads[limit.stage],
+    )
 }
 
 pub spec fn has_no_limit(limits: [Limit?]) -> Bool {
@@ -76,6 +110,7 @@ pub fn allocate(request: Request) -> Allocation {
   claim fits(result.counts, request.rooms, request.budget)
   claim names_stages(result.limits, request.rooms.size)
   claim if has_no_limit(result.limits) { carries_all(request, result.counts) }
+  claim every source in 0..request.rooms.size { is_explained(request, result, source) }
   claim terminates
 
   rooms = request.rooms
@@ -91,11 +126,20 @@ pub fn allocate(request: Request) -> Allocation {
   // source. So each source gets a try alone. One that gains may free another's limiting stage, so
   // this goes on until the counts stay the same.
   loop {
+    invariant every source, limit in plan.limits {
+      if limit?.is_at_ceiling == true { is_explained(request, plan, source) }
+    }
+
     decreases request.budget - plan.counts.sum()
 
     before = copy plan.counts
     for source in 0..rooms.size {
       invariant is_at_least(plan.counts, before)
+      invariant every other, one in plan.limits {
+        if one?.is_at_ceiling == true or (other < source and plan.counts == before) {
+          is_explained(request, plan, other)
+        }
+      }
 
       limit = plan.limits[source] else continue
       if limit.is_at_ceiling { continue }
@@ -131,18 +175,29 @@ fn raise_sources(request: Request, alone: Size?, edit plan: Allocation) {
   }
 
   claim if alone is none and has_no_limit(plan.limits) { carries_all(request, plan.counts) }
+  claim every source, limit in old plan.limits {
+    if limit is none { is_explained(request, plan, source) }
+  }
+
   claim terminates
 
   Request { rooms, budget, .. } = request
 
   // Each pass stops at least one source.
   loop {
+    // A stage that has become a limit gets no more rising demand, so its count stays as it is.
+    invariant every source, earlier in old plan.limits {
+      if earlier is none and plan.limits[source] is some(limit) {
+        is_explained(request, plan, source) and not is_fed(request, plan.limits, alone, limit.stage)
+      }
+    }
+
     decreases plan.limits.count(limit => limit is none)
 
     demands = demands_of(request, plan.limits, alone)
     most = staff(rooms, plan.counts, demands, 1.0, budget)
       else staff_for_highest_fraction(rooms, plan.counts, demands, budget)
-    limit = tightest(rooms, most, demands) else {
+    limit = tightest(rooms, most, demands, request.loads) else {
       plan.counts = most
       return
     }
@@ -157,9 +212,7 @@ spec fn is_fed(request: Request, limits: [Limit?], alone: Size?, stage: Size) ->
   require request.is_valid() and limits.size == request.rooms.size and stage < limits.size
 
   any source in 0..limits.size {
-    request.topology.feeders(stage, request.ratios)[source]
-      and request.desired[source] > 0.0
-      and is_rising(source, limits, alone)
+    request.sends(source, stage) and is_rising(source, limits, alone)
   }
 }
 
@@ -173,9 +226,7 @@ fn stop_feeders(request: Request, alone: Size?, limit: Limit, edit limits: List<
   claim limits.size == old limits.size and every source in 0..limits.size {
     identical(
       limits[source],
-      if request.topology.feeders(limit.stage, request.ratios)[source]
-          and request.desired[source] > 0.0
-          and is_rising(source, old limits, alone) {
+      if request.sends(source, limit.stage) and is_rising(source, old limits, alone) {
         some(limit)
       } else {
         (old limits)[source]
@@ -198,7 +249,7 @@ fn demands_of(request: Request, limits: [Limit?], alone: Size?) -> List<Demand> 
   }
 
   claim if alone is none and has_no_limit(limits) {
-    every stage, load in request.topology.carry(request.desired, request.ratios) {
+    every stage, load in request.loads {
       result[stage].stopped == 0.0 and identical(result[stage].rising, load.rate)
     }
   }
@@ -227,6 +278,13 @@ inline fn needed(room: Room, demand: Demand, fraction: F64, low: Int, high: Int)
   }
 }
 
+// Whether only the stages with rising demand have changed.
+spec fn leaves_the_rest(after: [Int], before: [Int], demands: [Demand]) -> Bool {
+  every stage, demand in demands {
+    if demand.rising == 0.0 { after.get(stage) == before.get(stage) }
+  }
+}
+
 // Raises `counts` just enough for this fraction of the rising demand. Returns none if that would
 // pass a ceiling or the budget.
 fn staff(
@@ -238,7 +296,9 @@ fn staff(
 ) -> List<Int>? {
   proved require fits(counts, rooms, budget) and demands.size == rooms.size
   claim if result is some(staffed) {
-    fits(staffed, rooms, budget) and is_at_least(staffed, counts)
+    fits(staffed, rooms, budget)
+      and is_at_least(staffed, counts)
+      and leaves_the_rest(staffed, counts, demands)
   }
 
   var raised = List<Int>(), left = budget
@@ -262,7 +322,9 @@ fn staff_for_highest_fraction(
   budget: Int,
 ) -> List<Int> {
   proved require fits(counts, rooms, budget) and demands.size == rooms.size
-  claim fits(result, rooms, budget) and is_at_least(result, counts)
+  claim fits(result, rooms, budget)
+    and is_at_least(result, counts)
+    and leaves_the_rest(result, counts, demands)
 
   var most = copy counts, possible = F64.bits(0.0), impossible = F64.bits(1.0)
   while impossible - possible > 1 {
@@ -291,7 +353,7 @@ fn trimmed(
   proved require counts.size == rooms.size and demands.size == rooms.size
   proved require is_at_least(most, counts) and every count in counts { count > 0 }
   claim is_at_least(result, counts) and is_at_least(most, result)
-  claim result.sum() <= most.sum()
+  claim result.sum() <= most.sum() and result.get(limit.stage) == most.get(limit.stage)
 
   List.filled_by(rooms.size, stage => {
     if stage == limit.stage { return most[stage] }
@@ -302,17 +364,21 @@ fn trimmed(
 
 // Of the stages that can't carry all the rising demand, the one that carries the smallest fraction.
 // In a tie it's one at its ceiling, since a larger budget wouldn't help then.
-fn tightest(rooms: [Room], counts: [Int], demands: [Demand]) -> Limit? {
+fn tightest(rooms: [Room], counts: [Int], demands: [Demand], loads: [Load]) -> Limit? {
+  proved require loads.size == rooms.size
   proved require counts.size == rooms.size and demands.size == rooms.size
   proved require every count in counts { count > 0 }
   claim if result is some(limit) {
-    limit.stage < rooms.size and demands[limit.stage].rising != 0.0
+    limit.stage < rooms.size
+      and demands[limit.stage].rising != 0.0
+      and is_to_blame(limit, rooms[limit.stage], counts[limit.stage], loads[limit.stage])
   }
 
   claim if result is none {
     every stage, demand in demands {
       if rooms[stage].curve is some(curve) and demand.rising != 0.0 {
         curve.covers(counts[stage], demand.stopped + demand.rising)
+          or curve.covers(counts[stage], loads[stage].rate)
       }
     }
   }
@@ -322,6 +388,9 @@ fn tightest(rooms: [Room], counts: [Int], demands: [Demand]) -> Limit? {
     curve = rooms[stage].curve else continue
     count = counts[stage]
     if demand.rising == 0.0 or curve.covers(count, demand.stopped + demand.rising) { continue }
+
+    // Rounding can make the two parts add up to more than the whole.
+    if curve.covers(count, loads[stage].rate) { continue }
     fraction = max(curve.capacity(count) - demand.stopped, 0.0) / demand.rising
     limits.push(Limit { stage, fraction, is_at_ceiling: count == rooms[stage].ceiling })
   }

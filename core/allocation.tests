@@ -9,7 +9,8 @@ fn allocated(links: [(Int, Int)], desired: [F64], rooms: [Room], budget: Int) ->
   names = List.filled_by(rooms.size, stage => "{stage}")
   topology = Topology(names, links.map(((from, to)) => Link { from: "{from}", to: "{to}" }))
   ratios = List<F64?>.filled(rooms.size, 1.0)
-  allocate(Request { topology, desired, ratios, rooms, budget })
+  loads = topology.carry(desired, ratios)
+  allocate(Request { topology, desired, ratios, loads, rooms, budget })
 }
 
 fn chain(rate: F64, rooms: [Room], budget: Int) -> Allocation {

@@ -35,6 +35,14 @@ spec fn is_unknown(tracker: Tracker, load: Load) -> Bool {
   tracker.curve is none and (load.rate != 0.0 or not load.is_complete)
 }
 
+// Whether a shortfall names this stage, with a cause that's true of it.
+pub spec fn blames(shortfall: Shortfall, tracker: Tracker, count: Int) -> Bool {
+  is_at_maximum = count == tracker.stage.max_workers
+  shortfall.stage == tracker.stage.name
+    and (shortfall.cause == :max_workers) == is_at_maximum
+    and (shortfall.cause == :unmeasured) == (not is_at_maximum and not tracker.is_measured())
+}
+
 pub fn size_stages(
   topology: Topology,
   trackers: [Tracker],
@@ -61,6 +69,21 @@ pub fn size_stages(
 
   claim if succeeds { lists_unknown(result.outlook, trackers, result.loads) }
 
+  claim if succeeds and result.outlook is :short(shortfalls) {
+    not shortfalls.is_empty() and every shortfall in shortfalls {
+      any source in 0..trackers.size {
+        any at in 0..trackers.size {
+          shortfall.source == trackers[source].stage.name
+            and topology.feeders(at, trackers.map(tracker => tracker.ratio()))[source]
+            and blames(shortfall, trackers[at], result.counts[at])
+            and result.counts[at] > 0
+            and trackers[at].curve is some(curve)
+            and not curve.covers(result.counts[at], result.loads[at].rate)
+        }
+      }
+    }
+  }
+
   claim if fails :held_out_of_bounds(_) | :budget_too_small(_) {
     not is_allowed_as_it_is(trackers, budget)
   }
@@ -73,7 +96,7 @@ pub fn size_stages(
   needed = rooms.sum(room => i128(room.floor))
   if needed > budget { fail Problem.budget_too_small(needed) }
 
-  plan = allocation.allocate(Request { topology, desired, ratios, rooms, budget })
+  plan = allocation.allocate(Request { topology, desired, ratios, loads, rooms, budget })
   Sizing { loads, counts: plan.counts, outlook: outlook(trackers, desired, loads, plan) }
 }
 
@@ -135,6 +158,15 @@ fn outlook(trackers: [Tracker], desired: [F64], loads: [Load], plan: Allocation)
     and allocation.names_stages(plan.limits, trackers.size)
   claim (result is not :short(_)) == allocation.has_no_limit(plan.limits)
   claim lists_unknown(result, trackers, loads)
+  claim if result is :short(all) {
+    not all.is_empty() and every shortfall in all {
+      any source, tracker in trackers {
+        shortfall.source == tracker.stage.name
+          and plan.limits[source] is some(limit)
+          and blames(shortfall, trackers[limit.stage], plan.counts[limit.stage])
+      }
+    }
+  }
 
   var shortfalls = List<Shortfall>(), unknown = List<Text>()
   for at, tracker in trackers {
