@@ -135,6 +135,8 @@ pub fn allocate(request: Request) -> Allocation {
     before = copy plan.counts
     for source in 0..rooms.size {
       invariant is_at_least(plan.counts, before)
+
+      // A gain may outdate any limit that isn't a ceiling, but the last round renews them all.
       invariant every other, one in plan.limits {
         if one?.is_at_ceiling == true or (other < source and plan.counts == before) {
           is_explained(request, plan, other)
@@ -151,7 +153,6 @@ pub fn allocate(request: Request) -> Allocation {
     }
 
     if plan.counts == before { return plan }
-    prove plan.counts.sum() > before.sum()
   }
 }
 

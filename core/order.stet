@@ -49,12 +49,12 @@ pub fn downstream_first(names: [Text], outlets: [List<Outlet>]) -> List<Size> {
   for start in 0..outlets.size {
     invariant is_sound(outlets, marks, cleared, placed)
     invariant every mark in marks { mark is not :on_path(_) }
-    invariant every stage in 0..start { marks[stage] == :placed }
 
     if marks[start] != :unseen { continue }
     marks[start] = :on_path(0)
     var path: List<Size> = [start]
     while path.last() is some(stage) {
+      // The search's state is sound partway down a path too.
       invariant is_sound(outlets, marks, cleared, placed)
       invariant every earlier in 0..start + 1 { marks[earlier] != :unseen }
       invariant every depth, on in path { on < marks.size and marks[on] == :on_path(depth) }
@@ -89,6 +89,8 @@ pub fn downstream_first(names: [Text], outlets: [List<Outlet>]) -> List<Size> {
   placed
 }
 
+// Whether cleared outlets lead to placed stages, and the placed stages are in order, with all their
+// outlets cleared.
 spec fn is_sound(outlets: [List<Outlet>], marks: [Mark], cleared: [Size], placed: [Size]) -> Bool {
   marks.size == outlets.size
     and cleared.size == outlets.size

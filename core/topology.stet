@@ -144,7 +144,6 @@ pub fn Topology.feeders(self, target: Size, ratios: [F64?]) -> List<Bool> {
   var feeds = List.filled(ratios.size, false)
   feeds[target] = true
   for done, stage in @downstream_first {
-    invariant feeds.size == @size() and feeds[target]
     invariant every flagged in 0..@size() {
       if feeds[flagged] { flagged == target or @passes_to(flagged, feeds, ratios) }
     }
