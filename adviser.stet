@@ -47,6 +47,9 @@ pub type Adviser {
   claim every tracker in @trackers { identical(tracker.settings, @options) }
   claim every pub method { identical(@options, old @options) }
 
+  // Only `revise` changes the links.
+  claim every pub method except [revise] { identical(@topology, old @topology) }
+
   // A refused call changes nothing.
   claim every pub method {
     if fails { identical(self, old self) }
@@ -67,6 +70,7 @@ spec fn account_of(tracker: Tracker) -> Account {
     stage: tracker.stage,
     items: tracker.meter.items_counted(),
     busy_micros: tracker.meter.busy_counted(),
+    was_measured: tracker.curve is not none,
   }
 }
 
@@ -82,6 +86,7 @@ pub fn Adviser.new(stages: [Stage], links: [Link], options: Settings = Settings 
     fails Problem {
   claim never panics
   claim terminates
+  claim if succeeds { result.topology.links_just(links) }
   claim if succeeds {
     identical(result.options, options)
       and result.accounts().size == stages.size
@@ -104,6 +109,7 @@ pub fn Adviser.new(stages: [Stage], links: [Link], options: Settings = Settings 
 pub fn Adviser.revise(edit self, stages: [Stage], links: [Link]) fails Problem {
   claim never panics
   claim terminates
+  claim if succeeds { @topology.links_just(links) }
   claim if succeeds {
     @accounts().size == stages.size and every at, described in stages {
       identical(
@@ -288,10 +294,11 @@ pub fn Adviser.advise(self, rates: [(Str, F64)], budget: Int) -> Advice fails Pr
     }
   }
 
-  // A stage is only called unmeasured if it is.
+  // A stage is called unmeasured just if it is, and lacks a capacity just if it always has been.
   claim if succeeds {
     every at, one in @accounts() {
       (result.stages[at].condition == :unmeasured) == not one.has_enough(@options)
+        and (result.stages[at].capacity is not none) == one.was_measured
     }
   }
 

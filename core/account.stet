@@ -6,24 +6,33 @@ import ./settings { Settings }
 import ./stage { Stage }
 
 // How a stage was last described, and the work that it has reported since its count last changed.
-// The work is only counted as far as `min_items` and `min_busy`.
-pub spec data Account { stage: Stage, items: Int, busy_micros: Int }
+// The work is only counted as far as `min_items` and `min_busy`. `was_measured` says whether it has
+// had enough at any count, since it was added or forgotten.
+pub spec data Account { stage: Stage, items: Int, busy_micros: Int, was_measured: Bool }
 
-pub spec fn Account.fresh(stage: Stage) -> Account { Account { stage, items: 0, busy_micros: 0 } }
+pub spec fn Account.fresh(stage: Stage) -> Account {
+  Account { stage, items: 0, busy_micros: 0, was_measured: false }
+}
 
 pub spec fn Account.observed(self, reports: [Report], options: Settings) -> Account {
-  Account {
-    stage: @stage,
+  counted = Account {
+    ..self,
     items: min(@items + reports.sum(report => report.items_in), options.min_items),
     busy_micros: min(
       @busy_micros + reports.sum(report => report.busy.micros()),
       options.min_busy.micros(),
     ),
   }
+
+  Account { ..counted, was_measured: @was_measured or counted.has_enough(options) }
 }
 
 pub spec fn Account.revised(self, stage: Stage) -> Account {
-  if stage.workers == @stage.workers { Account { ..self, stage } } else { Account.fresh(stage) }
+  if stage.workers == @stage.workers {
+    Account { ..self, stage }
+  } else {
+    Account { ..self, stage, items: 0, busy_micros: 0 }
+  }
 }
 
 // After the stage with this name is resized, which may be another one.

@@ -27,6 +27,31 @@ pub spec fn Topology.numbers_just(self, names: [Text]) -> Bool {
     and every name, at in @numbers { at < names.size and names[at] == name }
 }
 
+// Whether each link is an outlet, and each outlet is a link.
+pub spec fn Topology.links_just(self, links: [Link]) -> Bool {
+  are_links(@numbers, @outlets, links)
+}
+
+spec fn are_links(numbers: Map<Text, Size>, outlets: [List<Outlet>], links: [Link]) -> Bool {
+  (every link in links {
+    numbers.get(link.from) is some(from)
+      and from < outlets.size
+      and any outlet in outlets[from] { is_link(numbers, from, outlet, link) }
+  })
+    and every from, own in outlets {
+      every outlet in own {
+        any link in links { is_link(numbers, from, outlet, link) }
+      }
+    }
+}
+
+spec fn is_link(numbers: Map<Text, Size>, from: Int, outlet: Outlet, link: Link) -> Bool {
+  numbers.get(link.from) is some(number)
+    and number == from
+    and numbers.get(link.to) == outlet.to
+    and identical(link.share, outlet.share)
+}
+
 pub fn Topology.size(self) -> Size { @is_source.size }
 
 // The items per second that reach a stage. If it isn't complete, more may come through a stage
@@ -37,6 +62,7 @@ pub fn Load.is_nothing(self) -> Bool { @is_complete and @rate == 0.0 }
 
 pub fn Topology.new(names: [Text], links: [Link]) -> Topology {
   claim if succeeds { result.size() == names.size and result.numbers_just(names) }
+  claim if succeeds { result.links_just(links) }
 
   var numbers = Map<Text, Size>()
   for number, name in names {
@@ -46,7 +72,9 @@ pub fn Topology.new(names: [Text], links: [Link]) -> Topology {
 
   var outlets = List.filled(names.size, List<Outlet>()), is_source = List.filled(names.size, true)
   var linked = Set<(Size, Size)>()
-  for link in links {
+  for done, link in links {
+    invariant are_links(numbers, outlets, links[..done])
+
     from = numbers.get(link.from) else fail Problem.unknown_stage(link.from)
     to = numbers.get(link.to) else fail Problem.unknown_stage(link.to)
     if not (0.0 <= link.share <= 1.0) { fail Problem.bad_share(link.from, link.to) }
@@ -75,13 +103,13 @@ spec fn Topology.passes_to(self, stage: Size, flags: [Bool], ratios: [F64?]) -> 
 }
 
 // Whether every stage that passes items to a flagged one is flagged too.
-pub spec fn Topology.is_closed(self, flags: [Bool], ratios: [F64?]) -> Bool {
+spec fn Topology.is_closed(self, flags: [Bool], ratios: [F64?]) -> Bool {
   flags.size == @size() and every stage in 0..@size() {
     if @passes_to(stage, flags, ratios) { flags[stage] }
   }
 }
 
-pub spec fn is_zero_where(flags: [Bool], rates: [F64]) -> Bool {
+spec fn is_zero_where(flags: [Bool], rates: [F64]) -> Bool {
   every stage, rate in rates {
     if flags.get(stage) == true { rate == 0.0 }
   }
