@@ -26,6 +26,12 @@ pub fn waiting_is_not_learned(
   proved require one.is_same_but_for_waiting(twin) and have_same_work(reports, others)
   claim result
 
+  // The sums that a tracker takes of them are the same.
+  prove reports.sum(report => report.items_in) == others.sum(report => report.items_in)
+  prove reports.sum(report => report.items_out) == others.sum(report => report.items_out)
+  prove reports.sum(report => report.busy.micros()) == others.sum(report => report.busy.micros())
+  prove reports.any(report => not report.is_valid()) == others.any(report => not report.is_valid())
+
   one_accepts = accepts(edit one, :observe(name, reports))
   twin_accepts = accepts(edit twin, :observe(name, others))
   proof_only(one_accepts == twin_accepts and one.is_same_but_for_waiting(twin))

@@ -71,3 +71,9 @@ test "a huge rate and budget take no longer than small ones" {
   plan = chain(1e300, [room(1.0, most), room(1.0, most), room(1.0, most)], 3_000_000)
   expect plan.counts == [1_000_000, 1_000_000, 1_000_000]
 }
+
+test "a stage that covers its load is no limit, even if the load's two parts add up to more" {
+  demands = [Demand { stopped: 50.0, rising: 50.001 }]
+  expect tightest([room(100.0)], [1], demands, [Load { rate: 100.0 }]) is none
+  expect tightest([room(100.0)], [1], demands, [Load { rate: 100.001 }]) is not none
+}

@@ -189,6 +189,7 @@ fn expect_rules(plan: Advice, known: [Known], budget: Int) {
       .map(row => row.name)
 
     expect plan.outlook == if unknown.is_empty() { :met } else { :unknown(unknown) }
+    if unknown.is_empty() { expect plan.stages.all(row => row.is_load_complete) }
   }
 
   // Advice never spoils a pipeline that's doing all that's asked of it.
