@@ -147,6 +147,10 @@ test "each source needs one sensible rate" {
   )
 }
 
+test "the default settings are those in the README" {
+  expect Settings {} == Settings { min_items: 30, min_busy: 10ms, min_gain: 0.05, memory: 100 }
+}
+
 test "bad settings are refused" {
   options = each(
     Settings { min_items: 0 },
@@ -224,6 +228,15 @@ test "a revised description keeps the measurements" {
   adviser.revise(stages, links + [Link { from: "parse", to: "audit", share: 0.1 }])
   plan = adviser.advise(goal, 100)
   expect counts(plan) == [1, 4, 10, 1, 3] and plan.outlook == :unknown(["audit"])
+}
+
+test "what a stage waits for outlasts a revision, and a window with no time in it" {
+  var adviser = observed(), stages = described()
+  stages.reverse()
+  adviser.revise(stages, links)
+  adviser.observe("read", [])
+  conditions = adviser.advise(goal, 100).stages.map(row => row.condition)
+  expect conditions == [:starved, :bottleneck, :bottleneck, :blocked]
 }
 
 test "a revised count is a resize" {

@@ -44,6 +44,11 @@ test "a tie costs no worker, and names the stage that a larger budget wouldn't h
   expect plan.counts == [3, 1, 2] and plan.limits_at(0, 1, rate * 3.0 / 1e6)
 }
 
+test "a ceiling that's within rounding of the limit ties with it" {
+  plan = chain(1000.0, [room(100.0), room(100.00000001, ceiling: 1), room(500.0)], 3)
+  expect plan.limits_at(0, 1, 0.1)
+}
+
 test "a source isn't held back by a stage that it doesn't feed" {
   rooms = [room(10.0, ceiling: 1), room(100.0), room(100.0)]
   plan = allocated([(0, 2), (1, 2)], [100.0, 490.0, 0.0], rooms, 1000)

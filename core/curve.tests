@@ -44,6 +44,11 @@ test "a small change that seemed to do nothing doesn't rule out a large one" {
   expect useful(learned([(10, 1000.0), (11, 990.0)]), 1800.0) == 20
 }
 
+test "a trend is followed from a count that's a fifth lower, and no closer" {
+  expect learned([(80, 800.0), (100, 800.0)]).capacity(200).is_near(800.0, 1e-9)
+  expect learned([(81, 800.0), (100, 800.0)]).capacity(200).is_near(1600.0, 1e-9)
+}
+
 test "it doesn't count on workers getting faster at counts that it hasn't seen" {
   curve = learned([(4, 200.0), (8, 800.0)])
   expect curve.capacity(16).is_near(1600.0, 1e-9) and curve.capacity(2).is_near(100.0, 1e-9)
@@ -52,6 +57,16 @@ test "it doesn't count on workers getting faster at counts that it hasn't seen" 
 test "costlier items aren't mistaken for diminishing returns" {
   curve = learned([(2, 200.0), (4, 400.0), (4, 240.0)])
   expect curve.capacity(2).is_near(120.0, 1e-9) and curve.capacity(8).is_near(480.0, 1e-9)
+}
+
+test "going back to an earlier count replaces just that count's result" {
+  curve = learned([(8, 400.0), (16, 500.0), (8, 300.0)])
+  expect curve.capacity(8).is_near(300.0, 1e-9) and curve.capacity(16).is_near(500.0, 1e-9)
+}
+
+test "a lesson is kept until the cost has doubled or halved" {
+  expect learned([(8, 400.0), (16, 400.0), (16, each(201.0, 799.0))]).points.size == 2
+  expect learned([(8, 400.0), (16, 400.0), (16, each(199.0, 801.0))]).points.size == 1
 }
 
 test "a lesson is forgotten when the workload is very different" {

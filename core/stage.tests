@@ -49,6 +49,7 @@ test "a stage is held until it's measured, and again after each resize" {
 test "a stage is a bottleneck by its true rate, and not by how much it waits" {
   (light, heavy) = (Load { rate: 400.0 }, Load { rate: 401.0 })
   expect condition_after(report(), light) == :busy
+  expect condition_after(report(starved: 9s, blocked: 9s), light) == :busy
   expect condition_after(report(starved: 50s, blocked: 20s), light) == :starved
   expect condition_after(report(starved: 20s, blocked: 50s), light) == :blocked
   expect condition_after(report(starved: each(0s, 50s)), heavy) == :bottleneck
