@@ -9,6 +9,8 @@
   even if that makes the budget too small. A stage's `assumed_ratio` avoids this.
 - **Is the "source rate" what a source takes in or gives out?** It's what it takes in, as for any
   other stage. A source that makes its own items reports each as one in and one out.
+- **Which source gets a last worker, when several tie for it?** The spec doesn't say. Of two equal
+  sources it's the second, so their order can't be used as a priority.
 
 ## Rules that must always hold
 1. Time that my workers spend starved or blocked never counts as processing cost.
@@ -17,6 +19,7 @@
 4. A stage without enough measurements keeps the count that it has.
 5. If I won't get the rate that I asked for, I'm told, and told which stage limits it.
 6. I'm not told to run a worker that the pipeline has no use for.
+7. A refused call changes nothing, and no call crashes or hangs my program.
 
 ## Other rules that a user would notice
 - When the rate can't be met, the other stages are sized for the rate that can, and some of the

@@ -83,20 +83,43 @@ the rate that you ask, so ask for more if you want headroom. What it learns is k
 
 ## What's proved, and what's tested
 
-Proved, of any advice that's returned:
-- Each stage's count is a whole number within its bounds.
-- The counts add up to no more than the budget.
-- A stage that isn't measured keeps its current count.
+Proved, after any calls, of any advice that's returned (the claims are in adviser.stet):
+- Each stage's count is a whole number within the bounds that you last gave it, and the counts add
+  up to no more than the budget.
+- A stage keeps its count, and is called `:unmeasured`, until it has reported `min_items` and
+  `min_busy` since it was added, forgotten or given another count. It isn't called that afterward.
+- Unless the outlook is `:short`, no stage that has a `load` has a `capacity` more than a billionth
+  under it. It's then `:unknown`, with their names, if items may reach stages that have never been
+  measured, and otherwise `:met`.
+- Each shortfall names a stage that its source feeds, and whose `capacity` doesn't cover its `load`.
+  The cause is `:max_workers` just if the stage is at its maximum, and otherwise `:unmeasured` just
+  if it is.
 
-Proved, of each stage:
-- It isn't measured when it's new, or when its count has just changed.
-- Reports that differ only in time starved or blocked leave it with the same measurements and the
-  same learned curve.
+Proved, of the calls:
+- Time starved or blocked changes nothing in any advice but the stages' `condition` (proved.stet).
+  A window of nothing but waiting doesn't even age what was learned.
+- A refused call changes nothing, and the settings never change.
+- `observe`, `resize`, `apply` and `forget` accept all that's valid. `advise` never refuses over
+  bounds or budget if the current counts keep to them.
+- Every call ends, and none panics. That includes printing what `advise` returns, but not running
+  out of memory. There are two exceptions: `observe`, once one stage has had 2^64 reports, and
+  `total_workers`, if you edit the counts to add up to more than an Int holds.
 
-The rest is only tested, including when a stage has enough measurements, when a call is refused,
-that waiting doesn't change the final counts, and that a shortfall names the right stage:
-- On small pipelines, against trying every staffing: the advice gives the best rate with no worker
-  to spare, and the stage that's named is really full.
-- After generated histories of calls, with numbers of any size.
-- On a simulated pipeline with contention, a saturated resource, a changing workload and noise.
-- For size: 100,000 stages, or 1,000 sources, took about 3 seconds when short of budget.
+The proofs stop at the numbers. They take each `load` and `capacity` as the adviser works it out, so
+these are only tested:
+- The true rates, the output ratios, the loads and the learned capacities.
+- That the counts give the best rate, with no worker to spare.
+- That a shortfall names the slowest of the stages that are too slow, that every source which falls
+  short has one, its `desired` and `achievable` rates, and whether its cause is `:budget` or
+  `:diminishing_returns`.
+- Whether a measured stage is called a bottleneck, starved, blocked or busy.
+- That a valid description and valid rates are accepted, and that bad ones are refused.
+
+Besides examples, the tests:
+- Try every staffing of four-stage pipelines, with held stages, unknown ratios and curves of any
+  shape.
+- Look for waste in pipelines of up to ten stages, with many sources that tie.
+- Run generated histories of all the calls, with numbers of any size.
+- Follow the advice on a simulated pipeline with contention, a saturated resource, a changing
+  workload and noise.
+- Time 100,000 stages, and 1,000 sources, which each took about 2 seconds when short of budget.
