@@ -103,7 +103,8 @@ Proved, of the calls:
   bounds or budget if the current counts keep to them.
 - Every call ends, and none panics. That includes printing what `advise` returns, but not running
   out of memory. There are two exceptions: `observe`, once one stage has had 2^64 reports, and
-  `total_workers`, if you edit the counts to add up to more than an Int holds.
+  `total_workers`, if you edit the counts to add up to more than an Int holds. `stet add`
+  mentions those two, and three loops that it doesn't try to prove but `stet prove` does.
 
 The proofs stop at the numbers. They take each `load` and `capacity` as the adviser works it out, so
 these are only tested:
