@@ -178,6 +178,15 @@ test "min_gain decides how far diminishing returns are followed" {
   expect counts(adviser.advise(goal, 1000))[1] == parsers
 }
 
+test "workers that add too little are given back, even if the advice first overshot" {
+  // The cost is the same (5 + 4n) / 900 s, but it's first seen at 400 workers and not at 10.
+  var adviser = observed(max_parsers: 1000)
+  adviser.resize("parse", 400)
+  adviser.observe("parse", [Report { items_in: 36, items_out: 72, busy: 64.2s }; 400])
+  plan = adviser.advise([("read", 40_000.0)], 1000)
+  expect counts(plan)[1] == 23 and is_short(plan, "parse", :diminishing_returns, 20_700.0 / 97.0)
+}
+
 test "memory decides how long an earlier count's result is kept" {
   memory = each(0, 3, 150)
   var adviser = observed(options: Settings { memory })
