@@ -110,3 +110,36 @@ test "the searches agree with trying every count" (
   expect low <= most <= high
   for count in low..most { expect curve.capacity(count) < curve.capacity(most) }
 }
+
+// What one more worker adds, as a fraction of an average one of those that are there.
+fn gain(curve: Curve, count: Int) -> F64 {
+  (curve.capacity(count + 1) - curve.capacity(count)) / (curve.capacity(count) / F64(count))
+}
+
+type Percent = Int where 1 <= it <= 99
+
+test "a load that's out of reach gets its last worker, and not the next, by min_gain" (
+  first: (Count, Capacity),
+  rest: List<(Count, Capacity)>,
+  percent: Percent,
+  a: Count,
+  b: Count,
+) {
+  curve = learned(([first] + rest).map(((count, capacity)) => (Int(count), F64(capacity))))
+  (low, high) = (min(a, b), max(a, b))
+  least = F64(percent) / 100.0
+  most = curve.most_useful(1e9, low, high, least)
+  if most > low { expect gain(curve, most - 1) >= least - 1e-9 }
+  if most < high { expect gain(curve, most) < least + 1e-9 }
+  for count in low..most { expect curve.capacity(count) < curve.capacity(most) }
+}
+
+test "where a stage stops doesn't depend on the counts that it was tried at" (
+  others: List<Capacity>,
+) {
+  // The nth worker adds 7 / (7 + n) of an average one, so the 109th is the last to add 6%.
+  counts: List<Int> = [2, 6] + others.map(count => Int(count))
+  var curve = Curve(1, 1.0 / amdahl(1))
+  for count in counts { curve.record(count, F64(count) / amdahl(count), counts.size) }
+  expect curve.most_useful(1e6, 1, Int.max_value(), 0.06) == 109
+}
