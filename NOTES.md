@@ -38,6 +38,8 @@
   it stays the same.
 - If the cost changes while the count doesn't, the items have changed, and all the earlier results
   are scaled to match. One that would be scaled by more than a factor of two is forgotten.
+- A stage whose load is out of reach stops where a worker adds less than `min_gain`, even if it has
+  run with more. But up to its highest measured count, it gets any workers that do cover its load.
 - A stage that's limited by diminishing returns is tried with more workers again, once `memory`
   measurements have passed.
 - A capacity within a billionth of a load covers it.

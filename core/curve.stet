@@ -24,6 +24,11 @@ data Point { workers: Workers, measured_cost: F64, drift: F64 = 1.0, age: Int = 
 
 fn Point.cost(self) -> F64 { @measured_cost * @drift }
 
+// What each worker adds to the cost per item, on the way to a higher count.
+fn Point.slope_to(self, higher: Point) -> F64 {
+  (higher.cost() - @cost()) / F64(higher.workers - @workers)
+}
+
 // The points are in order of their counts.
 pub type Curve { points: List<Point> } where points.size > 0
 
@@ -59,7 +64,7 @@ fn Curve.trend(self) -> F64 {
   top = @highest()
   lower =
     @points.last_where(point => F64(point.workers) * trend_span <= F64(top.workers)) else return 0.0
-  max((top.cost() - lower.cost()) / F64(top.workers - lower.workers), 0.0)
+  max(lower.slope_to(top), 0.0)
 }
 
 fn Curve.cost_at(self, workers: Workers) -> F64 {
@@ -106,27 +111,41 @@ pub fn Curve.most_useful(self, load: F64, low: Int, high: Int, min_gain: F64) ->
   require 0 < low <= high
   claim low <= result <= high
 
-  top = @reach(min_gain).clamp(low, high)
+  top = @reach(@points.size - 1, min_gain).clamp(low, high)
   if @fewest(load, low, top) is some(enough) { return enough }
 
-  var best = low
-  for point in @points {
-    if best < point.workers < top and @pays(best, point.workers, min_gain) { best = point.workers }
+  // Each measured count leads on to the next for as long as the workers add enough. Going on after
+  // some that don't has to pay for them too, and to beat every count that's passed over.
+  var best = @points[0].workers.clamp(low, top), to_beat = 0.0
+  for at, point in @points {
+    to_beat = max(to_beat, @capacity(max(point.workers, low)))
+    count = min(@reach(at, min_gain), top)
+    if count > max(point.workers, low)
+        and @capacity(count) > to_beat
+        and @pays(best, count, min_gain) {
+      best = count
+    }
   }
 
-  if @pays(best, top, min_gain) { top } else { best }
+  best
 }
 
 fn Curve.pays(self, from: Workers, to: Workers, min_gain: F64) -> Bool {
   @capacity(to) - @capacity(from) >= min_gain * F64(to - from) / @cost_at(to)
 }
 
-// The highest count that has been measured, or that the trend says is worth trying. With a cost of
-// base + trend * n, the nth worker adds base / (base + trend * n) of an average one.
-fn Curve.reach(self, min_gain: F64) -> Int {
-  top = @highest()
-  trend = @trend()
-  if trend == 0.0 { return Int.max_value() }
-  base = top.cost() - trend * F64(top.workers)
-  (base / trend * (1.0 / min_gain - 1.0)).to_int_clamped(top.workers)
+// How far workers are worth adding from one measured count, up to the next if there is one. With a
+// cost of base + slope * n, the nth worker adds base / (base + slope * n) of an average one.
+fn Curve.reach(self, at: Size, min_gain: F64) -> Int {
+  require at < @points.size
+
+  point = @points[at]
+  (slope, end) = match @points.get(at + 1) {
+    some(next) => (point.slope_to(next), next.workers)
+    none => (@trend(), Int.max_value())
+  }
+
+  if slope <= 0.0 { return end }
+  base = point.cost() - slope * F64(point.workers)
+  min((base / slope * (1.0 / min_gain - 1.0)).to_int_clamped(point.workers), end)
 }
