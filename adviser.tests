@@ -120,6 +120,16 @@ test "the stages after a ratio of 0 shrink, even if the load before it isn't kno
   expect plan.stages.map(row => row.is_load_complete) == [true, false, true, true]
 }
 
+test "the stages after one that sends in batches don't shrink between the batches" {
+  // parse still doubles its items, but holds them back until every tenth minute.
+  var adviser = observed()
+  for minute in 1..30 {
+    items_out = if minute % 10 == 0 { 120_000 } else { 0 }
+    adviser.observe("parse", [Report { items_in: 6000, items_out, busy: 60s }])
+    if minute >= 10 { expect counts(adviser.advise(goal, 100)) == [1, 10, 4, 1] }
+  }
+}
+
 test "a rate of 0 is met, even by stages that have never been measured" {
   plan = observed(except: "parse").advise([("read", 0.0)], 100)
   expect counts(plan) == [1, 1, 1, 1] and plan.outlook == :met
