@@ -63,3 +63,32 @@ test "the largest reports don't overflow" {
   meter.add(Work.of([report, report, report]))
   expect meter.ratio() == 1.0 and meter.cost() is some(cost) and cost.is_near(1.25e-7, 1e-12)
 }
+
+type Period = Int where 1 <= it <= 40
+type Amount = Int where 1 <= it <= 300
+
+test "a steady stage has its true ratio in every window, however it batches its output" (
+  period: Period,
+  taken: Amount,
+  batch: Amount,
+) {
+  truth = F64(batch) / F64(period * taken)
+
+  // Once it has had enough items both in and out, this goes on for as long again, twice.
+  settled = period * max(Int(100).ceil_div(batch), Int(100).ceil_div(period * taken))
+  var meter = new_meter()
+  for window in 1..=3 * settled {
+    meter.add(work(taken, if window % period == 0 { batch } else { 0 }, 1s))
+    if window >= settled {
+      expect meter.ratio() is some(ratio) and ratio.is_near(truth, 1e-9)
+    }
+  }
+}
+
+test "a stage that stops sending doesn't keep its ratio" {
+  var meter = new_meter()
+  meter.add(work(100, 100, 1s))
+  windows = each(2, 10, 1000)
+  for _ in 0..windows { meter.add(work(100, 0, 1s)) }
+  expect meter.ratio() is some(ratio) and ratio <= 1.0 / F64(windows)
+}
