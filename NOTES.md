@@ -31,7 +31,8 @@
 - A stage's rate comes from its latest stretch of enough work, plus any windows since. It isn't
   smoothed over a longer time, so longer windows give steadier advice.
 - An output ratio survives a resize, and is taken over enough windows to include `min_items` items
-  out, so that a rare output isn't missed.
+  out, once there have been that many. It doesn't fall between two batches, until more items have
+  come in than went into the last.
 - A stage that was just resized is held, but its earlier results still predict what it can carry.
 - Between measured counts, the cost per item changes in a straight line. Past the highest count, it
   follows the trend from a count that's at least a fifth lower, and never falls. Below the lowest,

@@ -82,8 +82,12 @@ pub fn Meter.add(edit self, work: Work) {
   @for_cost.add(work, total => threshold.is_enough_for_cost(total))
 
   // This waits for enough items out as well. Otherwise a stage that sends one batch per thousand
-  // items would seem to send nothing in most windows.
-  @for_ratio.add(work, total => min(total.items_in, total.items_out) >= threshold.items)
+  // items would seem to send nothing in most windows. It ends with an output, so that it has whole
+  // batches.
+  @for_ratio.add(
+    work,
+    total => work.items_out > 0 and min(total.items_in, total.items_out) >= threshold.items,
+  )
 }
 
 // Drops the work that was done at the old worker count.
@@ -98,7 +102,12 @@ pub fn Meter.cost(self) -> F64? {
 
 // The items out for each item in, or none without enough measurements.
 pub fn Meter.ratio(self) -> F64? {
-  work = @for_ratio.total
-  if work.items_in < @threshold.items { return none }
-  F64(work.items_out) / F64(work.items_in)
+  Recent { total, pending } = @for_ratio
+  if total.items_in < @threshold.items { return none }
+
+  // What has come in since the last stretch may be going into a batch that's still to be sent. So
+  // each of that stretch's counts stands until the pending work has passed it.
+  items_in = max(total.items_in - pending.items_in, pending.items_in)
+  items_out = max(total.items_out - pending.items_out, pending.items_out)
+  F64(items_out) / F64(items_in)
 }
