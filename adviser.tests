@@ -88,6 +88,20 @@ test "a stage that was just resized is held, and named if that's too few" {
   expect counts(plan) == [1, 5, 2, 1] and is_short(plan, "parse", :unmeasured, 500.0)
 }
 
+test "a stage that hangs after a resize is held, and named" {
+  var adviser = observed()
+  adviser.resize("parse", 10)
+  for _ in 0..5 {
+    adviser.observe("parse", [Report { items_in: 0, items_out: 0, busy: 60s }; 10])
+  }
+
+  plan = adviser.advise(goal, 100)
+  expect counts(plan)[1] == 10
+    and plan.outlook is :short([only])
+    and only.stage == "parse"
+    and only.cause == :unmeasured
+}
+
 test "a held stage that's at its maximum is named for that, since measuring it wouldn't help" {
   var adviser = observed(max_parsers: 5)
   adviser.resize("parse", 5)
