@@ -1,0 +1,88 @@
+// Checks that a stage that has stalled is told from one whose items are only reported late.
+import adviser { Advice, Adviser, Report, Stage }
+
+type Count = Int where 1 <= it <= 50
+type Batch = Int where 1 <= it <= 1000
+type Minutes = Int where 1 <= it <= 10
+type Trickle = Int where 0 <= it <= 2
+
+// The calls that can change a count.
+type Change = resize | apply | revise
+
+// A single stage, each of whose workers reports a batch of items once in so many busy minutes.
+data World { workers: Int, batch: Int, minutes: Int, pipeline: Adviser }
+
+fn measured(workers: Int, batch: Int, minutes: Int) -> World {
+  var world = World {
+    workers,
+    batch,
+    minutes,
+    pipeline: Adviser([Stage { name: "only", workers }], []),
+  }
+
+  while not world.is_measured() {
+    for minute in 1..=minutes { world.work(minute) }
+  }
+
+  world
+}
+
+// Asks for this part of what the workers can do, without a budget for any more of them.
+fn World.advice(self, part: F64 = 1.0) -> Advice {
+  rate = part * F64(@workers * @batch) / F64(60 * @minutes)
+  @pipeline.advise([("only", rate)], @workers)
+}
+
+fn World.is_measured(self) -> Bool { @advice().stages[0].condition != :unmeasured }
+
+fn World.work(edit self, minute: Int) {
+  items_in = if minute % @minutes == 0 { @batch } else { 0 }
+  @pipeline.observe("only", List.filled(@workers, Report { items_in, items_out: 0, busy: 1m }))
+}
+
+fn World.change(edit self, how: Change, workers: Int) {
+  match how {
+    :resize => @pipeline.resize("only", workers)
+    :revise => @pipeline.revise([Stage { name: "only", workers }], [])
+    :apply => {
+      var plan = @advice()
+      plan.stages[0].workers = workers
+      @pipeline.apply(plan)
+    }
+  }
+
+  @workers = workers
+}
+
+test "a stage that stays busy and finishes next to nothing is named, after any changes" (
+  workers: Count,
+  batch: Batch,
+  minutes: Minutes,
+  changes: List<(Change, Count)>,
+  trickle: Trickle,
+) {
+  var world = measured(workers, batch, minutes)
+  for (how, count) in changes { world.change(how, count) }
+
+  // In each of these windows, one worker alone would have taken in enough to be measured.
+  stuck = Report { items_in: 0, items_out: 0, busy: 30m * minutes }
+  var reports = List.filled(world.workers, stuck)
+  reports[0].items_in = trickle
+  for _ in 0..10 { world.pipeline.observe("only", reports) }
+  expect world.advice(part: 0.5).outlook is :short([one]) and one.stage == "only"
+}
+
+test "a resized stage that keeps its pace isn't named while it waits to be measured" (
+  workers: Count,
+  batch: Batch,
+  minutes: Minutes,
+  changes: List<(Change, Count)>,
+) {
+  var world = measured(workers, batch, minutes), minute = 0
+  for (how, count) in changes { world.change(how, count) }
+  while not world.is_measured() {
+    expect world.advice().outlook == :met
+    minute += 1
+    world.work(minute)
+  }
+}
