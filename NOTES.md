@@ -34,6 +34,8 @@
   out, once there have been that many. It doesn't fall between two batches, until more items have
   come in than went into the last.
 - A stage that was just resized is held, but its earlier results still predict what it can carry.
+  If its busy time shows that it's slower than that, even allowing for `min_items` and for each
+  worker's share of its last measurement, it's expected to carry that much less.
 - Between measured counts, the cost per item changes in a straight line. Past the highest count, it
   follows the trend from a count that's at least a fifth lower, and never falls. Below the lowest,
   it stays the same.

@@ -329,6 +329,6 @@ fn describe(tracker: Tracker, activity: Condition, load: Load, workers: Int) -> 
     is_load_complete: load.is_complete,
     true_rate: tracker.meter.cost().map(cost => 1.0 / cost),
     output_ratio: tracker.ratio(),
-    capacity: tracker.curve.map(curve => curve.capacity(workers)),
+    capacity: tracker.forecast().map(curve => curve.capacity(workers)),
   }
 }

@@ -100,6 +100,15 @@ pub fn Meter.cost(self) -> F64? {
   F64(work.busy_micros) / F64(work.items_in) / 1e6
 }
 
+// The items in that the cost is taken from.
+pub fn Meter.items_in(self) -> F64 { F64(@for_cost.total.items_in) }
+
+// A floor under the cost, for when there are too few items to measure it. It supposes that there
+// had been enough, and that the workers had all but finished `in_hand` more.
+pub fn Meter.least_cost(self, in_hand: F64) -> F64 {
+  F64(@for_cost.total.busy_micros) / (max(@items_in(), F64(@threshold.items)) + in_hand) / 1e6
+}
+
 // The items out for each item in, or none without enough measurements.
 pub fn Meter.ratio(self) -> F64? {
   Recent { total, pending } = @for_ratio

@@ -61,7 +61,7 @@ pub fn size_stages(
   claim if succeeds { result.counts.sum() <= budget }
   claim if succeeds and result.outlook is not :short(_) {
     every at, load in result.loads {
-      if trackers[at].curve is some(curve) and load.rate != 0.0 {
+      if trackers[at].forecast() is some(curve) and load.rate != 0.0 {
         result.counts[at] > 0 and curve.covers(result.counts[at], load.rate)
       }
     }
@@ -77,7 +77,7 @@ pub fn size_stages(
             and topology.feeders(at, trackers.map(tracker => tracker.ratio()))[source]
             and blames(shortfall, trackers[at], result.counts[at])
             and result.counts[at] > 0
-            and trackers[at].curve is some(curve)
+            and trackers[at].forecast() is some(curve)
             and not curve.covers(result.counts[at], result.loads[at].rate)
         }
       }
@@ -131,7 +131,7 @@ fn rooms_of(trackers: [Tracker], loads: [Load]) -> List<Room> {
     result.size == trackers.size and every at, room in result {
       trackers[at].allows(room.floor)
         and trackers[at].allows(room.ceiling)
-        and identical(room.curve, trackers[at].curve)
+        and identical(room.curve, trackers[at].forecast())
     }
   }
 

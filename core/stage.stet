@@ -33,6 +33,10 @@ pub type Tracker {
   pub readonly meter: Meter,
   pub readonly curve: Curve? = none,  // It's none until the stage is first measured.
   pub readonly settings: Settings,
+
+  // The most items that a worker is taken to have in hand and not yet reported. It's a worker's
+  // share of the last measurement, which would have held at least one whole batch.
+  in_hand: F64 = 1.0,
 } where stage.workers >= 1 and 1 <= stage.min_workers <= stage.max_workers
   claim @meter.threshold.items == @settings.min_items
     and @meter.threshold.busy == @settings.min_busy
@@ -63,6 +67,7 @@ fn Tracker.learn(edit self, work: Work) {
 
   @meter.add(work)
   cost = @meter.cost() else return
+  @in_hand = max(@meter.items_in() / F64(@stage.workers), 1.0)
   if edit @curve is some(curve) {
     curve.record(@stage.workers, cost, @settings.memory)
   } else {
@@ -106,6 +111,19 @@ pub fn Tracker.inherit(edit self, earlier: Tracker) {
 // Whether the stage has enough measurements at its current count.
 pub fn Tracker.is_measured(self) -> Bool { @meter.cost() is not none }
 
+// What the stage is expected to carry. While it's held, its earlier results say that, unless its
+// workers have since been busy for too long with too little to show for it. That isn't learned,
+// since it's only a limit and not a measurement.
+pub fn Tracker.forecast(self) -> Curve? {
+  claim (result is none) == (@curve is none)
+
+  learned = try @curve
+  if @is_measured() { return learned }
+  workers = @stage.workers
+  cost = @meter.least_cost(@in_hand * F64(workers))
+  if F64(workers) / cost < learned.capacity(workers) { Curve(workers, cost) } else { learned }
+}
+
 pub fn Tracker.ratio(self) -> F64? { @meter.ratio() else @stage.assumed_ratio }
 
 pub fn Tracker.condition(self, load: Load, activity: Condition) -> Condition {
@@ -124,7 +142,7 @@ pub fn Tracker.room(self, load: Load) -> Room {
   claim if succeeds { @allows(result.floor) and @allows(result.ceiling) }
 
   Stage { workers, min_workers, max_workers, .. } = @stage
-  if @is_measured() and @curve is some(curve) {
+  if @is_measured() and @forecast() is some(curve) {
     // The part of the load that isn't known may need all the workers that the stage has.
     floor = if load.is_complete { min_workers } else { workers.clamp(min_workers, max_workers) }
     ceiling = curve.most_useful(load.rate, floor, max_workers, @settings.min_gain)
@@ -132,7 +150,5 @@ pub fn Tracker.room(self, load: Load) -> Room {
   }
 
   if not (min_workers <= workers <= max_workers) { fail Problem.held_out_of_bounds(@stage.name) }
-
-  // If it was measured at another count, that still says how much it can carry.
-  Room { floor: workers, ceiling: workers, curve: @curve }
+  Room { floor: workers, ceiling: workers, curve: @forecast() }
 }

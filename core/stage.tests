@@ -46,6 +46,22 @@ test "a stage is held until it's measured, and again after each resize" {
   expect tracker.range(650.0) fails :held_out_of_bounds("parse")
 }
 
+test "each worker of a resized stage gets time for one item, before it's thought to be slow" {
+  // An item takes a minute, and the stage was measured before most of its workers had finished one.
+  slow = Stage { name: "slow", workers: 500 }
+  var tracker = measured(slow, Report { items_in: 30, items_out: 0, busy: 30m })
+  tracker.resize(1000)
+  minute = List.filled(1000, Report { items_in: 0, items_out: 0, busy: 1m })
+  tracker.observe(minute)
+  expect tracker.forecast() == tracker.curve
+  tracker.observe(minute)
+  expect tracker.forecast() is some(curve) and curve.capacity(1000).is_near(1030.0 / 120.0, 1e-9)
+
+  // A stall at one count says nothing of another.
+  tracker.resize(500)
+  expect tracker.forecast() == Curve(500, 60.0)
+}
+
 test "a stage is a bottleneck by its true rate, and not by how much it waits" {
   (light, heavy) = (Load { rate: 400.0 }, Load { rate: 401.0 })
   expect condition_after(report(), light) == :busy
