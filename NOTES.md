@@ -3,7 +3,9 @@
 ## Open questions
 - **What if the rules conflict?** A stage without enough measurements has to keep its count, but
   that count may be outside its bounds or leave too little of the budget. The adviser then refuses
-  to advise, and says why. It doesn't pick a rule to break.
+  to advise, and says why. It doesn't pick a rule to break. So a budget that's cut just after
+  `apply` may get no advice until the next window, and a held stage that gets no items may block it
+  until it's resized by hand.
 - **How big should a stage be when one that feeds it has no known output ratio?** Its load is then
   only partly known. It may grow for the known part, but doesn't shrink (except to its maximum),
   even if that makes the budget too small. A stage's `assumed_ratio` avoids this.
@@ -11,6 +13,18 @@
   other stage. A source that makes its own items reports each as one in and one out.
 - **Which source gets a last worker, when several tie for it?** The spec doesn't say. Of two equal
   sources it's the second, so their order can't be used as a priority.
+- **Does a stage that has sent nothing yet drop everything?** After `min_items` in and none out, its
+  ratio is 0, even if it has an `assumed_ratio`. So until its first batch or rare item, the stages
+  after it shrink to their minimums and the outlook may be `:met`. Keeping the assumed ratio until
+  `min_items` have come out would avoid that, but would overstaff after a stage that does drop all.
+- **Is a burst after a long silence a batch or a change?** It's taken as a batch, and spread over
+  the silence. If it was a change, the stages after it are too small for one more window.
+- **Should a stage's rate allow for batches too?** It doesn't, so that a hang is seen at once. A
+  stage that reports its items in less often than once a window looks up to twice as slow between
+  batches, and its advice swings. Windows that are longer than a batch avoid this.
+- **Should it ever try fewer workers than a stage has been measured with, when the load is out of
+  reach?** It only does so where a lower count's result shows them to add too little. A stage that
+  starts with 200 workers on a resource that 4 would saturate keeps all 200.
 
 ## Rules that must always hold
 1. Time that my workers spend starved or blocked never counts as processing cost.

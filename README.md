@@ -54,7 +54,7 @@ in which the adviser learns that a stage's workers get in each other's way.
 | `observe(stage, reports)` | Takes one window's reports from a stage. Skip a window in which its count changed. |
 | `advise(rates, budget)` | Returns an `Advice`, for the items per second that each source should take in. It changes nothing. |
 | `apply(advice)`, `resize(stage, workers)` | Record the counts that are really running. |
-| `revise(stages, links)` | Changes the description, and keeps the measurements. |
+| `revise(stages, links)` | Changes the description, and keeps the measurements. Give each stage the `workers` that it runs now, since any other count is taken as a resize. |
 | `forget(stage)` | Drops a stage's measurements, such as after its code changes. |
 
 A call that's refused fails with a `Problem` (core/problem.stet), and changes nothing.
@@ -69,14 +69,15 @@ out.
 are merely `:starved`, `:blocked` or `:busy`, or else `:unmeasured`. `advice.outlook` is one of:
 - `:met`.
 - `:short(shortfalls)`. Each gives a source, the rate that it can get, the limiting stage, and the
-  cause: `:max_workers`, `:budget`, `:diminishing_returns` or `:unmeasured`.
+  cause: `:max_workers`, `:budget`, `:diminishing_returns` or `:unmeasured`. If a stage has never
+  been measured, any source that feeds it may get less, whether or not it's listed.
 - `:unknown(stages)`. No limit was found, but these stages have never been measured.
 
 | Setting | Default | Meaning |
 |-|-|-|
 | `min_items`, `min_busy` | 30, 10ms | The work that a stage has to report at its current count to be measured. Windows add up. |
-| `min_gain` | 0.05 | A worker that would add less than this fraction of an average one isn't worth trying. |
-| `memory` | 100 | How many measurements later an earlier count's result is forgotten. |
+| `min_gain` | 0.05 | A worker that would add less than this fraction of an average one isn't worth trying, or keeping for a load that's out of reach. |
+| `memory` | 100 | How many measurements later an earlier count's result is forgotten. Once a stage is measured, each window with any work in it counts as one. |
 
 The adviser assumes that a stage's items are spread evenly over its workers. It sizes for exactly
 the rate that you ask, so ask for more if you want headroom. What it learns is kept only in memory.
@@ -108,12 +109,14 @@ Proved, of the calls:
 
 The proofs stop at the numbers. They take each `load` and `capacity` as the adviser works it out, so
 these are only tested:
-- The true rates, the output ratios, the loads and the learned capacities.
+- The true rates, the output ratios, the loads and the learned capacities, and that a stage that
+  has stalled is noticed.
 - That the counts give the best rate, with no worker to spare.
 - That a shortfall names the slowest of the stages that are too slow, that every source which falls
   short has one, its `desired` and `achievable` rates, and whether its cause is `:budget` or
   `:diminishing_returns`.
 - Whether a measured stage is called a bottleneck, starved, blocked or busy.
+- That there's still advice when stages have to be resized to fit a new budget or new bounds.
 - That a valid description and valid rates are accepted, and that bad ones are refused.
 
 Besides examples, the tests:
@@ -123,4 +126,7 @@ Besides examples, the tests:
 - Run generated histories of all the calls, with numbers of any size.
 - Follow the advice on a simulated pipeline with contention, a saturated resource, a changing
   workload and noise.
-- Time 100,000 stages, and 1,000 sources, which each took about 2 seconds when short of budget.
+- Run stages that send in batches of any size, and that stall after any change of count.
+- Time 100,000 stages, and 1,000 sources, which each took about 2 seconds when short of budget. The
+  time grows with the stages times the sources that fall short: 10,000 such sources, timed by hand,
+  took half a minute.
