@@ -82,6 +82,20 @@ are merely `:starved`, `:blocked` or `:busy`, or else `:unmeasured`. `advice.out
 The adviser assumes that a stage's items are spread evenly over its workers. It sizes for exactly
 the rate that you ask, so ask for more if you want headroom. What it learns is kept only in memory.
 
+## Limits, and what to do about them
+
+- **A burst after a silence is taken as a batch,** and spread over the silence. If the stage has
+  really begun to send more, the stages after it are too small for one more window. If you know of
+  such a change, `forget` the stage before you report that window. Otherwise, keep a reserve with
+  the later stages' `min_workers`.
+- **A stage's rate doesn't allow for batches.** One that reports its items in less often than once a
+  window looks up to twice as slow between batches, and its advice swings. Use windows that are
+  longer than a batch, or add up that stage's reports and `observe` them when a batch ends.
+- **No lower count is tried for a load that's out of reach.** A stage that starts with 200 workers
+  on a resource that 4 would saturate keeps all 200. Run it with fewer for a window, and tell the
+  adviser with `resize` and `observe`. To keep it there once `memory` has run out, set its
+  `max_workers`.
+
 ## What's proved, and what's tested
 
 Proved, after any calls, of any advice that's returned (the claims are in adviser.stet):
