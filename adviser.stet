@@ -71,6 +71,7 @@ spec fn account_of(tracker: Tracker) -> Account {
     items: tracker.meter.items_counted(),
     busy_micros: tracker.meter.busy_counted(),
     was_measured: tracker.curve is not none,
+    has_sent: tracker.meter.has_sent(),
   }
 }
 
@@ -273,7 +274,16 @@ pub fn Adviser.advise(self, rates: [(Str, F64)], budget: Int) -> Advice fails Pr
     every row in result.stages { row.load == 0.0 or not row.is_too_slow() }
   }
 
-  // Nor is the rate promised while items may reach a stage that has never been measured.
+  // A stage that feeds another and has yet to send anything has just the ratio that was assumed.
+  claim if succeeds {
+    every at, one in @accounts() {
+      if @topology.feeds_another(at) and not one.has_sent {
+        identical(result.stages[at].output_ratio, one.stage.assumed_ratio)
+      }
+    }
+  }
+
+  // The rate isn't promised while items may reach a stage whose capacity or ratio is unknown.
   claim if succeeds and result.outlook is :met {
     every row in result.stages { not row.is_unknown() }
   }

@@ -7,11 +7,18 @@ import ./stage { Stage }
 
 // How a stage was last described, and the work that it has reported since its count last changed.
 // The work is only counted as far as `min_items` and `min_busy`. `was_measured` says whether it has
-// had enough at any count, since it was added or forgotten.
-pub spec data Account { stage: Stage, items: Int, busy_micros: Int, was_measured: Bool }
+// had enough at any count, and `has_sent` whether it has sent an item, since it was added or
+// forgotten.
+pub spec data Account {
+  stage: Stage,
+  items: Int,
+  busy_micros: Int,
+  was_measured: Bool,
+  has_sent: Bool,
+}
 
 pub spec fn Account.fresh(stage: Stage) -> Account {
-  Account { stage, items: 0, busy_micros: 0, was_measured: false }
+  Account { stage, items: 0, busy_micros: 0, was_measured: false, has_sent: false }
 }
 
 pub spec fn Account.observed(self, reports: [Report], options: Settings) -> Account {
@@ -22,6 +29,7 @@ pub spec fn Account.observed(self, reports: [Report], options: Settings) -> Acco
       @busy_micros + reports.sum(report => report.busy.micros()),
       options.min_busy.micros(),
     ),
+    has_sent: @has_sent or reports.sum(report => report.items_out) > 0,
   }
 
   Account { ..counted, was_measured: @was_measured or counted.has_enough(options) }

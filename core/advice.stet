@@ -27,9 +27,9 @@ pub spec fn StageAdvice.is_too_slow(self) -> Bool {
   @capacity is some(capacity) and not (capacity >= @load * (1.0 - 1e-9))
 }
 
-// Whether items may reach the stage, and it has never been measured.
+// Whether items may reach the stage, and either it has never been measured or its ratio is unknown.
 pub spec fn StageAdvice.is_unknown(self) -> Bool {
-  @capacity is none and (@load != 0.0 or not @is_load_complete)
+  (@capacity is none or @output_ratio is none) and (@load != 0.0 or not @is_load_complete)
 }
 
 // Whether the advised counts will carry the desired rates. `short` has an entry for each source

@@ -109,6 +109,9 @@ pub fn Meter.least_cost(self, in_hand: F64) -> F64 {
   F64(@for_cost.total.busy_micros) / (max(@items_in(), F64(@threshold.items)) + in_hand) / 1e6
 }
 
+// Whether any item has ever come out. A stretch is only replaced by another with items out.
+pub fn Meter.has_sent(self) -> Bool { @for_ratio.total.items_out > 0 }
+
 // The items out for each item in, or none without enough measurements.
 pub fn Meter.ratio(self) -> F64? {
   Recent { total, pending } = @for_ratio

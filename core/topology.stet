@@ -94,6 +94,18 @@ pub fn Topology.number_of(self, name: Str) -> Size {
   @find(name) else fail Problem.unknown_stage(name)
 }
 
+// Whether any of a stage's output would go to another.
+pub fn Topology.feeds_another(self, stage: Size) -> Bool {
+  proved require stage < @size()
+  claim every links: List<Link> {
+    if @links_just(links) {
+      result == any link in links { @find(link.from) == stage and link.share > 0.0 }
+    }
+  }
+
+  @outlets[stage].any(outlet => outlet.share > 0.0)
+}
+
 // Whether a stage is known to pass items straight to one that's flagged.
 spec fn Topology.passes_to(self, stage: Size, flags: [Bool], ratios: [F64?]) -> Bool {
   ratios.get(stage) is some(some(ratio))

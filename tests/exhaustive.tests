@@ -10,9 +10,10 @@ type Spare = Int where 0 <= it <= 12
 
 // What the adviser has seen of a stage.
 type History =
-  | steady             // It was measured at its current count, and scales in proportion.
+  | steady  // It was measured at its current count, and scales in proportion.
   | varied([Rate; 4])  // It was measured at every count, and had these rates for each worker.
-  | resized            // It scales in proportion, and was only measured at another count.
+  | resized  // It scales in proportion, and was only measured at another count.
+  | silent(has_assumed_ratio: Bool)  // It's like steady, but has yet to send anything.
   | unseen(has_assumed_ratio: Bool)
 
 // A stage as it really is. `from` has its link from each earlier stage, where 0 quarters is no
@@ -31,7 +32,8 @@ fn Truth.low(self) -> Int { min(@bounds.0, @bounds.1) }
 fn Truth.high(self) -> Int { max(@bounds.0, @bounds.1) }
 
 fn Truth.is_held(self) -> Bool { @history is :resized | :unseen(_) }
-fn Truth.has_ratio(self) -> Bool { @history != :unseen(false) }
+fn Truth.has_ratio(self) -> Bool { @history is not :silent(false) | :unseen(false) }
+fn Truth.has_sent(self) -> Bool { @halves_out > 0 and @history is not :silent(_) | :unseen(_) }
 
 // A held stage is put within its bounds, since there would be no advice otherwise.
 fn Truth.current(self) -> Int {
@@ -41,13 +43,17 @@ fn Truth.current(self) -> Int {
 // A stage that has never been measured isn't known to limit anything.
 fn Truth.capacity(self, count: Int) -> F64 {
   match @history {
-    :steady | :resized => F64(count * @rate)
+    :steady | :resized | :silent(_) => F64(count * @rate)
     :varied(rates) => F64(count * rates[count - 1])
     :unseen(_) => F64.infinity()
   }
 }
 
 fn is_source(truths: [Truth], at: Int) -> Bool { truths[at].from[..at].all(share => share == 0) }
+
+fn feeds_another(truths: [Truth], at: Int) -> Bool {
+  truths[at + 1..].any(later => later.from[at] > 0)
+}
 
 fn advised(truths: [Truth], budget: Int) -> Advice {
   var stages = List<Stage>(), links = List<Link>(), rates = List<(Str, F64)>()
@@ -59,7 +65,7 @@ fn advised(truths: [Truth], budget: Int) -> Advice {
       workers: truth.current(),
       min_workers: truth.low(),
       max_workers: truth.high(),
-      assumed_ratio: if truth.history == :unseen(true) {
+      assumed_ratio: if truth.has_ratio() and not truth.has_sent() {
         F64(truth.halves_out) / 2.0
       } else {
         none
@@ -79,7 +85,7 @@ fn advised(truths: [Truth], budget: Int) -> Advice {
   for at, truth in truths {
     current = truth.current()
     measured_counts: List<Int> = match truth.history {
-      :steady => [current]
+      :steady | :silent(_) => [current]
       :varied(_) => [1, 2, 3, 4].filter(count => count != current) + [current]
       :resized => [current + 1]
       :unseen(_) => []
@@ -87,7 +93,7 @@ fn advised(truths: [Truth], budget: Int) -> Advice {
 
     for count in measured_counts {
       items_in = 100 * if truth.history is :varied(all) { all[count - 1] } else { truth.rate }
-      items_out = items_in * truth.halves_out / 2
+      items_out = if truth.has_sent() { items_in * truth.halves_out / 2 } else { 0 }
       report = Report { items_in, items_out, busy: 100s, starved: 7s }
       pipeline.resize(names[at], count)
       pipeline.observe(names[at], List.filled(count, report))
@@ -212,7 +218,10 @@ fn expect_best(truths: [Truth], spare: Int) {
 
   var unknown = List<Text>()
   for at, truth in truths {
-    if truth.history is :unseen(_) and may_get_items(truths, at) { unknown.push("{at}") }
+    lacks_ratio = not truth.has_ratio() and feeds_another(truths, at)
+    if (truth.history is :unseen(_) or lacks_ratio) and may_get_items(truths, at) {
+      unknown.push("{at}")
+    }
   }
 
   if carried(truths, counts, desired) < 1.0 {

@@ -83,3 +83,24 @@ test "an assumed ratio carries a load to a stage that has never been measured" {
   expect row(plan, "store").load == 500.0 and row(plan, "store").workers == 6
   expect plan.outlook == :unknown(["store"])
 }
+
+test "a stage waits only while it feeds another, and a new count doesn't make it wait again" {
+  (has_sent, share) = (each(false, true), each(0.0, 0.5))
+  var pipeline = observed(0.5)
+  if has_sent {
+    pipeline.observe("rollup", [Report { ..holding_back, items_out: 1 }])
+  }
+
+  pipeline.resize("rollup", 2)
+  pipeline.revise(
+    [
+      Stage { name: "live", workers: 1 },
+      Stage { name: "rollup", workers: 3, assumed_ratio: 0.25 },
+      Stage { name: "store", workers: 6 },
+    ],
+    [Link { from: "live", to: "store" }, Link { from: "rollup", to: "store", share }],
+  )
+
+  expected = if has_sent { 1.0 / 120_000.0 } else if share > 0.0 { 0.25 } else { 0.0 }
+  expect row(advised(pipeline), "rollup").output_ratio == expected
+}

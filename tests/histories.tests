@@ -1,5 +1,5 @@
 // Checks the rules in NOTES.md after any history of calls, with numbers of any size.
-import adviser { Advice, Adviser, Cause, Link, Report, Settings, Stage }
+import adviser { Advice, Adviser, Cause, Link, Report, Settings, Stage, StageAdvice }
 
 // Both sources feed join, and left also feeds side.
 type Name = left | right | join | side
@@ -12,17 +12,21 @@ const links: List<Link> = [
 
 type Count = Int where it >= 1
 type Items = Int where it >= 0
+type Halves = Int where 0 <= it <= 3
 type Time = Duration where it >= 0s
 
 // `waits` has a starved and a blocked time for each of two advisers.
 data Window { items_in: Items, items_out: Items, busy: Time, waits: [(Time, Time); 2] }
 
-// A revised description. A stage without a new count keeps the one that it has.
+// A revised description. A stage without a new count keeps the one that it has. If `is_right_shut`,
+// the link from right has a share of 0.
 data Revision {
   bounds: [(Count, Count); 4],
   workers: [Count?; 4],
   has_side: Bool,
   is_reversed: Bool,
+  assumed_ratios: [Halves?; 4] = [none; 4],
+  is_right_shut: Bool = false,
 }
 
 type Step =
@@ -33,8 +37,15 @@ type Step =
   | follow(left: Items, right: Items, budget: Int)
 
 // `items` and `busy` are what the stage has done since its count last changed, up to enough.
-// `was_measured` says whether it has had enough at any count.
-data Known { stage: Stage, items: Int = 0, busy: Duration = 0s, was_measured: Bool = false }
+// `was_measured` says whether it has had enough at any count, and `has_sent` whether any item has
+// come out.
+data Known {
+  stage: Stage,
+  items: Int = 0,
+  busy: Duration = 0s,
+  was_measured: Bool = false,
+  has_sent: Bool = false,
+}
 
 const options = Settings { min_items: 3, min_busy: 2us, memory: 4 }
 
@@ -46,11 +57,12 @@ fn Known.observe(edit self, window: Window) {
   @items += min(window.items_in, 3)
   @busy += min(window.busy, 2us)
   @was_measured = @was_measured or @is_measured()
+  @has_sent = @has_sent or window.items_out > 0
 }
 
 fn Known.resize(edit self, workers: Int) {
   if workers != @stage.workers {
-    self = Known { stage: Stage { ..@stage, workers }, was_measured: @was_measured }
+    self = Known { ..self, stage: Stage { ..@stage, workers }, items: 0, busy: 0s }
   }
 }
 
@@ -64,6 +76,7 @@ fn revised(known: [Known], revision: Revision) -> List<Known> {
       else Known { stage: Stage { name: name.name, workers: a } }
     one.stage.min_workers = min(a, b)
     one.stage.max_workers = max(a, b)
+    one.stage.assumed_ratio = revision.assumed_ratios[Int(name)].map(halves => F64(halves) / 2.0)
     if revision.workers[Int(name)] is some(workers) { one.resize(workers) }
     one
   })
@@ -99,6 +112,7 @@ fn expect_history(bounds: [(Count, Count); 4], first: [Window], steps: [Step]) {
 
   // The twins are told the same, apart from the time that the workers waited.
   var twins = List.filled(2, Adviser(known.map(one => one.stage), links, options))
+  var linked = copy links
   opening = Name.all.map(name => Step.observe(name, first[Int(name)]))
   for step in opening + steps {
     match step {
@@ -125,8 +139,12 @@ fn expect_history(bounds: [(Count, Count); 4], first: [Window], steps: [Step]) {
       }
       :revise(revision) => {
         known = revised(known, revision)
-        kept_links = links.filter(link => position(known, link.to) is not none)
-        for edit twin in twins { twin.revise(known.map(one => one.stage), kept_links) }
+        linked = links.filter(link => position(known, link.to) is not none)
+        for edit link in linked {
+          if link.from == "right" and revision.is_right_shut { link.share = 0.0 }
+        }
+
+        for edit twin in twins { twin.revise(known.map(one => one.stage), linked) }
       }
       :follow(left, right, budget) => {
         rates: List<(Str, F64)> = [("left", F64(left)), ("right", F64(right))]
@@ -139,6 +157,7 @@ fn expect_history(bounds: [(Count, Count); 4], first: [Window], steps: [Step]) {
 
         expect apart_from_waits(twins[1].advise(rates, budget)) == apart_from_waits(plan)
         expect_rules(plan, known, budget)
+        expect_ratios(plan, known, linked)
         for edit twin in twins { twin.apply(plan) }
         for at, row in plan.stages { known[at].resize(row.workers) }
       }
@@ -183,9 +202,9 @@ fn expect_rules(plan: Advice, known: [Known], budget: Int) {
       expect_cause(one.cause, known[at], plan.stages[at].workers)
     }
   } else {
-    // Nor is the rate promised while items may reach a stage that has never been measured.
+    // Nor is the rate promised while items may reach a stage whose capacity or ratio is unknown.
     unknown = plan.stages
-      .filter(row => row.capacity is none and (row.load > 0.0 or not row.is_load_complete))
+      .filter(row => (row.capacity is none or row.output_ratio is none) and may_get_items(row))
       .map(row => row.name)
 
     expect plan.outlook == if unknown.is_empty() { :met } else { :unknown(unknown) }
@@ -194,7 +213,37 @@ fn expect_rules(plan: Advice, known: [Known], budget: Int) {
 
   // Advice never spoils a pipeline that's doing all that's asked of it.
   is_healthy = plan.stages.all(row => row.condition is :starved | :blocked | :busy)
-  if is_healthy and is_allowed_as_it_is(known, budget) { expect plan.outlook == :met }
+  if is_healthy and is_allowed_as_it_is(known, budget) {
+    waiting = plan.stages.filter(row => row.output_ratio is none and may_get_items(row))
+    expect plan.outlook
+      == if waiting.is_empty() { :met } else { :unknown(waiting.map(row => row.name)) }
+  }
+}
+
+fn may_get_items(row: StageAdvice) -> Bool { row.load > 0.0 or not row.is_load_complete }
+
+fn expect_ratios(plan: Advice, known: [Known], linked: [Link]) {
+  for at, row in plan.stages {
+    Known { stage, was_measured, has_sent, .. } = known[at]
+    fed = linked.filter(link => link.from == row.name and link.share > 0.0)
+    if not has_sent and not fed.is_empty() {
+      expect row.output_ratio == stage.assumed_ratio
+    } else if was_measured {
+      expect row.output_ratio is some(ratio) and (ratio > 0.0) == has_sent
+    }
+
+    // No stage is cut off, or shrinks on a guess, unless the user said that its items may be
+    // dropped.
+    if stage.assumed_ratio == 0.0 or not may_get_items(row) { continue }
+    for link in fed {
+      next = plan.stage(link.to) else panic("a link leads to a stage")
+      expect may_get_items(next)
+      if not has_sent and stage.assumed_ratio is none {
+        to = position(known, link.to) else panic("a link leads to a stage")
+        expect next.workers >= min(next.current, known[to].stage.max_workers)
+      }
+    }
+  }
 }
 
 fn expect_cause(cause: Cause, limiting: Known, workers: Int) {
