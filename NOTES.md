@@ -1,10 +1,7 @@
 # Notes
 
 ## Open questions
-- **Does a stage that has sent nothing yet drop everything?** After `min_items` in and none out, its
-  ratio is 0, even if it has an `assumed_ratio`. So until its first batch or rare item, the stages
-  after it shrink to their minimums and the outlook may be `:met`. Keeping the assumed ratio until
-  `min_items` have come out would avoid that, but would overstaff after a stage that does drop all.
+None.
 
 ## Rules that must always hold
 1. Time that my workers spend starved or blocked never counts as processing cost.
@@ -14,6 +11,8 @@
 5. If I won't get the rate that I asked for, I'm told, and told which stage limits it.
 6. I'm not told to run a worker that the pipeline has no use for.
 7. A refused call changes nothing, and no call crashes or hangs my program.
+8. A stage that feeds another and has yet to send anything is never taken to drop everything, unless
+   I said so.
 
 ## Other rules that a user would notice
 - If the rules conflict, the adviser refuses to advise, and says why. It doesn't pick one to break.
@@ -33,6 +32,8 @@
 - If stages tie as the limit, one that a larger budget wouldn't help is named.
 - A stage's rate comes from its latest stretch of enough work, plus any windows since. It isn't
   smoothed over a longer time, so longer windows give steadier advice.
+- Whether a stage feeds another goes by its links as they are now. Resizing or revising it doesn't
+  make it wait for a first item again. One that feeds no other is measured at 0 if it sends nothing.
 - An output ratio survives a resize, and is taken over enough windows to include `min_items` items
   out, once there have been that many. It doesn't fall between two batches, until more items have
   come in than went into the last.

@@ -64,14 +64,19 @@ A call that's refused fails with a `Problem` (core/problem.stet), and changes no
 you give it a `share` from 0 to 1. A source that makes its own items reports each as one in and one
 out.
 
+A stage that feeds another, by a link with a share above 0, has no measured ratio until it has sent
+an item since it was added or forgotten. Until then its `assumed_ratio` stands, so give it one of 0
+if it may drop everything. Without one, the stages after it may grow but don't shrink.
+
 **Reading the advice** (core/advice.stet). Each of `advice.stages` has the advised `workers`, and a
 `condition`: a `:bottleneck` is too slow for the desired rate at its current count, and the others
 are merely `:starved`, `:blocked` or `:busy`, or else `:unmeasured`. `advice.outlook` is one of:
 - `:met`.
 - `:short(shortfalls)`. Each gives a source, the rate that it can get, the limiting stage, and the
   cause: `:max_workers`, `:budget`, `:diminishing_returns` or `:unmeasured`. If a stage has never
-  been measured, any source that feeds it may get less, whether or not it's listed.
-- `:unknown(stages)`. No limit was found, but these stages have never been measured.
+  been measured or has no known ratio, any source that feeds it may get less, listed or not.
+- `:unknown(stages)`. No limit was found, but items may reach these stages, which have never been
+  measured or have no known ratio.
 
 | Setting | Default | Meaning |
 |-|-|-|
@@ -103,9 +108,11 @@ Proved, after any calls, of any advice that's returned (the claims are in advise
   up to no more than the budget.
 - A stage keeps its count, and is called `:unmeasured`, until it has reported `min_items` and
   `min_busy` since it was added, forgotten or given another count. It isn't called that afterward.
+- A stage that feeds another, and has sent nothing since it was added or forgotten, has just the
+  `assumed_ratio` that you last gave it, or else no ratio.
 - Unless the outlook is `:short`, no stage that has a `load` has a `capacity` more than a billionth
   under it. It's then `:unknown`, with their names, if items may reach stages that have never been
-  measured, and otherwise `:met`.
+  measured or have no `output_ratio`, and otherwise `:met`.
 - Each shortfall names a stage that its source feeds, and whose `capacity` doesn't cover its `load`.
   The cause is `:max_workers` just if the stage is at its maximum, and otherwise `:unmeasured` just
   if it is.
@@ -123,8 +130,9 @@ Proved, of the calls:
 
 The proofs stop at the numbers. They take each `load` and `capacity` as the adviser works it out, so
 these are only tested:
-- The true rates, the output ratios, the loads and the learned capacities, and that a stage that
-  has stalled is noticed.
+- The true rates, the measured output ratios, the loads and the learned capacities, and that a stage
+  that has stalled is noticed.
+- That the stages after an unknown ratio don't shrink.
 - That the counts give the best rate, with no worker to spare.
 - That a shortfall names the slowest of the stages that are too slow, that every source which falls
   short has one, its `desired` and `achievable` rates, and whether its cause is `:budget` or
@@ -134,8 +142,8 @@ these are only tested:
 - That a valid description and valid rates are accepted, and that bad ones are refused.
 
 Besides examples, the tests:
-- Try every staffing of four-stage pipelines, with held stages, unknown ratios and curves of any
-  shape.
+- Try every staffing of four-stage pipelines, with held stages, stages that have yet to send,
+  unknown ratios and curves of any shape.
 - Look for waste in pipelines of up to ten stages, with many sources that tie.
 - Run generated histories of all the calls, with numbers of any size.
 - Follow the advice on a simulated pipeline with contention, a saturated resource, a changing

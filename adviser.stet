@@ -61,7 +61,7 @@ spec fn Adviser.accounts(self) -> [Account] { @trackers.map(tracker => account_o
 spec fn Adviser.is_fed_by(self, name: Str, at: Size) -> Bool {
   require at < @trackers.size
 
-  feeds = @topology.feeders(at, @trackers.map(tracker => tracker.ratio()))
+  feeds = @topology.feeders(at, sizing.ratios_of(@topology, @trackers))
   any source, tracker in @trackers { tracker.stage.name == name and feeds[source] }
 }
 
@@ -321,13 +321,25 @@ pub fn Adviser.advise(self, rates: [(Str, F64)], budget: Int) -> Advice fails Pr
   Advice {
     stages: List.filled_by(
       @trackers.size,
-      at => describe(@trackers[at], @activities[at], sized.loads[at], sized.counts[at]),
+      at => describe(
+        @trackers[at],
+        @activities[at],
+        sized.ratios[at],
+        sized.loads[at],
+        sized.counts[at],
+      ),
     ),
     outlook: sized.outlook,
   }
 }
 
-fn describe(tracker: Tracker, activity: Condition, load: Load, workers: Int) -> StageAdvice {
+fn describe(
+  tracker: Tracker,
+  activity: Condition,
+  ratio: F64?,
+  load: Load,
+  workers: Int,
+) -> StageAdvice {
   proved require workers > 0
 
   StageAdvice {
@@ -338,7 +350,7 @@ fn describe(tracker: Tracker, activity: Condition, load: Load, workers: Int) -> 
     load: load.rate,
     is_load_complete: load.is_complete,
     true_rate: tracker.meter.cost().map(cost => 1.0 / cost),
-    output_ratio: tracker.ratio(),
+    output_ratio: ratio,
     capacity: tracker.forecast().map(curve => curve.capacity(workers)),
   }
 }

@@ -126,7 +126,9 @@ test "a stage that has never been measured is listed, even if its load isn't kno
 }
 
 test "the stages after a ratio of 0 shrink, even if the load before it isn't known" {
-  var adviser = observed(except: "read")
+  var adviser = observed(except: "read"), stages = described()
+  stages[1].assumed_ratio = 0.0
+  adviser.revise(stages, links)
   adviser.forget("parse")
   adviser.observe("parse", [Report { items_in: 6000, items_out: 0, busy: 60s }])
   plan = adviser.advise(goal, 100)

@@ -33,12 +33,12 @@ pub spec fn StageAdvice.is_unknown(self) -> Bool {
 }
 
 // Whether the advised counts will carry the desired rates. `short` has an entry for each source
-// that won't reach its rate. `unknown` means that no limit was found, but that items reach these
-// stages, which have never been measured.
+// that won't reach its rate. `unknown` means that no limit was found, but that items may reach
+// these stages, which have never been measured or whose output ratio isn't known.
 pub type Outlook = met | short(List<Shortfall>) | unknown(List<Text>)
 
-// `stage` is the limiting stage. If some stage has never been measured, the source may get even
-// less than `achievable`.
+// `stage` is the limiting stage. If some stage has never been measured, or its output ratio isn't
+// known, the source may get even less than `achievable`.
 pub data Shortfall { source: Text, desired: F64, achievable: F64, stage: Text, cause: Cause }
 
 // Why the limiting stage doesn't get more workers.

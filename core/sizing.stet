@@ -7,32 +7,37 @@ import ./problem { Problem }
 import ./stage { Tracker }
 import ./topology { Load, Topology }
 
-// Both lists have an item for each stage.
-pub data Sizing { loads: List<Load>, counts: List<Int>, outlook: Outlook }
+// Each list has an item for each stage.
+pub data Sizing { ratios: List<F64?>, loads: List<Load>, counts: List<Int>, outlook: Outlook }
 
 pub spec fn is_allowed_as_it_is(trackers: [Tracker], budget: Int) -> Bool {
   (every tracker in trackers { tracker.allows(tracker.stage.workers) })
     and trackers.sum(tracker => tracker.stage.workers) <= budget
 }
 
-// Whether an outlook that isn't short lists just the stages that items may reach, and that have
-// never been measured.
-pub spec fn lists_unknown(told: Outlook, trackers: [Tracker], loads: [Load]) -> Bool {
-  require loads.size == trackers.size
+// Whether an outlook that isn't short lists just the stages that items may reach, and whose
+// capacity or ratio is unknown.
+pub spec fn lists_unknown(
+  told: Outlook,
+  trackers: [Tracker],
+  ratios: [F64?],
+  loads: [Load],
+) -> Bool {
+  require ratios.size == trackers.size and loads.size == trackers.size
 
   match told {
-    :met => every at, tracker in trackers { not is_unknown(tracker, loads[at]) }
+    :met => every at, tracker in trackers { not is_unknown(tracker, ratios[at], loads[at]) }
     :unknown(names) => not names.is_empty() and every name: Text {
       names.has(name) == any at, tracker in trackers {
-        tracker.stage.name == name and is_unknown(tracker, loads[at])
+        tracker.stage.name == name and is_unknown(tracker, ratios[at], loads[at])
       }
     }
     :short(_) => true
   }
 }
 
-spec fn is_unknown(tracker: Tracker, load: Load) -> Bool {
-  tracker.curve is none and (load.rate != 0.0 or not load.is_complete)
+spec fn is_unknown(tracker: Tracker, ratio: F64?, load: Load) -> Bool {
+  (tracker.curve is none or ratio is none) and (load.rate != 0.0 or not load.is_complete)
 }
 
 // Whether a shortfall names this stage, with a cause that's true of it.
@@ -51,7 +56,9 @@ pub fn size_stages(
 ) -> Sizing {
   proved require trackers.size == topology.size()
   claim if succeeds {
-    result.loads.size == trackers.size and result.counts.size == trackers.size
+    identical(result.ratios, ratios_of(topology, trackers))
+      and result.loads.size == trackers.size
+      and result.counts.size == trackers.size
   }
 
   claim if succeeds {
@@ -67,14 +74,16 @@ pub fn size_stages(
     }
   }
 
-  claim if succeeds { lists_unknown(result.outlook, trackers, result.loads) }
+  claim if succeeds {
+    lists_unknown(result.outlook, trackers, result.ratios, result.loads)
+  }
 
   claim if succeeds and result.outlook is :short(shortfalls) {
     not shortfalls.is_empty() and every shortfall in shortfalls {
       any source in 0..trackers.size {
         any at in 0..trackers.size {
           shortfall.source == trackers[source].stage.name
-            and topology.feeders(at, trackers.map(tracker => tracker.ratio()))[source]
+            and topology.feeders(at, ratios_of(topology, trackers))[source]
             and blames(shortfall, trackers[at], result.counts[at])
             and result.counts[at] > 0
             and trackers[at].forecast() is some(curve)
@@ -89,7 +98,7 @@ pub fn size_stages(
   }
 
   desired = desired_rates(topology, trackers, rates)
-  ratios = trackers.map(tracker => tracker.ratio())
+  ratios = ratios_of(topology, trackers)
   loads = topology.carry(desired, ratios)
   rooms = rooms_of(trackers, loads)
 
@@ -97,7 +106,18 @@ pub fn size_stages(
   if needed > budget { fail Problem.budget_too_small(needed) }
 
   plan = allocation.allocate(Request { topology, desired, ratios, loads, rooms, budget })
-  Sizing { loads, counts: plan.counts, outlook: outlook(trackers, desired, loads, plan) }
+  Sizing {
+    ratios,
+    loads,
+    counts: plan.counts,
+    outlook: outlook(trackers, desired, ratios, loads, plan),
+  }
+}
+
+pub fn ratios_of(topology: Topology, trackers: [Tracker]) -> List<F64?> {
+  proved require trackers.size == topology.size()
+
+  List.filled_by(trackers.size, at => trackers[at].ratio(topology.feeds_another(at)))
 }
 
 // Each source's rate, and 0 for the other stages.
@@ -152,12 +172,20 @@ fn rooms_of(trackers: [Tracker], loads: [Load]) -> List<Room> {
   rooms
 }
 
-fn outlook(trackers: [Tracker], desired: [F64], loads: [Load], plan: Allocation) -> Outlook {
-  proved require desired.size == trackers.size and loads.size == trackers.size
+fn outlook(
+  trackers: [Tracker],
+  desired: [F64],
+  ratios: [F64?],
+  loads: [Load],
+  plan: Allocation,
+) -> Outlook {
+  proved require desired.size == trackers.size
+    and ratios.size == trackers.size
+    and loads.size == trackers.size
   proved require plan.counts.size == trackers.size
     and allocation.names_stages(plan.limits, trackers.size)
   claim (result is not :short(_)) == allocation.has_no_limit(plan.limits)
-  claim lists_unknown(result, trackers, loads)
+  claim lists_unknown(result, trackers, ratios, loads)
   claim if result is :short(all) {
     not all.is_empty() and every shortfall in all {
       any source, tracker in trackers {
@@ -170,7 +198,8 @@ fn outlook(trackers: [Tracker], desired: [F64], loads: [Load], plan: Allocation)
 
   var shortfalls = List<Shortfall>(), unknown = List<Text>()
   for at, tracker in trackers {
-    if tracker.curve is none and not loads[at].is_nothing() { unknown.push(tracker.stage.name) }
+    is_known = tracker.curve is not none and ratios[at] is not none
+    if not is_known and not loads[at].is_nothing() { unknown.push(tracker.stage.name) }
     limit = plan.limits[at] else continue
     shortfalls.push(Shortfall {
       source: tracker.stage.name,

@@ -124,7 +124,12 @@ pub fn Tracker.forecast(self) -> Curve? {
   if F64(workers) / cost < learned.capacity(workers) { Curve(workers, cost) } else { learned }
 }
 
-pub fn Tracker.ratio(self) -> F64? { @meter.ratio() else @stage.assumed_ratio }
+// A stage that has sent nothing may be filling its first batch. So that isn't taken as a ratio of
+// 0, if another stage would be sized by it.
+pub fn Tracker.ratio(self, feeds_another: Bool) -> F64? {
+  if feeds_another and not @meter.has_sent() { return @stage.assumed_ratio }
+  @meter.ratio() else @stage.assumed_ratio
+}
 
 pub fn Tracker.condition(self, load: Load, activity: Condition) -> Condition {
   curve = @curve else return :unmeasured

@@ -73,7 +73,9 @@ test "a stage is a bottleneck by its true rate, and not by how much it waits" {
 
 test "a measured ratio replaces the assumed one" {
   stage = Stage { ..parse, assumed_ratio: 0.5 }
-  expect Tracker(stage, Settings {}).ratio() == 0.5 and measured(stage).ratio() == 2.0
+  feeds_another = each(false, true)
+  expect Tracker(stage, Settings {}).ratio(feeds_another) == 0.5
+    and measured(stage).ratio(feeds_another) == 2.0
 }
 
 test "bad reports and counts are refused, and change nothing" {
