@@ -1,5 +1,5 @@
 // Checks the two numbers in a shortfall's text.
-import adviser { Adviser, Link, Report, Stage }
+import adviser { Adviser, Link, Report, Shortfall, Stage }
 
 fn last_line(items_in: Int, desired: F64) -> Text {
   var pipeline = Adviser([Stage { name: "a", workers: 1 }], [])
@@ -29,4 +29,60 @@ test "a shortfall of the smallest rate that there is doesn't round away" {
   pipeline.observe("c", [Report { items_in: 400, items_out: 0, busy: 1s }])
   expect "{pipeline.advise([("a", 5e-324)], 3).outlook}"
     == "a will get 0 of 5e-324 items/s: c is at its maximum."
+}
+
+fn printed(achievable: F64, desired: F64) -> (Text, Text) {
+  line = "{Shortfall { source: "a", desired, achievable, stage: "a", cause: :budget }}"
+  [_, _, _, got, _, asked, ..] = line.words().list() else panic("a shortfall has two numbers")
+  (got, asked)
+}
+
+fn number(text: Str) -> F64 { text.to_float() else panic("a rate prints as a number") }
+
+type Digits = Int where 1 <= it <= 9999
+type Scale = Int where -12 <= it <= 20
+type Shift = Int where 0 <= it <= 52
+
+test "what a source gets always reads as less than it asked for" (
+  digits: Digits,
+  scale: Scale,
+  shift: Shift,
+) {
+  // The two are anything from neighboring floats to a factor of two apart.
+  for middle in [F64.from_decimal(digits, scale), F64.from_decimal(digits, scale * 14)] {
+    below = F64.from_bits(middle.bits() - (u64(1) << shift))
+    above = F64.from_bits(middle.bits() + (u64(1) << shift))
+    for (achievable, desired) in [(below, middle), (middle, above), (below, above)] {
+      (got, asked) = printed(achievable, desired)
+      expect number(got) < number(asked)
+    }
+  }
+}
+
+// A rate in billionths, with so many more places than it usually gets.
+fn written(billionths: Int, extra: Int) -> Text {
+  usual = if billionths < 1_000_000_000 { 4 } else if billionths < 100_000_000_000 { 2 } else { 1 }
+  unit = Int(10).pow(max(9 - usual - extra, 0))
+  nearest = (billionths + unit / 2) / unit * unit
+  "{nearest / 1_000_000_000}.{(nearest % 1_000_000_000).zero_pad(9)}".without_trailing_zeros()
+}
+
+type Power = Int where 0 <= it <= 6
+
+test "both numbers get the fewest extra places that tell them apart" (
+  down: Digits,
+  up: Digits,
+  power: Power,
+) {
+  // These lie around 0.5, 1, 10, 100 and 1000, or just above. They end in 1, so neither is a tie.
+  for halves in [1, 2, 20, 200, 2000] {
+    middle = halves * 500_000_000 + 1
+    step = Int(10).pow(power)
+    high = middle + (up - 1) * step / 100 * 10
+    for low in [middle - (down * step / 100 + 1) * 10, high - 10].filter(low => low > 1_000_000) {
+      var extra = 0
+      while written(low, extra) == written(high, extra) { extra += 1 }
+      expect printed(F64(low) / 1e9, F64(high) / 1e9) == (written(low, extra), written(high, extra))
+    }
+  }
 }
