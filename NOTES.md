@@ -13,6 +13,7 @@ None.
 7. A refused call changes nothing, and no call crashes or hangs my program.
 8. A stage that feeds another and has yet to send anything is never taken to drop everything, unless
    I said so.
+9. A shortfall never prints the same number for what I get and what I asked for.
 
 ## Other rules that a user would notice
 - If the rules conflict, the adviser refuses to advise, and says why. It doesn't pick one to break.
@@ -53,5 +54,8 @@ None.
   count's result shows them to add too little.
 - A stage that's limited by diminishing returns is tried with more workers again, once `memory`
   measurements have passed.
+- If a shortfall's two numbers would print alike, both get the fewest extra decimal places that tell
+  them apart, without trailing zeros. Each adds them to its usual places: 4 under 1, 2 under 100,
+  and otherwise 1.
 - A capacity within a billionth of a load covers it.
 - A window may have fewer reports than the stage has workers, but not more.

@@ -137,6 +137,7 @@ these are only tested:
 - That a shortfall names the slowest of the stages that are too slow, that every source which falls
   short has one, its `desired` and `achievable` rates, and whether its cause is `:budget` or
   `:diminishing_returns`.
+- That a shortfall's two numbers never print alike.
 - Whether a measured stage is called a bottleneck, starved, blocked or busy.
 - That there's still advice when stages have to be resized to fit a new budget or new bounds.
 - That a valid description and valid rates are accepted, and that bad ones are refused.

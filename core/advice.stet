@@ -96,12 +96,37 @@ pub Shortfall is Shown {
       :unmeasured => "hasn't been measured at its new count"
     }
 
-    "{@source} will get {rounded(@achievable)} of {rounded(@desired)} items/s: {@stage} {why}."
+    (achievable, desired) = rounded_apart(@achievable, @desired)
+    "{@source} will get {achievable} of {desired} items/s: {@stage} {why}."
   }
 }
 
 // Small numbers get more places, so that a rare item doesn't look like none.
 fn rounded(number: F64) -> Text {
   if number < 0.001 { return "{number}" }
-  "{number.round_to(if number < 1.0 { 4 } else if number < 100.0 { 2 } else { 1 })}"
+  "{number.round_to(usual_places(number))}"
+}
+
+fn usual_places(number: F64) -> Int {
+  if number < 1.0 { 4 } else if number < 100.0 { 2 } else { 1 }
+}
+
+// If two numbers would print alike, both get the fewest extra places that tell them apart.
+fn rounded_apart(one: F64, other: F64) -> (Text, Text) {
+  usual = (rounded(one), rounded(other))
+  if usual.0 != usual.1 { return usual }
+
+  // Floats that differ do so within 17 digits.
+  for extra in 1..=17 {
+    longer = (with_extra_places(one, extra), with_extra_places(other, extra))
+    if longer.0 != longer.1 { return longer }
+  }
+
+  usual
+}
+
+fn with_extra_places(number: F64, extra: Int) -> Text {
+  require 1 <= extra <= 17
+
+  number.to_fixed(usual_places(number) + extra).without_trailing_zeros()
 }

@@ -204,7 +204,8 @@ fn outlook(
     shortfalls.push(Shortfall {
       source: tracker.stage.name,
       desired: desired[at],
-      achievable: desired[at] * limit.fraction,
+      // A fraction of the very smallest floats can round back up to the whole.
+      achievable: min(desired[at] * limit.fraction, desired[at].nextafter(0.0)),
       stage: trackers[limit.stage].stage.name,
       cause: cause_of(trackers[limit.stage], plan.counts[limit.stage], limit),
     })
