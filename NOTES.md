@@ -14,6 +14,7 @@ None.
 8. A stage that feeds another and has yet to send anything is never taken to drop everything, unless
    I said so.
 9. A shortfall never prints the same number for what I get and what I asked for.
+10. With one source, I'm never told that the budget is the limit when no budget would help.
 
 ## Other rules that a user would notice
 - If the rules conflict, the adviser refuses to advise, and says why. It doesn't pick one to break.

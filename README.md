@@ -146,6 +146,8 @@ Besides examples, the tests:
 - Try every staffing of four-stage pipelines, with held stages, stages that have yet to send,
   unknown ratios and curves of any shape.
 - Look for waste in pipelines of up to ten stages, with many sources that tie.
+- Check, with one source and curves that dip and recover, that the cause is `:budget` just if a
+  larger budget would give it more.
 - Run generated histories of all the calls, with numbers of any size.
 - Follow the advice on a simulated pipeline with contention, a saturated resource, a changing
   workload and noise.

@@ -1,0 +1,103 @@
+// Checks that, with one source, the budget is blamed just if a larger one would give it more.
+import adviser { Advice, Adviser, Link, Report, Settings, Shortfall, Stage }
+
+// Each window has a count, and the items that each of its workers takes in during a busy minute.
+fn lone(windows: [(Int, Int)]) -> Adviser {
+  var pipeline = Adviser([Stage { name: "0", workers: 1 }], [])
+  for (workers, items_in) in windows {
+    pipeline.resize("0", workers)
+    pipeline.observe("0", List.filled(workers, Report { items_in, items_out: 0, busy: 60s }))
+  }
+
+  pipeline
+}
+
+fn shortfall(plan: Advice) -> Shortfall? {
+  if plan.outlook is :short([only]) { only } else { none }
+}
+
+fn expect_true_cause(pipeline: Adviser, rate: F64, budget: Int) {
+  now = shortfall(pipeline.advise([("0", rate)], budget)) else return
+  most = shortfall(pipeline.advise([("0", rate)], Int.max_value()))?.achievable else rate
+
+  // A gain of a billionth or so may count or not.
+  if now.cause == :budget {
+    expect most > now.achievable * (1.0 + 1e-12)
+  } else {
+    expect most < now.achievable * (1.0 + 1e-8)
+  }
+}
+
+test "workers that recover from a dip, but not as far as an earlier count, aren't asked for" {
+  plan = lone([(1, 6000), (10, 672), (20, 300), (50, 132)]).advise([("0", 10_000.0)], 1000)
+  expect plan.stages[0].workers == 2 and shortfall(plan)?.cause == :diminishing_returns
+}
+
+test "the cause is true of a stage whose capacity creeps up, dips and recovers" {
+  // These are what the workers take in together, at 10, 20 and 50 of them. One takes in 6000.
+  peak = each(6010, 6410, 6720, 7010, 9010)
+  dip = each(3000, 6000, 6600)
+  recovered = each(5000, 6300, 6500, 6600, 6900, 7500, 12_000)
+  pipeline = lone([(1, 6000), (10, peak / 10), (20, dip / 20), (50, recovered / 50)])
+  for budget in [1, 2, 9, 10, 30, 50, 1000] { expect_true_cause(pipeline, 10_000.0, budget) }
+}
+
+type Count = Int where 1 <= it <= 60
+type Level = Int where 0 <= it <= 12
+type Earlier = Int where 0 <= it <= 1
+
+// A stage that carried 100 items a second with one worker, and then these levels at these counts.
+// `feeder` picks the earlier stage that feeds it.
+data Node {
+  results: List<(Count, Level)>,
+  min_workers: Count?,
+  max_workers: Count?,
+  resized_to: Count?,
+  feeder: Earlier,
+}
+
+// There are few levels, and most are close, so that counts and stages often tie or nearly do.
+fn capacity(level: Level) -> Int {
+  [100, 50, 102, 105, 107, 110, 112, 113, 120, 150, 200, 300, 1000][level]
+}
+
+// Returns the adviser, and the smallest budget that it accepts.
+fn observed(nodes: [Node], options: Settings) -> (Adviser, Int) {
+  var stages = List<Stage>(), links = List<Link>()
+  for at, node in nodes {
+    min_workers = node.min_workers.map(count => 1 + count / 4) else 1
+    max_workers = max(node.max_workers else Int.max_value(), min_workers)
+    stages.push(Stage { name: "{at}", workers: 1, min_workers, max_workers })
+    if at > 0 {
+      links.push(Link { from: "{min(node.feeder, at - 1)}", to: "{at}" })
+    }
+  }
+
+  var pipeline = Adviser(stages, links, options), least = 0
+  for at, node in nodes {
+    Stage { name, min_workers, max_workers, .. } = stages[at]
+    first: List<(Count, Level)> = [(1, 0)]
+    for (workers, level) in first + node.results {
+      items_in = capacity(level) * 60
+      pipeline.resize(name, workers)
+      pipeline.observe(name, [Report { items_in, items_out: items_in, busy: 60s * workers }])
+    }
+
+    held = node.resized_to.map(count => Int(count).clamp(min_workers, max_workers))
+    if held is some(workers) { pipeline.resize(name, workers) }
+    least += held else min_workers
+  }
+
+  (pipeline, least)
+}
+
+test "the cause is true of any curves, bounds and budget" (nodes: [Node; 3]) {
+  for size in 1..=3 {
+    for min_gain in [0.05, 0.5] {
+      (pipeline, least) = observed(nodes[..size], Settings { min_gain })
+      for rate in [111.0, 777.0, 10_000.0] {
+        for spare in [0, 1, 2, 5, 9, 30, 1000] { expect_true_cause(pipeline, rate, least + spare) }
+      }
+    }
+  }
+}
