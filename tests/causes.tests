@@ -2,8 +2,8 @@
 import adviser { Advice, Adviser, Link, Report, Settings, Shortfall, Stage }
 
 // Each window has a count, and the items that each of its workers takes in during a busy minute.
-fn lone(windows: [(Int, Int)]) -> Adviser {
-  var pipeline = Adviser([Stage { name: "0", workers: 1 }], [])
+fn lone(windows: [(Int, Int)], options: Settings = Settings {}) -> Adviser {
+  var pipeline = Adviser([Stage { name: "0", workers: 1 }], [], options)
   for (workers, items_in) in windows {
     pipeline.resize("0", workers)
     pipeline.observe("0", List.filled(workers, Report { items_in, items_out: 0, busy: 60s }))
@@ -31,6 +31,19 @@ fn expect_true_cause(pipeline: Adviser, rate: F64, budget: Int) {
 test "workers that recover from a dip, but not as far as an earlier count, aren't asked for" {
   plan = lone([(1, 6000), (10, 672), (20, 300), (50, 132)]).advise([("0", 10_000.0)], 1000)
   expect plan.stages[0].workers == 2 and shortfall(plan)?.cause == :diminishing_returns
+}
+
+test "nor are workers that only get back to what an earlier count did" {
+  // 10 workers and 30 both take in 113 items a second.
+  pipeline = lone([(1, 6000), (10, 678), (20, 150), (30, 226), (100, 30)])
+  plan = pipeline.advise([("0", each(777.0, 1000.0))], 1000)
+  expect shortfall(plan)?.cause == :diminishing_returns and plan.stages[0].workers == 2
+}
+
+test "the budget isn't blamed when more workers would add too little to compute" {
+  pipeline = lone([(1, 6000), (10, 1200)], Settings { min_gain: 1e-9 })
+  plan = pipeline.advise([("0", 1000.0)], Int.max_value())
+  expect shortfall(plan)?.cause == :diminishing_returns
 }
 
 test "the cause is true of a stage whose capacity creeps up, dips and recovers" {
