@@ -20,9 +20,9 @@ fn expect_true_cause(pipeline: Adviser, rate: F64, budget: Int) {
   now = shortfall(pipeline.advise([("0", rate)], budget)) else return
   most = shortfall(pipeline.advise([("0", rate)], Int.max_value()))?.achievable else rate
 
-  // A gain of a billionth or so may count or not.
+  // A rounding error is no gain, and one of a billionth or so may count or not.
   if now.cause == :budget {
-    expect most > now.achievable * (1.0 + 1e-12)
+    expect most > now.achievable * (1.0 + 1e-15)
   } else {
     expect most < now.achievable * (1.0 + 1e-8)
   }
@@ -53,6 +53,18 @@ test "the cause is true of a stage whose capacity creeps up, dips and recovers" 
   recovered = each(5000, 6300, 6500, 6600, 6900, 7500, 12_000)
   pipeline = lone([(1, 6000), (10, peak / 10), (20, dip / 20), (50, recovered / 50)])
   for budget in [1, 2, 9, 10, 30, 50, 1000] { expect_true_cause(pipeline, 10_000.0, budget) }
+}
+
+test "a later count that ties with an earlier one gets no workers, however the two round" {
+  (peak, later) = (each(101..125), each(25, 30, 60))
+  var pipeline = lone([(1, 6000), (10, peak * 6), (20, 150)])
+  pipeline.resize("0", later)
+  pipeline.observe("0", [Report { items_in: peak * 60, items_out: 0, busy: 60s * later }])
+  pipeline.revise([Stage { name: "0", workers: later, max_workers: later }], [])
+  for rate in [333.0, 777.0, 1000.0, 10_000.0] {
+    expect_true_cause(pipeline, rate, 1000)
+    expect pipeline.advise([("0", rate)], 1000).stages[0].workers <= 10
+  }
 }
 
 type Count = Int where 1 <= it <= 60
@@ -106,11 +118,34 @@ fn observed(nodes: [Node], options: Settings) -> (Adviser, Int) {
 
 test "the cause is true of any curves, bounds and budget" (nodes: [Node; 3]) {
   for size in 1..=3 {
-    for min_gain in [0.05, 0.5] {
+    for min_gain in [1e-12, 1e-9, 0.05, 0.5] {
       (pipeline, least) = observed(nodes[..size], Settings { min_gain })
       for rate in [111.0, 777.0, 10_000.0] {
-        for spare in [0, 1, 2, 5, 9, 30, 1000] { expect_true_cause(pipeline, rate, least + spare) }
+        for spare in [0, 1, 2, 5, 9, 30, 1000, 1 << 60] {
+          expect_true_cause(pipeline, rate, least + spare)
+        }
       }
     }
+  }
+}
+
+type Huge = Int where 1_000_000 <= it <= 1_000_000_000_000_000_000
+
+test "the cause is true of counts that are too large for a float to tell apart" (
+  maximums: [Huge; 2],
+  spare: Count,
+) {
+  var pipeline = Adviser(
+    List.filled_by(2, at => Stage { name: "{at}", workers: 1, max_workers: maximums[at] }),
+    [Link { from: "0", to: "1" }],
+  )
+
+  for name in ["0", "1"] {
+    pipeline.observe(name, [Report { items_in: 6000, items_out: 6000, busy: 60s }])
+  }
+
+  needed = 2 * min(maximums[0], maximums[1])
+  for budget in [needed / 2, needed - spare, needed + spare] {
+    expect_true_cause(pipeline, 1e30, budget)
   }
 }
