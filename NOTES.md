@@ -58,5 +58,6 @@ None.
 - If a shortfall's two numbers would print alike, both get the fewest extra decimal places that tell
   them apart, without trailing zeros. Each adds them to its usual places: 4 under 1, 2 under 100,
   and otherwise 1.
-- A capacity within a billionth of a load covers it.
+- A capacity within a billionth of a load covers it. Likewise, if all the workers that a stage could
+  still get would add less than a billionth, the cause is diminishing returns and not the budget.
 - A window may have fewer reports than the stage has workers, but not more.

@@ -11,8 +11,9 @@ import ./topology { Load, Topology }
 pub data Room { floor: Int, ceiling: Int, curve: Curve? } where 0 < floor <= ceiling
 
 // The stage that holds a source back, and the fraction of its desired rate that the source gets.
-// If the stage isn't at its ceiling, then it's the budget that ran out.
-pub data Limit { stage: Size, fraction: F64, is_at_ceiling: Bool }
+// `could_gain` says that its ceiling would carry more, so it's the budget that ran out. Being under
+// the ceiling doesn't show that, since the last workers may add only a rounding error.
+pub data Limit { stage: Size, fraction: F64, is_at_ceiling: Bool, could_gain: Bool }
 
 // Both lists have an item for each stage. Only a source that falls short has a limit.
 pub data Allocation { counts: List<Int>, limits: List<Limit?> }
@@ -364,7 +365,7 @@ fn trimmed(
 }
 
 // Of the stages that can't carry all the rising demand, the one that carries the smallest fraction.
-// In a tie it's one at its ceiling, since a larger budget wouldn't help then.
+// In a tie it's one that couldn't gain, since a larger budget wouldn't help then.
 fn tightest(rooms: [Room], counts: [Int], demands: [Demand], loads: [Load]) -> Limit? {
   proved require loads.size == rooms.size
   proved require counts.size == rooms.size and demands.size == rooms.size
@@ -393,11 +394,13 @@ fn tightest(rooms: [Room], counts: [Int], demands: [Demand], loads: [Load]) -> L
     // Rounding can make the two parts add up to more than the whole.
     if curve.covers(count, loads[stage].rate) { continue }
     fraction = max(curve.capacity(count) - demand.stopped, 0.0) / demand.rising
-    limits.push(Limit { stage, fraction, is_at_ceiling: count == rooms[stage].ceiling })
+    ceiling = rooms[stage].ceiling
+    could_gain = not curve.covers(count, curve.capacity(ceiling))
+    limits.push(Limit { stage, fraction, is_at_ceiling: count == ceiling, could_gain })
   }
 
   lowest = try limits.min_by(limit => limit.fraction)
   tie = lowest.fraction * (1.0 + rounding_slack)
-  named = limits.first_where(limit => limit.is_at_ceiling and limit.fraction <= tie) else lowest
+  named = limits.first_where(limit => not limit.could_gain and limit.fraction <= tie) else lowest
   Limit { ..named, fraction: lowest.fraction }
 }

@@ -115,10 +115,11 @@ pub fn Curve.most_useful(self, load: F64, low: Int, high: Int, min_gain: F64) ->
   if @fewest(load, low, top) is some(enough) { return enough }
 
   // Each measured count leads on to the next for as long as the workers add enough. Going on after
-  // some that don't has to pay for them too, and to beat every count that's passed over.
+  // some that don't has to pay for them too, and to beat every count that's passed over by more
+  // than a rounding error.
   var best = @points[0].workers.clamp(low, top), to_beat = 0.0
   for at, point in @points {
-    to_beat = max(to_beat, @capacity(max(point.workers, low)))
+    to_beat = max(to_beat, @capacity(max(point.workers, low)) * (1.0 + rounding_slack))
     count = min(@reach(at, min_gain), top)
     if count > max(point.workers, low)
         and @capacity(count) > to_beat

@@ -218,5 +218,5 @@ fn outlook(
 fn cause_of(tracker: Tracker, workers: Int, limit: Limit) -> Cause {
   if workers == tracker.stage.max_workers { return :max_workers }
   if not tracker.is_measured() { return :unmeasured }
-  if limit.is_at_ceiling { :diminishing_returns } else { :budget }
+  if limit.could_gain { :budget } else { :diminishing_returns }
 }
