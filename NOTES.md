@@ -51,8 +51,8 @@ None.
   are scaled to match. One that would be scaled by more than a factor of two is forgotten.
 - A stage whose load is out of reach stops where a worker adds less than `min_gain`, even if it has
   run with more. But up to its highest measured count, it gets any workers that do cover its load.
-- No lower count is tried for a load that's out of reach. Workers are only given back where a lower
-  count's result shows them to add too little.
+- No lower count is tried for a load that's out of reach. Such a stage only gives workers back
+  where a lower count's result shows them to add too little.
 - A stage that's limited by diminishing returns is tried with more workers again, once `memory`
   measurements have passed.
 - If a shortfall's two numbers would print alike, both get the fewest extra decimal places that tell
