@@ -1,7 +1,12 @@
 # Notes
 
 ## Open questions
-None.
+- Should a stage that has never been measured be named in a shortfall if it hangs? With `smoothing`,
+  it can hang after its first stretch and before it has enough. It has no earlier result to fall
+  short of, so for now it's listed as `:unknown`, like one that hangs from the start.
+- Can the common margin be over `headroom + tolerance`? For now it can't. It only matters for a
+  stage that gets fewer workers once its load is out of reach: a margin that high would take away
+  its spare workers to pay for the others'.
 
 ## Rules that must always hold
 1. Time that my workers spend starved or blocked never counts as processing cost.
@@ -9,12 +14,17 @@ None.
 3. All the stages together never get more workers than my budget.
 4. A stage without enough measurements keeps the count that it has.
 5. If I won't get the rate that I asked for, I'm told, and told which stage limits it.
-6. I'm not told to run a worker that the pipeline has no use for.
+6. I'm not told to run a worker that the pipeline has no use for. The spare workers that I ask for
+   with `headroom` and `tolerance` don't count as useless.
 7. A refused call changes nothing, and no call crashes or hangs my program.
 8. A stage that feeds another and has yet to send anything is never taken to drop everything, unless
    I said so.
 9. A shortfall never prints the same number for what I get and what I asked for.
 10. With one source, I'm never told that the budget is the limit when no budget would help.
+11. Headroom never costs me rate. With the same measurements, the outlook is the same as without it,
+    and no stage gets fewer workers or can carry less.
+12. A stage's speed while warming up never counts toward its true rate, or what's learned of its
+    capacity.
 
 ## Other rules that a user would notice
 - If the rules conflict, the adviser refuses to advise, and says why. It doesn't pick one to break.
@@ -24,16 +34,18 @@ None.
 - A stage that's fed through an unknown output ratio may grow for the known part of its load, but
   doesn't shrink (except to its maximum), even if that makes the budget too small.
 - A source's rate is what it takes in, as for any other stage.
-- When the rate can't be met, the other stages are sized for the rate that can, and some of the
-  budget may go unspent.
+- When the rate can't be met, the other stages' plain counts are for the rate that can, and some of
+  the budget may go unspent.
 - Sources that share a limit get the same fraction of their desired rates. A source that doesn't
   feed the limiting stage isn't held back by it. Workers that are too few to help them all go to
   any source that can use them, which needn't be the first, and no other source gets less for it.
 - Any of the sources that tie for a last worker may get it, but the same calls always give the same
   advice. Their order is no priority.
 - If stages tie as the limit, one that a larger budget wouldn't help is named.
-- A stage's rate comes from its latest stretch of enough work, plus any windows since. It isn't
-  smoothed over a longer time, so longer windows give steadier advice.
+- A stage's rate comes from its latest `smoothing` stretches of enough work at its current count,
+  plus any windows since. A stretch ends with the window that brings it to `min_items` and
+  `min_busy`.
+- A window in which a stage is warming up doesn't age what was learned, or show that it has hung.
 - Whether a stage feeds another goes by its links as they are now. Resizing or revising it doesn't
   make it wait for a first item again. One that feeds no other is measured at 0 if it sends nothing.
 - An output ratio survives a resize, and is taken over enough windows to include `min_items` items
@@ -43,7 +55,7 @@ None.
 - A stage's rate doesn't allow for batches, so that a hang is seen at once.
 - A stage that was just resized is held, but its earlier results still predict what it can carry.
   If its busy time shows that it's slower than that, even allowing for `min_items` and for each
-  worker's share of its last measurement, it's expected to carry that much less.
+  worker's share of the last stretch that it was measured by, it's expected to carry that much less.
 - Between measured counts, the cost per item changes in a straight line. Past the highest count, it
   follows the trend from a count that's at least a fifth lower, and never falls. Below the lowest,
   it stays the same.
@@ -61,3 +73,10 @@ None.
 - A capacity within a billionth of a load covers it. Likewise, if all the workers that a stage could
   still get would add less than a billionth, the cause is diminishing returns and not the budget.
 - A window may have fewer reports than the stage has workers, but not more.
+- For headroom, a short source feeds itself and each stage that its items may reach, even through an
+  unknown ratio, but not through a ratio or a share of 0.
+- Spare workers that would add less than a billionth to what a stage carries aren't advised, and
+  take none of the budget from the other stages.
+- Stages that tie for a last spare worker all go without it.
+- If a stage's count for `headroom - tolerance` is over its count for `headroom + tolerance`, as it
+  can be once that load is out of reach, no count lies between them.
