@@ -68,6 +68,7 @@ spec fn Adviser.is_fed_by(self, name: Str, at: Size) -> Bool {
 spec fn account_of(tracker: Tracker) -> Account {
   Account {
     stage: tracker.stage,
+    warm_up_used: tracker.meter.warm_up_used,
     items: tracker.meter.items_counted(),
     busy_micros: tracker.meter.busy_counted(),
     was_measured: tracker.curve is not none,

@@ -174,7 +174,8 @@ test "each source needs one sensible rate" {
 }
 
 test "the default settings are those in the README" {
-  expect Settings {} == Settings { min_items: 30, min_busy: 10ms, min_gain: 0.05, memory: 100 }
+  expect Settings {}
+    == Settings { min_items: 30, min_busy: 10ms, min_gain: 0.05, memory: 100, warm_up: 0 }
 }
 
 test "bad settings are refused" {
@@ -185,6 +186,7 @@ test "bad settings are refused" {
     Settings { min_gain: 1.0 },
     Settings { min_gain: F64.nan() },
     Settings { memory: -1 },
+    Settings { warm_up: -1 },
   )
 
   expect Adviser(described(), links, options) fails :bad_setting(_)

@@ -6,11 +6,12 @@ import ./settings { Settings }
 import ./stage { Stage }
 
 // How a stage was last described, and the work that it has reported since its count last changed.
-// The work is only counted as far as `min_items` and `min_busy`. `was_measured` says whether it has
-// had enough at any count, and `has_sent` whether it has sent an item, since it was added or
-// forgotten.
+// The work is only counted after the warm-up, and as far as `min_items` and `min_busy`.
+// `was_measured` says whether it has had enough at any count, and `has_sent` whether it has sent an
+// item, since it was added or forgotten.
 pub spec data Account {
   stage: Stage,
+  warm_up_used: Int,
   items: Int,
   busy_micros: Int,
   was_measured: Bool,
@@ -18,10 +19,16 @@ pub spec data Account {
 }
 
 pub spec fn Account.fresh(stage: Stage) -> Account {
-  Account { stage, items: 0, busy_micros: 0, was_measured: false, has_sent: false }
+  Account { stage, warm_up_used: 0, items: 0, busy_micros: 0, was_measured: false, has_sent: false }
 }
 
 pub spec fn Account.observed(self, reports: [Report], options: Settings) -> Account {
+  if is_only_waiting(reports) { return self }
+  has_sent = @has_sent or reports.sum(report => report.items_out) > 0
+  if @is_warming_up(options) {
+    return Account { ..self, warm_up_used: @warm_up_used + 1, has_sent }
+  }
+
   counted = Account {
     ..self,
     items: min(@items + reports.sum(report => report.items_in), options.min_items),
@@ -29,17 +36,27 @@ pub spec fn Account.observed(self, reports: [Report], options: Settings) -> Acco
       @busy_micros + reports.sum(report => report.busy.micros()),
       options.min_busy.micros(),
     ),
-    has_sent: @has_sent or reports.sum(report => report.items_out) > 0,
+    has_sent,
   }
 
   Account { ..counted, was_measured: @was_measured or counted.has_enough(options) }
+}
+
+pub spec fn is_only_waiting(reports: [Report]) -> Bool {
+  reports.sum(report => report.items_in) == 0
+    and reports.sum(report => report.items_out) == 0
+    and reports.sum(report => report.busy.micros()) == 0
+}
+
+pub spec fn Account.is_warming_up(self, options: Settings) -> Bool {
+  @warm_up_used < options.warm_up
 }
 
 pub spec fn Account.revised(self, stage: Stage) -> Account {
   if stage.workers == @stage.workers {
     Account { ..self, stage }
   } else {
-    Account { ..self, stage, items: 0, busy_micros: 0 }
+    Account { ..self, stage, warm_up_used: 0, items: 0, busy_micros: 0 }
   }
 }
 

@@ -43,8 +43,9 @@ pub fn sum_of(total: i128, more: i128) -> i128 {
   total.checked_add(more) else panic("a stage gets fewer than 2^64 reports")
 }
 
-// How much work it takes to trust a measurement.
-pub data Threshold { items: Int, busy: Duration } where items > 0 and busy > 0s
+// How much work it takes to trust a measurement, and how many windows to pass over before it.
+pub data Threshold { items: Int, busy: Duration, warm_up: Int = 0 }
+  where items > 0 and busy > 0s and warm_up >= 0
 
 fn Threshold.is_enough_for_cost(self, work: Work) -> Bool {
   work.items_in >= @items and work.busy_micros >= @busy.micros()
@@ -64,6 +65,7 @@ fn Recent.add(edit self, work: Work, is_enough: fn(Work) -> Bool) {
 // The cost depends on the worker count and the ratio doesn't, so each has its own stretch of work.
 pub type Meter {
   pub readonly threshold: Threshold,
+  pub readonly warm_up_used: Int = 0,
   for_cost: Recent = Recent {},
   for_ratio: Recent = Recent {},
 }
@@ -79,7 +81,11 @@ pub fn Meter.new(threshold: Threshold) -> Meter { Meter { threshold } }
 
 pub fn Meter.add(edit self, work: Work) {
   threshold = @threshold
-  @for_cost.add(work, total => threshold.is_enough_for_cost(total))
+  if @warm_up_used < threshold.warm_up {
+    @warm_up_used += 1
+  } else {
+    @for_cost.add(work, total => threshold.is_enough_for_cost(total))
+  }
 
   // This waits for enough items out as well. Otherwise a stage that sends one batch per thousand
   // items would seem to send nothing in most windows. It ends with an output, so that it has whole
@@ -90,8 +96,11 @@ pub fn Meter.add(edit self, work: Work) {
   )
 }
 
-// Drops the work that was done at the old worker count.
-pub fn Meter.restart_cost(edit self) { @for_cost = Recent {} }
+// Drops the work that was done at the old worker count, and starts the warm-up again.
+pub fn Meter.restart_cost(edit self) {
+  @warm_up_used = 0
+  @for_cost = Recent {}
+}
 
 // The seconds that a worker is busy for each item in, or none without enough measurements.
 pub fn Meter.cost(self) -> F64? {

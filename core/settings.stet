@@ -14,18 +14,23 @@ pub data Settings {
   // What a stage did at an earlier count is forgotten after this many more measurements, so that a
   // limit that has gone away gets tried again.
   memory: Int = 100,
+
+  // After a stage is added, forgotten or given another count, this many of its windows say nothing
+  // of its speed. A window of nothing but waiting doesn't use one up.
+  warm_up: Int = 0,
 }
 
 pub spec fn Settings.is_valid(self) -> Bool {
-  @min_items > 0 and @min_busy > 0s and 0.0 < @min_gain < 1.0 and @memory >= 0
+  @min_items > 0 and @min_busy > 0s and 0.0 < @min_gain < 1.0 and @memory >= 0 and @warm_up >= 0
 }
 
 pub fn check(settings: Settings) {
   claim succeeds == settings.is_valid()
 
-  Settings { min_items, min_busy, min_gain, memory } = settings
+  Settings { min_items, min_busy, min_gain, memory, warm_up } = settings
   if min_items <= 0 { fail Problem.bad_setting("min_items must be positive") }
   if min_busy <= 0s { fail Problem.bad_setting("min_busy must be positive") }
   if not (0.0 < min_gain < 1.0) { fail Problem.bad_setting("min_gain must be between 0 and 1") }
   if memory < 0 { fail Problem.bad_setting("memory can't be negative") }
+  if warm_up < 0 { fail Problem.bad_setting("warm_up can't be negative") }
 }

@@ -40,6 +40,7 @@ pub type Tracker {
 } where stage.workers >= 1 and 1 <= stage.min_workers <= stage.max_workers
   claim @meter.threshold.items == @settings.min_items
     and @meter.threshold.busy == @settings.min_busy
+    and @meter.threshold.warm_up == @settings.warm_up
   claim if @stage.assumed_ratio is some(ratio) { ratio.is_finite() and ratio >= 0.0 }
   claim if @is_measured() { @curve is not none }
 
@@ -48,7 +49,12 @@ pub fn Tracker.new(take stage: Stage, settings: Settings) -> Tracker {
   claim if succeeds { not result.is_measured() }
 
   stage.check()
-  meter = Meter(Threshold { items: settings.min_items, busy: settings.min_busy })
+  meter = Meter(Threshold {
+    items: settings.min_items,
+    busy: settings.min_busy,
+    warm_up: settings.warm_up,
+  })
+
   Tracker { stage, meter, settings }
 }
 
@@ -62,7 +68,7 @@ pub fn Tracker.observe(edit self, reports: [Report]) {
 }
 
 fn Tracker.learn(edit self, work: Work) {
-  // A window of nothing but waiting mustn't even age the curve.
+  // A window of nothing but waiting mustn't even age the curve, or use up any of the warm-up.
   if work == Work {} { return }
 
   @meter.add(work)
