@@ -80,10 +80,11 @@ are merely `:starved`, `:blocked` or `:busy`, or else `:unmeasured`. `advice.out
 
 | Setting | Default | Meaning |
 |-|-|-|
-| `min_items`, `min_busy` | 30, 10ms | The work that a stage has to report at its current count to be measured. Windows add up. |
+| `min_items`, `min_busy` | 30, 10ms | The work that makes one *stretch*, which is the least that a stage is measured by. Windows add up. |
 | `min_gain` | 0.05 | A worker that would add less than this fraction of an average one isn't worth trying, or keeping for a load that's out of reach. |
 | `memory` | 100 | How many measurements later an earlier count's result is forgotten. Once a stage is measured, each window with any work in it counts as one. |
 | `warm_up` | 0 | After a stage is added, forgotten or given another count, this many of its windows count only toward its output ratio and whether it has sent anything. A window of nothing but waiting doesn't use one up. |
+| `smoothing` | 1 | A stage's true rate is its items in over its busy time, in this many of its latest stretches at its current count, plus any windows since. Until it has that many, it's unmeasured and held. |
 
 The adviser assumes that a stage's items are spread evenly over its workers. It sizes for exactly
 the rate that you ask, so ask for more if you want headroom. What it learns is kept only in memory.

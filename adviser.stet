@@ -69,8 +69,9 @@ spec fn account_of(tracker: Tracker) -> Account {
   Account {
     stage: tracker.stage,
     warm_up_used: tracker.meter.warm_up_used,
-    items: tracker.meter.items_counted(),
-    busy_micros: tracker.meter.busy_counted(),
+    stretches: tracker.meter.stretches_counted(),
+    items: tracker.meter.pending().items_in,
+    busy_micros: tracker.meter.pending().busy_micros,
     was_measured: tracker.curve is not none,
     has_sent: tracker.meter.has_sent(),
   }

@@ -174,8 +174,14 @@ test "each source needs one sensible rate" {
 }
 
 test "the default settings are those in the README" {
-  expect Settings {}
-    == Settings { min_items: 30, min_busy: 10ms, min_gain: 0.05, memory: 100, warm_up: 0 }
+  expect Settings {} == Settings {
+    min_items: 30,
+    min_busy: 10ms,
+    min_gain: 0.05,
+    memory: 100,
+    warm_up: 0,
+    smoothing: 1,
+  }
 }
 
 test "bad settings are refused" {
@@ -187,6 +193,7 @@ test "bad settings are refused" {
     Settings { min_gain: F64.nan() },
     Settings { memory: -1 },
     Settings { warm_up: -1 },
+    Settings { smoothing: 0 },
   )
 
   expect Adviser(described(), links, options) fails :bad_setting(_)

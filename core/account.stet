@@ -6,12 +6,13 @@ import ./settings { Settings }
 import ./stage { Stage }
 
 // How a stage was last described, and the work that it has reported since its count last changed.
-// The work is only counted after the warm-up, and as far as `min_items` and `min_busy`.
-// `was_measured` says whether it has had enough at any count, and `has_sent` whether it has sent an
-// item, since it was added or forgotten.
+// After the warm-up, that's counted in `stretches`, as far as `smoothing`, and `items` and
+// `busy_micros` are the work since the last of them. `was_measured` says whether it has had enough
+// at any count, and `has_sent` whether it has sent an item, since it was added or forgotten.
 pub spec data Account {
   stage: Stage,
   warm_up_used: Int,
+  stretches: Int,
   items: Int,
   busy_micros: Int,
   was_measured: Bool,
@@ -19,7 +20,15 @@ pub spec data Account {
 }
 
 pub spec fn Account.fresh(stage: Stage) -> Account {
-  Account { stage, warm_up_used: 0, items: 0, busy_micros: 0, was_measured: false, has_sent: false }
+  Account {
+    stage,
+    warm_up_used: 0,
+    stretches: 0,
+    items: 0,
+    busy_micros: 0,
+    was_measured: false,
+    has_sent: false,
+  }
 }
 
 pub spec fn Account.observed(self, reports: [Report], options: Settings) -> Account {
@@ -29,16 +38,14 @@ pub spec fn Account.observed(self, reports: [Report], options: Settings) -> Acco
     return Account { ..self, warm_up_used: @warm_up_used + 1, has_sent }
   }
 
-  counted = Account {
-    ..self,
-    items: min(@items + reports.sum(report => report.items_in), options.min_items),
-    busy_micros: min(
-      @busy_micros + reports.sum(report => report.busy.micros()),
-      options.min_busy.micros(),
-    ),
-    has_sent,
+  items = @items + reports.sum(report => report.items_in)
+  busy_micros = @busy_micros + reports.sum(report => report.busy.micros())
+  if items < options.min_items or busy_micros < options.min_busy.micros() {
+    return Account { ..self, items, busy_micros, has_sent }
   }
 
+  stretches = min(@stretches + 1, options.smoothing)
+  counted = Account { ..self, stretches, items: 0, busy_micros: 0, has_sent }
   Account { ..counted, was_measured: @was_measured or counted.has_enough(options) }
 }
 
@@ -56,7 +63,7 @@ pub spec fn Account.revised(self, stage: Stage) -> Account {
   if stage.workers == @stage.workers {
     Account { ..self, stage }
   } else {
-    Account { ..self, stage, warm_up_used: 0, items: 0, busy_micros: 0 }
+    Account { ..self, stage, warm_up_used: 0, stretches: 0, items: 0, busy_micros: 0 }
   }
 }
 
@@ -70,9 +77,7 @@ pub spec fn Account.applied(self, rows: [StageAdvice]) -> Account {
   @applied(rows[..rows.size - 1]).resized(last.name, last.workers)
 }
 
-pub spec fn Account.has_enough(self, options: Settings) -> Bool {
-  @items >= options.min_items and @busy_micros >= options.min_busy.micros()
-}
+pub spec fn Account.has_enough(self, options: Settings) -> Bool { @stretches >= options.smoothing }
 
 // Whether a count is within the stage's bounds, and is its current one if it lacks measurements.
 pub spec fn Account.allows(self, count: Int, options: Settings) -> Bool {

@@ -39,20 +39,71 @@ fn Work.plus(self, other: Work) -> Work {
   }
 }
 
+fn Work.minus(self, part: Work) -> Work {
+  proved require part.items_in <= @items_in
+    and part.items_out <= @items_out
+    and part.busy_micros <= @busy_micros
+
+  Work {
+    items_in: @items_in - part.items_in,
+    items_out: @items_out - part.items_out,
+    busy_micros: @busy_micros - part.busy_micros,
+  }
+}
+
 pub fn sum_of(total: i128, more: i128) -> i128 {
   total.checked_add(more) else panic("a stage gets fewer than 2^64 reports")
 }
 
-// How much work it takes to trust a measurement, and how many windows to pass over before it.
-pub data Threshold { items: Int, busy: Duration, warm_up: Int = 0 }
-  where items > 0 and busy > 0s and warm_up >= 0
+// How much work it takes to trust a measurement, and how many windows to pass over before it. Each
+// of its stretches has to have these items and this busy time.
+pub data Threshold { items: Int, busy: Duration, warm_up: Int = 0, stretches: Int = 1 }
+  where items > 0 and busy > 0s and warm_up >= 0 and stretches > 0
 
 fn Threshold.is_enough_for_cost(self, work: Work) -> Bool {
   work.items_in >= @items and work.busy_micros >= @busy.micros()
 }
 
+// `total` is the latest stretches of work that were each enough by themselves, and `pending`, which
+// has come since. That counts too, so that a stage that's busy but finishes nothing is seen to slow
+// down. `latest` is empty until a stretch has ended. It's apart from those `earlier`, so that a
+// stage without smoothing allocates nothing.
+type Stretches {
+  earlier: Deque<Work> = Deque(),
+  latest: Work = Work {},
+  pending: Work = Work {},
+  total: Work = Work {},
+}
+  claim if @latest.items_in == 0 { @earlier.is_empty() and @latest == Work {} }
+  claim @total.items_in
+    == @earlier.into_list().sum(work => work.items_in) + @latest.items_in + @pending.items_in
+  claim @total.items_out
+    == @earlier.into_list().sum(work => work.items_out) + @latest.items_out + @pending.items_out
+  claim @total.busy_micros
+    == @earlier.into_list().sum(work => work.busy_micros)
+      + @latest.busy_micros
+      + @pending.busy_micros
+
+fn Stretches.count(self) -> Int {
+  if @latest.items_in == 0 { 0 } else { @earlier.size + 1 }
+}
+
+fn Stretches.add(edit self, work: Work, threshold: Threshold) {
+  @total = @total.plus(work)
+  @pending = @pending.plus(work)
+  if not threshold.is_enough_for_cost(@pending) { return }
+
+  if @count() == threshold.stretches {
+    oldest = @earlier.pop_front() else replace(edit @latest, Work {})
+    @total = @total.minus(oldest)
+  }
+
+  if @latest.items_in > 0 { @earlier.push_back(@latest) }
+  @latest = replace(edit @pending, Work {})
+}
+
 // `total` is the latest stretch of work that was enough by itself, and `pending`, which has come
-// since. That counts too, so that a stage that's busy but finishes nothing is seen to slow down.
+// since.
 type Recent { total: Work = Work {}, pending: Work = Work {} }
   claim @pending.items_in <= @total.items_in and @pending.busy_micros <= @total.busy_micros
 
@@ -62,20 +113,20 @@ fn Recent.add(edit self, work: Work, is_enough: fn(Work) -> Bool) {
   if is_enough(@pending) { @total = replace(edit @pending, Work {}) }
 }
 
-// The cost depends on the worker count and the ratio doesn't, so each has its own stretch of work.
+// The cost depends on the worker count and the ratio doesn't, so each has its own stretches of
+// work.
 pub type Meter {
   pub readonly threshold: Threshold,
   pub readonly warm_up_used: Int = 0,
-  for_cost: Recent = Recent {},
+  for_cost: Stretches = Stretches {},
   for_ratio: Recent = Recent {},
 }
+  claim @for_cost.count() <= @threshold.stretches
 
-// The work at the current count, as far as the threshold.
-pub spec fn Meter.items_counted(self) -> Int { min(@for_cost.total.items_in, @threshold.items) }
+// The stretches at the current count, as far as the threshold, and the work since the last of them.
+pub spec fn Meter.stretches_counted(self) -> Int { @for_cost.count() }
 
-pub spec fn Meter.busy_counted(self) -> Int {
-  min(@for_cost.total.busy_micros, @threshold.busy.micros())
-}
+pub spec fn Meter.pending(self) -> Work { @for_cost.pending }
 
 pub fn Meter.new(threshold: Threshold) -> Meter { Meter { threshold } }
 
@@ -84,7 +135,7 @@ pub fn Meter.add(edit self, work: Work) {
   if @warm_up_used < threshold.warm_up {
     @warm_up_used += 1
   } else {
-    @for_cost.add(work, total => threshold.is_enough_for_cost(total))
+    @for_cost.add(work, threshold)
   }
 
   // This waits for enough items out as well. Otherwise a stage that sends one batch per thousand
@@ -99,23 +150,26 @@ pub fn Meter.add(edit self, work: Work) {
 // Drops the work that was done at the old worker count, and starts the warm-up again.
 pub fn Meter.restart_cost(edit self) {
   @warm_up_used = 0
-  @for_cost = Recent {}
+  @for_cost = Stretches {}
 }
 
 // The seconds that a worker is busy for each item in, or none without enough measurements.
 pub fn Meter.cost(self) -> F64? {
+  if @for_cost.count() < @threshold.stretches { return none }
   work = @for_cost.total
-  if not @threshold.is_enough_for_cost(work) { return none }
   F64(work.busy_micros) / F64(work.items_in) / 1e6
 }
 
-// The items in that the cost is taken from.
-pub fn Meter.items_in(self) -> F64 { F64(@for_cost.total.items_in) }
+// The items in of the latest stretch, and of any windows since.
+pub fn Meter.latest_items(self) -> F64 {
+  F64(@for_cost.latest.items_in + @for_cost.pending.items_in)
+}
 
-// A floor under the cost, for when there are too few items to measure it. It supposes that there
-// had been enough, and that the workers had all but finished `in_hand` more.
+// A floor under the cost, for when there's too little work to measure it. It supposes that there
+// had been enough items for a stretch, and that the workers had all but finished `in_hand` more.
 pub fn Meter.least_cost(self, in_hand: F64) -> F64 {
-  F64(@for_cost.total.busy_micros) / (max(@items_in(), F64(@threshold.items)) + in_hand) / 1e6
+  work = @for_cost.total
+  F64(work.busy_micros) / (max(F64(work.items_in), F64(@threshold.items)) + in_hand) / 1e6
 }
 
 // Whether any item has ever come out. A stretch is only replaced by another with items out.

@@ -3,8 +3,8 @@
 import ./problem { Problem }
 
 pub data Settings {
-  // A stage has enough measurements once its workers, at their current count, have between them
-  // taken in this many items and been busy for this long.
+  // A stretch of work is enough to measure once a stage's workers, at their current count, have
+  // between them taken in this many items and been busy for this long.
   min_items: Int = 30,
   min_busy: Duration = 10ms,
 
@@ -18,19 +18,29 @@ pub data Settings {
   // After a stage is added, forgotten or given another count, this many of its windows say nothing
   // of its speed. A window of nothing but waiting doesn't use one up.
   warm_up: Int = 0,
+
+  // A stage's rate is taken over this many stretches of `min_items` and `min_busy`, and it's held
+  // until it has that many.
+  smoothing: Int = 1,
 }
 
 pub spec fn Settings.is_valid(self) -> Bool {
-  @min_items > 0 and @min_busy > 0s and 0.0 < @min_gain < 1.0 and @memory >= 0 and @warm_up >= 0
+  @min_items > 0
+    and @min_busy > 0s
+    and 0.0 < @min_gain < 1.0
+    and @memory >= 0
+    and @warm_up >= 0
+    and @smoothing >= 1
 }
 
 pub fn check(settings: Settings) {
   claim succeeds == settings.is_valid()
 
-  Settings { min_items, min_busy, min_gain, memory, warm_up } = settings
+  Settings { min_items, min_busy, min_gain, memory, warm_up, smoothing } = settings
   if min_items <= 0 { fail Problem.bad_setting("min_items must be positive") }
   if min_busy <= 0s { fail Problem.bad_setting("min_busy must be positive") }
   if not (0.0 < min_gain < 1.0) { fail Problem.bad_setting("min_gain must be between 0 and 1") }
   if memory < 0 { fail Problem.bad_setting("memory can't be negative") }
   if warm_up < 0 { fail Problem.bad_setting("warm_up can't be negative") }
+  if smoothing < 1 { fail Problem.bad_setting("smoothing must be at least 1") }
 }

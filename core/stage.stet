@@ -35,12 +35,13 @@ pub type Tracker {
   pub readonly settings: Settings,
 
   // The most items that a worker is taken to have in hand and not yet reported. It's a worker's
-  // share of the last measurement, which would have held at least one whole batch.
+  // share of the last stretch measured, which would have held at least one whole batch.
   in_hand: F64 = 1.0,
 } where stage.workers >= 1 and 1 <= stage.min_workers <= stage.max_workers
   claim @meter.threshold.items == @settings.min_items
     and @meter.threshold.busy == @settings.min_busy
     and @meter.threshold.warm_up == @settings.warm_up
+    and @meter.threshold.stretches == @settings.smoothing
   claim if @stage.assumed_ratio is some(ratio) { ratio.is_finite() and ratio >= 0.0 }
   claim if @is_measured() { @curve is not none }
 
@@ -53,6 +54,7 @@ pub fn Tracker.new(take stage: Stage, settings: Settings) -> Tracker {
     items: settings.min_items,
     busy: settings.min_busy,
     warm_up: settings.warm_up,
+    stretches: settings.smoothing,
   })
 
   Tracker { stage, meter, settings }
@@ -73,7 +75,7 @@ fn Tracker.learn(edit self, work: Work) {
 
   @meter.add(work)
   cost = @meter.cost() else return
-  @in_hand = max(@meter.items_in() / F64(@stage.workers), 1.0)
+  @in_hand = max(@meter.latest_items() / F64(@stage.workers), 1.0)
   if edit @curve is some(curve) {
     curve.record(@stage.workers, cost, @settings.memory)
   } else {

@@ -1,10 +1,12 @@
 // Checks that a stage that has stalled is told from one whose items are only reported late.
-import adviser { Advice, Adviser, Report, Stage }
+import adviser { Advice, Adviser, Report, Settings, Stage }
 
 type Count = Int where 1 <= it <= 50
 type Batch = Int where 1 <= it <= 1000
 type Minutes = Int where 1 <= it <= 10
 type Trickle = Int where 0 <= it <= 2
+
+type Few = Int where 0 <= it <= 3
 
 // The calls that can change a count.
 type Change = resize | apply | revise
@@ -12,12 +14,12 @@ type Change = resize | apply | revise
 // A single stage, each of whose workers reports a batch of items once in so many busy minutes.
 data World { workers: Int, batch: Int, minutes: Int, pipeline: Adviser }
 
-fn measured(workers: Int, batch: Int, minutes: Int) -> World {
+fn measured(workers: Int, batch: Int, minutes: Int, options: Settings) -> World {
   var world = World {
     workers,
     batch,
     minutes,
-    pipeline: Adviser([Stage { name: "only", workers }], []),
+    pipeline: Adviser([Stage { name: "only", workers }], [], options),
   }
 
   while not world.is_measured() {
@@ -61,14 +63,33 @@ test "a stage that stays busy and finishes next to nothing is named, after any c
   changes: List<(Change, Count)>,
   trickle: Trickle,
 ) {
-  var world = measured(workers, batch, minutes)
+  var world = measured(workers, batch, minutes, Settings {})
   for (how, count) in changes { world.change(how, count) }
+  expect_stall_is_named(world, trickle, windows: 10)
+}
 
+test "so is one that stalls while it warms up, or before it has all its stretches" (
+  workers: Count,
+  batch: Batch,
+  minutes: Minutes,
+  changes: List<(Change, Count)>,
+  trickle: Trickle,
+  warm_up: Few,
+  more_stretches: Few,
+  healthy: Few,
+) {
+  var world = measured(workers, batch, minutes, Settings { warm_up, smoothing: 1 + more_stretches })
+  for (how, count) in changes { world.change(how, count) }
+  for minute in 1..=healthy * minutes { world.work(minute) }
+  expect_stall_is_named(world, trickle, windows: warm_up + 10)
+}
+
+fn expect_stall_is_named(take world: World, trickle: Int, windows: Int) {
   // In each of these windows, one worker alone would have taken in enough to be measured.
-  stuck = Report { items_in: 0, items_out: 0, busy: 30m * minutes }
+  stuck = Report { items_in: 0, items_out: 0, busy: 30m * world.minutes }
   var reports = List.filled(world.workers, stuck)
   reports[0].items_in = trickle
-  for _ in 0..10 { world.pipeline.observe("only", reports) }
+  for _ in 0..windows { world.pipeline.observe("only", reports) }
   expect world.advice(part: 0.5).outlook is :short([one]) and one.stage == "only"
 }
 
@@ -77,8 +98,15 @@ test "a resized stage that keeps its pace isn't named while it waits to be measu
   batch: Batch,
   minutes: Minutes,
   changes: List<(Change, Count)>,
+  smoothing: Minutes,
 ) {
-  var world = measured(workers, batch, minutes), minute = 0
+  for options in [Settings {}, Settings { smoothing }] {
+    expect_no_stall(measured(workers, batch, minutes, options), changes)
+  }
+}
+
+fn expect_no_stall(take world: World, changes: [(Change, Count)]) {
+  var minute = 0
   for (how, count) in changes { world.change(how, count) }
   while not world.is_measured() {
     expect world.advice().outlook == :met
