@@ -85,9 +85,11 @@ are merely `:starved`, `:blocked` or `:busy`, or else `:unmeasured`. `advice.out
 | `memory` | 100 | How many measurements later an earlier count's result is forgotten. Once a stage is measured, each window with any work in it counts as one. |
 | `warm_up` | 0 | After a stage is added, forgotten or given another count, this many of its windows count only toward its output ratio and whether it has sent anything. A window of nothing but waiting doesn't use one up. |
 | `smoothing` | 1 | A stage's true rate is its items in over its busy time, in this many of its latest stretches at its current count, plus any windows since. Until it has that many, it's unmeasured and held. |
+| `headroom` | 0 | Asks for spare workers, by sizing each stage for this fraction more than its load. |
+| `tolerance` | 0 | A stage keeps a count that's right for any margin within this much of `headroom`. It's from 0 to `headroom`. |
 
-The adviser assumes that a stage's items are spread evenly over its workers. It sizes for exactly
-the rate that you ask, so ask for more if you want headroom. What it learns is kept only in memory.
+The adviser assumes that a stage's items are spread evenly over its workers. What it learns is
+kept only in memory.
 
 ## Limits, and what to do about them
 

@@ -11,6 +11,7 @@ must only panic explicitly
 
 import ./core/account { Account }
 import ./core/advice
+import ./core/headroom
 import ./core/meter
 import ./core/problem
 import ./core/settings
@@ -320,6 +321,7 @@ pub fn Adviser.advise(self, rates: [(Str, F64)], budget: Int) -> Advice fails Pr
   }
 
   sized = sizing.size_stages(@topology, @trackers, rates, budget)
+  counts = headroom.counts(@topology, @trackers, sized, @options, budget)
   Advice {
     stages: List.filled_by(
       @trackers.size,
@@ -329,6 +331,7 @@ pub fn Adviser.advise(self, rates: [(Str, F64)], budget: Int) -> Advice fails Pr
         sized.ratios[at],
         sized.loads[at],
         sized.counts[at],
+        counts[at],
       ),
     ),
     outlook: sized.outlook,
@@ -340,9 +343,10 @@ fn describe(
   activity: Condition,
   ratio: F64?,
   load: Load,
+  plain: Int,
   workers: Int,
 ) -> StageAdvice {
-  proved require workers > 0
+  proved require 0 < plain <= workers
 
   StageAdvice {
     name: tracker.stage.name,
@@ -354,5 +358,6 @@ fn describe(
     true_rate: tracker.meter.cost().map(cost => 1.0 / cost),
     output_ratio: ratio,
     capacity: tracker.forecast().map(curve => curve.capacity(workers)),
+    spare: workers - plain,
   }
 }

@@ -181,6 +181,8 @@ test "the default settings are those in the README" {
     memory: 100,
     warm_up: 0,
     smoothing: 1,
+    headroom: 0.0,
+    tolerance: 0.0,
   }
 }
 
@@ -194,9 +196,20 @@ test "bad settings are refused" {
     Settings { memory: -1 },
     Settings { warm_up: -1 },
     Settings { smoothing: 0 },
+    Settings { headroom: -0.1 },
+    Settings { headroom: F64.infinity() },
+    Settings { headroom: F64.nan() },
+    Settings { headroom: 0.2, tolerance: -0.1 },
+    Settings { headroom: 0.2, tolerance: F64.nan() },
+    Settings { headroom: 0.2, tolerance: 0.3 },
   )
 
   expect Adviser(described(), links, options) fails :bad_setting(_)
+}
+
+test "the tolerance may be all of the headroom" {
+  plan = observed(options: Settings { headroom: 0.2, tolerance: 0.2 }).advise(goal, 100)
+  expect counts(plan) == [2, 12, 5, 2]
 }
 
 // Runs parse with 10 workers, who between them take in only twice what one did.

@@ -20,6 +20,8 @@ pub data StageAdvice {
   true_rate: F64?,     // What one worker takes in while it's busy, at the current count.
   output_ratio: F64?,  // Items out per item in.
   capacity: F64?,      // What the advised workers are expected to be able to take in together.
+
+  spare: Int = 0,  // How many of the advised workers are there for `headroom` and `tolerance`.
 }
 
 // Whether the advised workers are known to fall more than a billionth short of the load.
@@ -58,9 +60,16 @@ pub fn Advice.total_workers(self) -> Int {
 // A table with a row for each stage, and then the outlook.
 pub Advice is Shown {
   fn text(self) -> Text {
-    header: List<Text> = ["stage", "condition", "true rate", "ratio", "load", "now", "advised"]
-    rows = [header] + @stages.map(cells)
-    aligned = unicode.format_table(rows, [:left, :left, :right, :right, :right, :right, :right])
+    header: List<Text> = [
+      "stage", "condition", "true rate", "ratio", "load", "now", "advised", "spare",
+    ]
+    var rows = [header] + @stages.map(cells)
+    if @stages.all(stage => stage.spare == 0) {
+      for edit row in rows { _ = row.pop() }
+    }
+
+    aligned =
+      unicode.format_table(rows, [:left, :left, :right, :right, :right, :right, :right, :right])
     "{aligned}{@outlook}"
   }
 }
@@ -74,6 +83,7 @@ fn cells(stage: StageAdvice) -> List<Text> {
     if stage.is_load_complete { rounded(stage.load) } else { "{rounded(stage.load)}+" },
     "{stage.current}",
     "{stage.workers}",
+    "{stage.spare}",
   ]
 }
 

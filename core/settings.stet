@@ -1,4 +1,4 @@
-// How readily the adviser believes what it's told.
+// How readily the adviser believes what it's told, and how much room it leaves for being wrong.
 
 import ./problem { Problem }
 
@@ -22,6 +22,11 @@ pub data Settings {
   // A stage's rate is taken over this many stretches of `min_items` and `min_busy`, and it's held
   // until it has that many.
   smoothing: Int = 1,
+
+  // A stage is sized for this fraction more than its load. But it keeps a count that's right for
+  // any margin within `tolerance` of that.
+  headroom: F64 = 0.0,
+  tolerance: F64 = 0.0,
 }
 
 pub spec fn Settings.is_valid(self) -> Bool {
@@ -31,16 +36,26 @@ pub spec fn Settings.is_valid(self) -> Bool {
     and @memory >= 0
     and @warm_up >= 0
     and @smoothing >= 1
+    and @headroom.is_finite()
+    and 0.0 <= @tolerance <= @headroom
 }
 
 pub fn check(settings: Settings) {
   claim succeeds == settings.is_valid()
 
-  Settings { min_items, min_busy, min_gain, memory, warm_up, smoothing } = settings
+  Settings { min_items, min_busy, min_gain, memory, warm_up, smoothing, headroom, tolerance } =
+    settings
   if min_items <= 0 { fail Problem.bad_setting("min_items must be positive") }
   if min_busy <= 0s { fail Problem.bad_setting("min_busy must be positive") }
   if not (0.0 < min_gain < 1.0) { fail Problem.bad_setting("min_gain must be between 0 and 1") }
   if memory < 0 { fail Problem.bad_setting("memory can't be negative") }
   if warm_up < 0 { fail Problem.bad_setting("warm_up can't be negative") }
   if smoothing < 1 { fail Problem.bad_setting("smoothing must be at least 1") }
+  if not (headroom.is_finite() and headroom >= 0.0) {
+    fail Problem.bad_setting("headroom must be finite and not negative")
+  }
+
+  if not (0.0 <= tolerance <= headroom) {
+    fail Problem.bad_setting("tolerance must be from 0 to headroom")
+  }
 }

@@ -1,7 +1,7 @@
 // One stage: what the user says of it, what it has reported, and the counts that it may be given.
 
 import ./allocation { Room }
-import ./curve { Curve }
+import ./curve { Curve, Workers }
 import ./meter { Meter, Report, Threshold, Work }
 import ./problem { Problem }
 import ./settings { Settings }
@@ -156,12 +156,30 @@ pub fn Tracker.room(self, load: Load) -> Room {
 
   Stage { workers, min_workers, max_workers, .. } = @stage
   if @is_measured() and @forecast() is some(curve) {
-    // The part of the load that isn't known may need all the workers that the stage has.
-    floor = if load.is_complete { min_workers } else { workers.clamp(min_workers, max_workers) }
-    ceiling = curve.most_useful(load.rate, floor, max_workers, @settings.min_gain)
-    return Room { floor, ceiling, curve }
+    return Room { floor: @floor(load), ceiling: @most_useful(load), curve }
   }
 
   if not (min_workers <= workers <= max_workers) { fail Problem.held_out_of_bounds(@stage.name) }
   Room { floor: workers, ceiling: workers, curve: @forecast() }
+}
+
+// The part of a load that isn't known may need all the workers that the stage has.
+fn Tracker.floor(self, load: Load) -> Int {
+  Stage { workers, min_workers, max_workers, .. } = @stage
+  if load.is_complete { min_workers } else { workers.clamp(min_workers, max_workers) }
+}
+
+// The stage's count for this load, if nothing else limits it.
+pub fn Tracker.most_useful(self, load: Load) -> Int {
+  if @is_measured() and @curve is some(curve) {
+    curve.most_useful(load.rate, @floor(load), @stage.max_workers, @settings.min_gain)
+  } else {
+    @stage.workers
+  }
+}
+
+// Whether the stage is known to carry more at one count than another, and not just by rounding.
+pub fn Tracker.gains(self, from: Workers, to: Workers) -> Bool {
+  curve = @curve else return false
+  curve.capacity(to) > curve.capacity(from) and not curve.covers(from, curve.capacity(to))
 }

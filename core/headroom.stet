@@ -1,0 +1,76 @@
+// Adds the spare workers that `headroom` and `tolerance` ask for, to a sizing that's done without
+// them. It only ever raises a count to one that carries more, so the outlook stays true.
+
+import ./settings { Settings }
+import ./sizing { Sizing }
+import ./stage { Tracker }
+import ./topology { Load, Topology }
+
+// A stage, the load that will really reach it, and its count with no headroom.
+data Basis { tracker: read Tracker, load: Load, plain: Int } where plain > 0
+
+// The stage's count for this many times its load, which is 1 plus a margin.
+fn Basis.count_for(self, scale: F64) -> Int {
+  max(@tracker.most_useful(Load { ..@load, rate: @load.rate * scale }), @plain)
+}
+
+// This count, or the plain one if that would carry as much.
+fn Basis.if_useful(self, count: Int) -> Int {
+  if count > @plain and @tracker.gains(@plain, count) { count } else { @plain }
+}
+
+// What the stage gets if the budget allows.
+fn Basis.wanted(self, options: Settings, is_fed_short: Bool) -> Int {
+  // No margin adds to a load of nothing, even one that overflows.
+  if @load.rate == 0.0 { return @plain }
+
+  Settings { headroom, tolerance, .. } = options
+  current = @tracker.stage.workers
+  is_close =
+    @count_for(1.0 + (headroom - tolerance)) <= current <= @count_for(1.0 + (headroom + tolerance))
+  count = if is_close { current } else { @count_for(1.0 + headroom) }
+  @if_useful(if is_fed_short { min(count, current) } else { count })
+}
+
+// Each stage's count, with its spare workers.
+pub fn counts(
+  topology: Topology,
+  trackers: [Tracker],
+  plain: Sizing,
+  options: Settings,
+  budget: Int,
+) -> List<Int> {
+  proved require trackers.size == topology.size() and plain.ratios.size == trackers.size
+  proved require plain.loads.size == trackers.size and plain.counts.size == trackers.size
+  proved require every at, count in plain.counts { trackers[at].allows(count) }
+
+  if options.headroom == 0.0 { return plain.counts }
+
+  shortfalls = if plain.outlook is :short(all) { all } else { [] }
+  named = Set.of(shortfalls.map(one => one.stage))
+  achievable = Map.of(shortfalls, one => (one.source, one.achievable))
+
+  // A source's load is its desired rate.
+  var real_rates = List.filled(trackers.size, 0.0), short_rates = List.filled(trackers.size, 0.0)
+  for at, tracker in trackers {
+    if achievable.get(tracker.stage.name) is some(rate) {
+      real_rates[at] = rate
+      short_rates[at] = plain.loads[at].rate
+    } else if topology.is_source[at] {
+      real_rates[at] = plain.loads[at].rate
+    }
+  }
+
+  real_loads = topology.carry(real_rates, plain.ratios)
+  short_loads = topology.carry(short_rates, plain.ratios)
+  bases = List.filled_by(trackers.size, at => {
+    Basis { tracker: trackers[at], load: real_loads[at], plain: plain.counts[at] }
+  })
+
+  wanted = List.filled_by(trackers.size, at => {
+    if named.has(trackers[at].stage.name) { return plain.counts[at] }
+    bases[at].wanted(options, is_fed_short: not short_loads[at].is_nothing())
+  })
+
+  if wanted.sum(count => i128(count)) <= budget { wanted } else { plain.counts }
+}

@@ -1,0 +1,146 @@
+// Checks the spare workers that `headroom` and `tolerance` ask for, by example.
+import adviser { Advice, Adviser, Link, Report, Settings, Stage }
+import ./helpers { Lone, is_about, minute_at }
+
+const roomy = Settings { headroom: 0.2, tolerance: 0.15 }
+
+fn at_100(workers: Int, max_workers: Int = Int.max_value(), options: Settings = roomy) -> Lone {
+  var lone = Lone(workers, options, max_workers)
+  lone.run_at(100)
+  lone
+}
+
+fn counts(plan: Advice) -> List<Int> { plan.stages.map(row => row.workers) }
+
+fn spares(plan: Advice) -> List<Int> { plan.stages.map(row => row.spare) }
+
+test "a count that's within the tolerance is kept" {
+  workers = each(11, 12, 13, 14)
+  plan = at_100(workers).ask(1000.0)
+  expect counts(plan) == [workers] and spares(plan) == [workers - 10] and plan.outlook == :met
+}
+
+test "any other gets the headroom" {
+  plan = at_100(each(10, 15)).ask(1000.0)
+  expect counts(plan) == [12] and spares(plan) == [2] and plan.outlook == :met
+  expect is_about(plan.stages[0].capacity, 1200.0)
+}
+
+test "missing headroom is no bottleneck and no shortfall" {
+  row = at_100(10).ask(1000.0).stages[0]
+  expect row.load == 1000.0 and row.condition == :busy
+
+  plan = at_100(10, max_workers: 11).ask(1000.0)
+  expect counts(plan) == [11] and plan.outlook == :met
+}
+
+test "a stage with no load has none spare, however large the headroom" {
+  huge = Settings { headroom: F64.max_value(), tolerance: F64.max_value() }
+  plan = at_100(14, options: each(roomy, huge)).ask(0.0)
+  expect counts(plan) == [1] and plan.outlook == :met and not "{plan}".contains("spare")
+}
+
+// a takes in 100 items a second for each worker, and feeds b, which takes in 50. c is like a, but
+// has no links.
+fn linked(a: Int, b: Int, most_b: Int = Int.max_value(), c: Int? = none) -> Adviser {
+  var stages: List<Stage> = [
+    Stage { name: "a", workers: a },
+    Stage { name: "b", workers: b, max_workers: most_b },
+  ]
+
+  if c is some(workers) { stages.push(Stage { name: "c", workers }) }
+  var pipeline = Adviser(stages, [Link { from: "a", to: "b" }], roomy)
+  for stage in stages {
+    rate = if stage.name == "b" { 50 } else { 100 }
+    pipeline.observe(stage.name, List.filled(stage.workers, minute_at(rate)))
+  }
+
+  pipeline
+}
+
+test "the table has a last column for the spare workers" {
+  expect "{linked(10, 20).advise([("a", 1000.0)], 36)}" == """
+    stage  condition  true rate  ratio  load  now  advised  spare
+    a      busy             100      1  1000   10       12      2
+    b      busy              50      1  1000   20       24      4
+    The desired rate will be met.
+    """
+}
+
+test "a stage that a short source feeds keeps spare workers, but doesn't grow for them" {
+  (current, advised) = each((7, 8), (8, 8), (10, 10), (11, 11), (12, 10))
+  plan = linked(current, 16, most_b: 16, c: 10).advise([("a", 1000.0), ("c", 1000.0)], 100)
+  expect counts(plan) == [advised, 16, 12] and spares(plan) == [advised - 8, 0, 2]
+  expect "{plan.outlook}" == "a will get 800 of 1000 items/s: b is at its maximum."
+}
+
+test "a short source feeds a stage through an unknown ratio, but not through a ratio of 0" {
+  (drops_all, joiners) = each((false, 10), (true, 12))
+  assumed_ratio: F64? = if drops_all { 0.0 } else { none }
+  var pipeline = Adviser(
+    [
+      Stage { name: "short", workers: 1, max_workers: 1, assumed_ratio },
+      Stage { name: "other", workers: 10 },
+      Stage { name: "join", workers: 10 },
+    ],
+    [Link { from: "short", to: "join" }, Link { from: "other", to: "join" }],
+    roomy,
+  )
+
+  pipeline.observe("short", [Report { ..minute_at(100), items_out: 0 }])
+  for name in ["other", "join"] { pipeline.observe(name, [minute_at(100); 10]) }
+  expect counts(pipeline.advise([("short", 1000.0), ("other", 1000.0)], 100)) == [1, 12, joiners]
+}
+
+test "diminishing returns limit the spare workers too" {
+  var lone = at_100(10)
+  lone.resize(20)
+  lone.run_at(50)
+  within = lone.ask(900.0)
+  expect counts(within) == [10] and spares(within) == [1] and within.outlook == :met
+
+  beyond = lone.ask(1100.0)
+  expect counts(beyond) == [10] and spares(beyond) == [0]
+  expect beyond.outlook is :short([only]) and only.cause == :diminishing_returns
+}
+
+test "a count that's within the tolerance isn't kept if it carries no more than the plain one" {
+  // 10 workers take in 1000 items a second, 12 no more than that, and 14 take in 1400.
+  var lone = at_100(14, options: Settings { headroom: 0.2, tolerance: 0.2 })
+  lone.resize(10)
+  lone.run_at(100)
+  lone.resize(12)
+  lone.report(Report { items_in: each(4000, 5000), items_out: 0, busy: 60s })
+  expect counts(lone.ask(1000.0)) == [10]
+}
+
+fn steady() -> Lone {
+  var lone = Lone(1, Settings { ..roomy, warm_up: 1, smoothing: 2 })
+  for expected in [1, 1, 12] {
+    lone.run_at(100)
+    expect counts(lone.follow(1000.0)) == [expected]
+  }
+
+  lone
+}
+
+test "with all four settings, noise doesn't resize a stage" {
+  var lone = steady()
+  rates = each([90, 115], [115, 90])
+  for window in 0..20 {
+    lone.run_at(rates[window % 2])
+    plan = lone.follow(1000.0)
+    expect counts(plan) == [12] and plan.outlook == :met
+    expect spares(plan) == [if window < 2 { 0 } else { 2 }]
+  }
+}
+
+test "with all four settings, a hang is still noticed" {
+  var lone = steady()
+  for _ in 0..5 {
+    lone.run_at(0)
+    expect counts(lone.follow(1000.0)) == [12]
+  }
+
+  expect lone.ask(1000.0).outlook is :short([only]) and only.cause == :unmeasured
+}
