@@ -321,7 +321,7 @@ pub fn Adviser.advise(self, rates: [(Str, F64)], budget: Int) -> Advice fails Pr
   }
 
   sized = sizing.size_stages(@topology, @trackers, rates, budget)
-  counts = headroom.counts(@topology, @trackers, sized, @options, budget)
+  counts = headroom.with_spare(@topology, @trackers, sized, @options, budget)
   Advice {
     stages: List.filled_by(
       @trackers.size,

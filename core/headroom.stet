@@ -6,6 +6,10 @@ import ./sizing { Sizing }
 import ./stage { Tracker }
 import ./topology { Load, Topology }
 
+// Two stages tie for a worker if the scales at which they need it are this few floats apart. That's
+// about a part in 10^11, and far more than rounding can put between them.
+const tie_steps = 1 << 16
+
 // A stage, the load that will really reach it, and its count with no headroom.
 data Basis { tracker: read Tracker, load: Load, plain: Int } where plain > 0
 
@@ -32,8 +36,17 @@ fn Basis.wanted(self, options: Settings, is_fed_short: Bool) -> Int {
   @if_useful(if is_fed_short { min(count, current) } else { count })
 }
 
+// The fewest workers up to `most` that carry this many times the load, or else `most`.
+fn Basis.up_to(self, most: Int, scale: F64) -> Int {
+  if most > @plain and @tracker.curve is some(curve) {
+    curve.fewest(@load.rate * scale, @plain, most) else most
+  } else {
+    most
+  }
+}
+
 // Each stage's count, with its spare workers.
-pub fn counts(
+pub fn with_spare(
   topology: Topology,
   trackers: [Tracker],
   plain: Sizing,
@@ -72,5 +85,45 @@ pub fn counts(
     bases[at].wanted(options, is_fed_short: not short_loads[at].is_nothing())
   })
 
-  if wanted.sum(count => i128(count)) <= budget { wanted } else { plain.counts }
+  if wanted.sum(count => i128(count)) <= budget { return wanted }
+  at_common_margin(bases, wanted, 1.0 + (options.headroom + options.tolerance), budget)
+}
+
+// Caps each stage at its count for one scale, which is the highest up to `top` at which they fit.
+//
+// A lower scale can take more workers, since a stage that's given up on a load that's out of reach
+// may be able to cover a smaller one. So each pass only rules out the scales that wouldn't fit even
+// without that, and the next one tries the highest that's left. There's seldom a third.
+fn at_common_margin(bases: [Basis], wanted: [Int], top: F64, budget: Int) -> List<Int> {
+  proved require wanted.size == bases.size
+
+  var scale_bits = top.bits()
+  while scale_bits > F64.bits(1.0) {
+    decreases scale_bits
+
+    scale = F64.from_bits(scale_bits)
+    capped = List.filled_by(bases.size, at => {
+      bases[at].if_useful(min(wanted[at], bases[at].count_for(scale)))
+    })
+
+    if capped.sum(count => i128(count)) <= budget { return capped }
+    scale_bits = highest_to_try(bases, capped, scale_bits, budget) - tie_steps
+  }
+
+  bases.map(basis => basis.plain)
+}
+
+// Bisects the scales from 1 to one that's too high, by their bits, with no stage passing `most`.
+fn highest_to_try(bases: [Basis], most: [Int], too_high: u64, budget: Int) -> u64 {
+  proved require most.size == bases.size and too_high > F64.bits(1.0)
+  claim F64.bits(1.0) <= result < too_high
+
+  var possible = F64.bits(1.0), impossible = too_high
+  while impossible - possible > 1 {
+    middle = possible + (impossible - possible) / 2
+    counts = List.filled_by(bases.size, at => bases[at].up_to(most[at], F64.from_bits(middle)))
+    if counts.sum(count => i128(count)) <= budget { possible = middle } else { impossible = middle }
+  }
+
+  possible
 }

@@ -1,11 +1,19 @@
 // Times the advice for pipelines that are far larger than usual, and fails if any is wrong.
-import adviser { Adviser, Link, Report, Stage }
+import adviser { Adviser, Link, Report, Settings, Stage }
 
 data WrongAdvice { label: Text }
 
 // `chains` separate chains of `length` stages, with a source each. Every stage's workers take in
 // 100 items a second, and the sources want `rate(chain)`.
-fn run(label: Str, chains: Int, length: Int, rate: fn(Int) -> F64, budget: Int, expected: Int) {
+fn run(
+  label: Str,
+  chains: Int,
+  length: Int,
+  rate: fn(Int) -> F64,
+  budget: Int,
+  expected: Int,
+  options: Settings = Settings {},
+) {
   names = List.filled_by(chains * length, at => "stage {at}")
   var links = List<Link>(), rates = List<(Str, F64)>()
   for at, name in names {
@@ -17,7 +25,7 @@ fn run(label: Str, chains: Int, length: Int, rate: fn(Int) -> F64, budget: Int, 
   }
 
   start = Clock.monotonic()
-  var pipeline = Adviser(names.map(name => Stage { name, workers: 1 }), links)
+  var pipeline = Adviser(names.map(name => Stage { name, workers: 1 }), links, options)
   for name in names {
     pipeline.observe(name, [Report { items_in: 100, items_out: 100, busy: 1s }])
   }
@@ -32,4 +40,15 @@ fn main() {
   run("100,000 stages, short of budget", 1, 100_000, _ => 1e12, 1_000_000_007, 1_000_000_000)
   run("1,000 sources, short of budget", 1000, 3, chain => 1000.0 + F64(chain), 20_000, 19_998)
   run("1,000 sources that all tie", 1000, 3, _ => 1000.0, 20_000, 19_998)
+
+  roomy = Settings { headroom: 0.2, tolerance: 0.15 }
+  run(
+    "100,000 stages, short of headroom",
+    1,
+    100_000,
+    _ => 1e6,
+    1_100_000_007,
+    1_100_000_000,
+    roomy,
+  )
 }

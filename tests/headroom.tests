@@ -67,6 +67,41 @@ test "the table has a last column for the spare workers" {
     """
 }
 
+test "a budget that's too small for the headroom gives every stage the same margin" {
+  (budget, expected) = each((36, [12, 24]), (33, [11, 22]), (32, [11, 21]), (31, [10, 20]))
+  plan = linked(10, 20).advise([("a", 1000.0)], budget)
+  expect counts(plan) == expected and plan.outlook == :met
+}
+
+test "a budget that's too small for the rate leaves none spare" {
+  plan = linked(10, 20).advise([("a", 1000.0)], 27)
+  expect counts(plan) == [9, 18]
+    and plan.outlook is :short([only])
+    and only.source == "a"
+    and is_about(only.achievable, 900.0)
+    and only.cause == :budget
+}
+
+test "a count that's kept by the tolerance is the first to give way to the budget" {
+  (budget, expected) = each((38, [14, 24]), (37, [13, 24]))
+  expect counts(linked(14, 20).advise([("a", 1000.0)], budget)) == expected
+}
+
+test "stages that tie for a last spare worker all go without it, however their rates round" {
+  items = each(6000..6100)
+  stages = [Stage { name: "a", workers: 1 }, Stage { name: "b", workers: 1 }]
+  var pipeline = Adviser(stages, [Link { from: "a", to: "b" }], roomy)
+  pipeline.observe("a", [Report { items_in: items, items_out: 7 * items, busy: 60s }])
+  pipeline.observe("b", [Report { items_in: 7 * items, items_out: 0, busy: 60s }])
+  (budget, expected) = each((21, [10, 10]), (23, [11, 11]))
+  expect counts(pipeline.advise([("a", F64(items) / 6.0)], budget)) == expected
+}
+
+test "the largest headroom takes the budget, and no more" {
+  huge = Settings { headroom: F64.max_value(), tolerance: each(0.0, F64.max_value()) }
+  expect counts(at_100(1, options: huge).ask(1000.0)) == [100]
+}
+
 test "a stage that a short source feeds keeps spare workers, but doesn't grow for them" {
   (current, advised) = each((7, 8), (8, 8), (10, 10), (11, 11), (12, 10))
   plan = linked(current, 16, most_b: 16, c: 10).advise([("a", 1000.0), ("c", 1000.0)], 100)
