@@ -1,5 +1,5 @@
 // Follows the advice on a simulated pipeline, whose stages slow each other down by backpressure.
-import adviser { Advice, Adviser, Link, Report, Stage }
+import adviser { Advice, Adviser, Link, Report, Settings, Stage }
 import random
 
 // A stage as it really is. Its workers contend by Amdahl's law, and share a resource that can serve
@@ -12,22 +12,26 @@ fn Truth.capacity(self, workers: Int) -> F64 {
 
 const names: List<Text> = ["first", "middle", "last"]
 
-// A chain of three stages. `noise` is how far a window's busy time may be off, as a fraction.
+// A chain of three stages. `noise` is how far a window's busy time may be off, as a fraction. In
+// its first window at a count, a stage is busy for `cold_cost` times as long.
 type World {
   truths: List<Truth>,
   pipeline: Adviser,
   counts: List<Int> = [1, 1, 1],
   noise: F64 = 0.0,
+  cold_cost: F64 = 1.0,
+  earlier_counts: List<Int> = [0, 0, 0],
   rng: random.Rng = random.new(0),
 }
 
-fn World.new(middle: Truth) -> World {
+fn World.new(middle: Truth, options: Settings = Settings {}) -> World {
   World {
     truths: [Truth { rate: 300.0, ratio: 2.0 }, middle, Truth { rate: 450.0 }],
-    pipeline: Adviser(names.map(name => Stage { name, workers: 1 }), [
-      Link { from: "first", to: "middle" },
-      Link { from: "middle", to: "last" },
-    ]),
+    pipeline: Adviser(
+      names.map(name => Stage { name, workers: 1 }),
+      [Link { from: "first", to: "middle" }, Link { from: "middle", to: "last" }],
+      options,
+    ),
   }
 }
 
@@ -50,7 +54,8 @@ fn World.step(edit self, desired: F64) -> Advice {
   for at, name in names {
     items = rate * @gain(at) * 600.0 / F64(@counts[at])
     error = 1.0 + @noise * (2.0 * @rng.float() - 1.0)
-    busy = whole(600_000.0 * error * rate / @source_limit(at)) * 1ms
+    cost = if @counts[at] == @earlier_counts[at] { 1.0 } else { @cold_cost }
+    busy = whole(600_000.0 * error * cost * rate / @source_limit(at)) * 1ms
     report = Report {
       items_in: whole(items),
       items_out: whole(items * @truths[at].ratio),
@@ -63,7 +68,7 @@ fn World.step(edit self, desired: F64) -> Advice {
 
   plan = @pipeline.advise([("first", desired)], 200)
   @pipeline.apply(plan)
-  @counts = plan.stages.map(row => row.workers)
+  @earlier_counts = replace(edit @counts, plan.stages.map(row => row.workers))
   plan
 }
 
@@ -129,4 +134,40 @@ test "noise of 5% doesn't strand it short of the rate or far over" {
     _ = world.step(1000.0)
     if round >= 3 { expect 900.0 <= world.throughput() <= 1250.0 }
   }
+}
+
+// The values that README.md suggests.
+const unattended = Settings { warm_up: 1, smoothing: 3, headroom: 0.2, tolerance: 0.15 }
+
+// Of 200 windows after the first 20, how many end in a resize, and how many leave it too slow.
+fn disturbances(options: Settings, contention: F64, seed: Int) -> (Int, Int) {
+  var world = World(Truth { rate: 110.0, contention }, options), resizes = 0, misses = 0
+  world.noise = 0.1
+  world.cold_cost = 1.5
+  world.rng = random.new(seed)
+  for _ in 0..20 { _ = world.step(1000.0) }
+  for _ in 0..200 {
+    _ = world.step(1000.0)
+    if world.counts != world.earlier_counts { resizes += 1 }
+    if world.throughput() < 1000.0 { misses += 1 }
+  }
+
+  (resizes, misses)
+}
+
+test "the suggested settings are steady with 10% noise and slow starts, where the defaults aren't" {
+  (contention, seed) = (each(0.0, 0.02), each(0..20))
+  (resizes, misses) = disturbances(unattended, contention, seed)
+  expect resizes <= 4 and misses == 0
+
+  (usual_resizes, usual_misses) = disturbances(Settings {}, contention, seed)
+  expect usual_resizes + usual_misses >= 60
+}
+
+test "with those settings, a real slowdown is still made up for" {
+  var world = World(Truth { rate: 110.0 }, unattended)
+  for _ in 0..10 { _ = world.step(1000.0) }
+  world.truths[1].rate = 55.0
+  for _ in 0..10 { _ = world.step(1000.0) }
+  expect world.throughput() >= 1000.0
 }

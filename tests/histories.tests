@@ -36,44 +36,60 @@ type Step =
   | revise(Revision)
   | follow(left: Items, right: Items, budget: Int)
 
-// `items` and `busy` are what the stage has done since its count last changed, up to enough.
-// `was_measured` says whether it has had enough at any count, and `has_sent` whether any item has
-// come out.
+// `windows` and `stretches` are what the stage has done since its count last changed, and `items`
+// and `busy` since its last stretch, up to enough. `was_measured` says whether it has had enough at
+// any count, and `has_sent` whether any item has come out.
 data Known {
   stage: Stage,
+  options: Settings,
+  windows: Int = 0,
+  stretches: Int = 0,
   items: Int = 0,
   busy: Duration = 0s,
   was_measured: Bool = false,
   has_sent: Bool = false,
 }
 
-const options = Settings { min_items: 3, min_busy: 2us, memory: 4 }
+const usual = Settings { min_items: 3, min_busy: 2us, memory: 4 }
 
-fn Known.is_measured(self) -> Bool { @items >= 3 and @busy >= 2us }
+fn Known.is_measured(self) -> Bool { @stretches >= @options.smoothing }
 
 fn Known.is_in_bounds(self) -> Bool { @stage.min_workers <= @stage.workers <= @stage.max_workers }
 
 fn Known.observe(edit self, window: Window) {
+  @has_sent = @has_sent or window.items_out > 0
+  if window.items_in > 0 or window.items_out > 0 or window.busy > 0s { @windows += 1 }
+  if @windows <= @options.warm_up { return }
   @items += min(window.items_in, 3)
   @busy += min(window.busy, 2us)
+  if @items >= 3 and @busy >= 2us {
+    self = Known { ..self, stretches: @stretches + 1, items: 0, busy: 0s }
+  }
+
   @was_measured = @was_measured or @is_measured()
-  @has_sent = @has_sent or window.items_out > 0
 }
 
 fn Known.resize(edit self, workers: Int) {
   if workers != @stage.workers {
-    self = Known { ..self, stage: Stage { ..@stage, workers }, items: 0, busy: 0s }
+    self = Known {
+      ..self,
+      stage: Stage { ..@stage, workers },
+      windows: 0,
+      stretches: 0,
+      items: 0,
+      busy: 0s,
+    }
   }
 }
 
 // A name that isn't among those known starts afresh, even if an earlier revision had it.
-fn revised(known: [Known], revision: Revision) -> List<Known> {
+fn revised(known: [Known], revision: Revision, options: Settings) -> List<Known> {
   var names = Name.all.filter(name => name != :side or revision.has_side)
   if revision.is_reversed { names.reverse() }
   names.map(name => {
     (a, b) = revision.bounds[Int(name)]
     var one = known.first_where(one => one.stage.name == name.name)
-      else Known { stage: Stage { name: name.name, workers: a } }
+      else Known { stage: Stage { name: name.name, workers: a }, options }
     one.stage.min_workers = min(a, b)
     one.stage.max_workers = max(a, b)
     one.stage.assumed_ratio = revision.assumed_ratios[Int(name)].map(halves => F64(halves) / 2.0)
@@ -92,6 +108,25 @@ test "the rules hold after any history" (
   expect_history(bounds, first, steps)
 }
 
+type Few = Int where 0 <= it <= 2
+type Quarters = Int where 0 <= it <= 4
+type Choice = Int where 0 <= it <= 5
+
+test "they hold with any warm-up, smoothing and headroom too" (
+  bounds: [(Count, Count); 4],
+  first: [Window; 4],
+  steps: List<Step>,
+  warm_up: Few,
+  more_stretches: Few,
+  size: Choice,
+  quarters: Quarters,
+) {
+  headroom = [0.2, 1.0, 1e-12, 0.0, 1e9, F64.max_value()][size]
+  tolerance = headroom * (F64(quarters) / 4.0)
+  options = Settings { ..usual, warm_up, smoothing: 1 + more_stretches, headroom, tolerance }
+  expect_history(bounds, first, steps, options)
+}
+
 test "a stage that keeps up to within rounding isn't named as the limit" {
   idle = Window { items_in: 0, items_out: 0, busy: 0s, waits: [(0s, 0s); 2] }
   left = Window {
@@ -106,21 +141,38 @@ test "a stage that keeps up to within rounding isn't named as the limit" {
   expect_history(bounds, [left, idle, join, idle], [:follow(6229207510103239169, 0, 661634300)])
 }
 
-fn expect_history(bounds: [(Count, Count); 4], first: [Window], steps: [Step]) {
-  var known =
-    revised([], Revision { bounds, workers: [none; 4], has_side: true, is_reversed: false })
+fn expect_history(
+  bounds: [(Count, Count); 4],
+  first: [Window],
+  steps: [Step],
+  options: Settings = usual,
+) {
+  var known = revised(
+    [],
+    Revision { bounds, workers: [none; 4], has_side: true, is_reversed: false },
+    options,
+  )
 
   // The twins are told the same, apart from the time that the workers waited.
   var twins = List.filled(2, Adviser(known.map(one => one.stage), links, options))
+
+  // A third is told the same as the first, but has no headroom.
+  plain = Settings { ..options, headroom: 0.0, tolerance: 0.0 }
+  twins.push(Adviser(known.map(one => one.stage), links, plain))
+
   var linked = copy links
-  opening = Name.all.map(name => Step.observe(name, first[Int(name)]))
+  opening = Name.all.flat_map(name => {
+    List.filled(options.warm_up + options.smoothing, Step.observe(name, first[Int(name)]))
+  })
+
   for step in opening + steps {
     match step {
       :observe(name, window) => {
         at = position(known, name.name) else continue
         Window { items_in, items_out, busy, waits } = window
-        for twin, (starved, blocked) in waits {
-          twins[twin].observe(name.name, [Report { items_in, items_out, busy, starved, blocked }])
+        for number, edit twin in twins {
+          (starved, blocked) = waits[number % 2]
+          twin.observe(name.name, [Report { items_in, items_out, busy, starved, blocked }])
         }
 
         // One of them also hears of a whole window of waiting.
@@ -135,10 +187,10 @@ fn expect_history(bounds: [(Count, Count); 4], first: [Window], steps: [Step]) {
       :forget(name) => {
         at = position(known, name.name) else continue
         for edit twin in twins { twin.forget(name.name) }
-        known[at] = Known { stage: known[at].stage }
+        known[at] = Known { stage: known[at].stage, options }
       }
       :revise(revision) => {
-        known = revised(known, revision)
+        known = revised(known, revision, options)
         linked = links.filter(link => position(known, link.to) is not none)
         for edit link in linked {
           if link.from == "right" and revision.is_right_shut { link.share = 0.0 }
@@ -150,12 +202,14 @@ fn expect_history(bounds: [(Count, Count); 4], first: [Window], steps: [Step]) {
         rates: List<(Str, F64)> = [("left", F64(left)), ("right", F64(right))]
         plan = twins[0].advise(rates, budget) catch problem {
           expect twins[1].advise(rates, budget) fails _
+          expect twins[2].advise(rates, budget) fails _
           expect problem is :budget_too_small(_) | :held_out_of_bounds(_)
           expect not is_allowed_as_it_is(known, budget)
           continue
         }
 
         expect apart_from_waits(twins[1].advise(rates, budget)) == apart_from_waits(plan)
+        expect_no_loss(plan, twins[2].advise(rates, budget))
         expect_rules(plan, known, budget)
         expect_ratios(plan, known, linked)
         for edit twin in twins { twin.apply(plan) }
@@ -175,6 +229,21 @@ fn apart_from_waits(take plan: Advice) -> Advice {
   }
 
   plan
+}
+
+// Headroom changes nothing but counts, and those only to ones that carry more.
+fn expect_no_loss(plan: Advice, plain: Advice) {
+  expect plan.outlook == plain.outlook
+  for at, row in plan.stages {
+    base = plain.stages[at]
+    expect base.spare == 0 and row.spare == row.workers - base.workers and row.spare >= 0
+    if row.spare == 0 {
+      expect row == base
+    } else {
+      expect StageAdvice { ..row, workers: base.workers, capacity: base.capacity, spare: 0 } == base
+      expect row.capacity is some(more) and base.capacity is some(less) and more > less
+    }
+  }
 }
 
 fn expect_rules(plan: Advice, known: [Known], budget: Int) {
