@@ -65,7 +65,8 @@ test "a stage that stays busy and finishes next to nothing is named, after any c
 ) {
   var world = measured(workers, batch, minutes, Settings {})
   for (how, count) in changes { world.change(how, count) }
-  expect_stall_is_named(world, trickle, windows: 10)
+  world.stall(trickle, windows: 10)
+  expect world.is_named()
 }
 
 test "so is one that stalls while it warms up, or before it has all its stretches" (
@@ -81,16 +82,41 @@ test "so is one that stalls while it warms up, or before it has all its stretche
   var world = measured(workers, batch, minutes, Settings { warm_up, smoothing: 1 + more_stretches })
   for (how, count) in changes { world.change(how, count) }
   for minute in 1..=healthy * minutes { world.work(minute) }
-  expect_stall_is_named(world, trickle, windows: warm_up + 10)
+  was_held = not world.is_measured()
+  world.stall(trickle, windows: warm_up + 10)
+
+  // A trickle may end its last stretch. It's then measured as slow at this count, and an earlier
+  // count may be expected to do better.
+  if was_held and world.is_measured() {
+    expect trickle > 0 and world.advice(part: 0.5).stages[0].condition == :bottleneck
+  } else {
+    expect world.is_named()
+  }
 }
 
-fn expect_stall_is_named(take world: World, trickle: Int, windows: Int) {
+test "a stage that's first measured by a trickle is sent back, and named if it stalls there too" {
+  var world = measured(3, 3, 1, Settings { smoothing: 2 })
+  world.change(:apply, 5)
+  for minute in 1..=3 { world.work(minute) }
+  world.stall(2, windows: 10)
+  row = world.advice(part: 0.5).stages[0]
+  expect row.condition == :bottleneck and row.workers == 3
+
+  world.change(:apply, 3)
+  world.stall(2, windows: 1)
+  expect world.is_named()
+}
+
+fn World.is_named(self) -> Bool {
+  @advice(part: 0.5).outlook is :short([one]) and one.stage == "only"
+}
+
+fn World.stall(edit self, trickle: Int, windows: Int) {
   // In each of these windows, one worker alone would have taken in enough to be measured.
-  stuck = Report { items_in: 0, items_out: 0, busy: 30m * world.minutes }
-  var reports = List.filled(world.workers, stuck)
+  stuck = Report { items_in: 0, items_out: 0, busy: 30m * @minutes }
+  var reports = List.filled(@workers, stuck)
   reports[0].items_in = trickle
-  for _ in 0..windows { world.pipeline.observe("only", reports) }
-  expect world.advice(part: 0.5).outlook is :short([one]) and one.stage == "only"
+  for _ in 0..windows { @pipeline.observe("only", reports) }
 }
 
 test "a resized stage that keeps its pace isn't named while it waits to be measured" (
