@@ -149,6 +149,25 @@ test "a count that's within the tolerance isn't kept if it carries no more than 
   expect counts(lone.ask(1000.0)) == [10]
 }
 
+test "nor if it only seems to carry more by rounding" {
+  // 10 workers and 12 take in the same between them.
+  items = each(100..130) * 600
+  var lone = Lone(1, Settings { headroom: 0.2, tolerance: 0.2 })
+  for (workers, items_in) in [(20, 2 * items), (10, items), (12, items)] {
+    lone.resize(workers)
+    lone.pipeline.observe("only", [Report { items_in, items_out: 0, busy: 60s * workers }])
+  }
+
+  expect counts(lone.ask(F64(items) / 60.0)) == [10]
+}
+
+test "a held stage gets none spare" {
+  var lone = at_100(1)
+  lone.resize(10)
+  plan = lone.ask(1000.0)
+  expect counts(plan) == [10] and spares(plan) == [0] and plan.outlook == :met
+}
+
 fn steady() -> Lone {
   var lone = Lone(1, Settings { ..roomy, warm_up: 1, smoothing: 2 })
   for expected in [1, 1, 12] {

@@ -176,7 +176,12 @@ fn expect_model(nodes: [Node], options: Settings, budget: Int) {
 }
 
 test "the advice is the model's, with any curves and any budget" (seed: Int) {
-  var rng = random.new(seed), nodes = List<Node>()
+  var rng = random.new(seed)
+  for _ in 0..10 { expect_random_pipeline(edit rng) }
+}
+
+fn expect_random_pipeline(edit rng: random.Rng) {
+  var nodes = List<Node>()
   for at in 0..1 + rng.below(5) { nodes.push(random_node(at, edit rng)) }
   percent = [2, 5, 20, 50, 100][rng.below(5)]
   options = Settings {
