@@ -44,8 +44,9 @@ pub type Adviser {
   claim @options.is_valid()
   claim every activity in @activities { activity is :starved | :blocked | :busy }
 
-  // Every stage goes by the settings that the adviser was made with.
-  claim every tracker in @trackers { identical(tracker.settings, @options) }
+  // Every stage goes by the settings that the adviser was made with. It isn't told the headroom, so
+  // its plain count can't depend on that.
+  claim every tracker in @trackers { identical(tracker.settings, @options.without_headroom()) }
   claim every pub method { identical(@options, old @options) }
 
   // Only `revise` changes the links.
@@ -85,6 +86,24 @@ pub spec fn Adviser.is_same_but_for_waiting(self, other: Adviser) -> Bool {
     and identical(@options, other.options)
 }
 
+// Whether two advisers are the same, apart from their `headroom` and `tolerance`.
+pub spec fn Adviser.is_same_but_for_headroom(self, other: Adviser) -> Bool {
+  identical(@topology, other.topology)
+    and identical(@trackers, other.trackers)
+    and identical(@activities, other.activities)
+    and identical(other.options, Settings {
+      ..@options,
+      headroom: other.options.headroom,
+      tolerance: other.options.tolerance,
+    })
+}
+
+pub spec fn Adviser.has_headroom(self) -> Bool { @options.headroom != 0.0 }
+
+pub spec fn Adviser.is_warming_up(self, name: Str) -> Bool {
+  any one in @accounts() { one.stage.name == name and one.is_warming_up(@options) }
+}
+
 // The links can branch and join, but not form a cycle. A stage that no link leads to is a source.
 pub fn Adviser.new(stages: [Stage], links: [Link], options: Settings = Settings {}) -> Adviser
     fails Problem {
@@ -100,9 +119,10 @@ pub fn Adviser.new(stages: [Stage], links: [Link], options: Settings = Settings 
   }
 
   settings.check(options)
+  plain = options.without_headroom()
   Adviser {
     topology: Topology(stages.map(described => described.name), links),
-    trackers: stages.map(described => Tracker(described, options)),
+    trackers: stages.map(described => Tracker(described, plain)),
     activities: List.filled(stages.size, Condition.busy),
     options,
   }
@@ -174,6 +194,11 @@ pub fn Adviser.observe(edit self, name: Str, reports: [Report]) fails Problem {
     report => report.items_in == 0 and report.items_out == 0 and report.busy == 0s
   ) {
     @is_same_but_for_waiting(old self)
+  }
+
+  // Nor does a window teach anything of the speed of a stage that's warming up.
+  claim if (old self).is_warming_up(name) {
+    every at, tracker in old @trackers { @trackers[at].knows_same_speed(tracker) }
   }
 
   at = @topology.number_of(name)
@@ -253,7 +278,7 @@ pub fn Adviser.forget(edit self, name: Str) fails Problem {
   }
 
   at = @topology.number_of(name)
-  @trackers[at] = Tracker(@trackers[at].stage, @options)
+  @trackers[at] = Tracker(@trackers[at].stage, @options.without_headroom())
   @activities[at] = :busy
 }
 

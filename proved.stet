@@ -1,6 +1,6 @@
 // Laws about several calls. This file is only here for its proofs, and users can't import it.
 
-import ./adviser { Advice, Adviser, Link, Report, Stage, StageAdvice }
+import ./adviser { Advice, Adviser, Link, Report, Settings, Stage, StageAdvice }
 
 // Advice and problems can be read and printed without a panic or a hang.
 pub fn reading_is_safe(asked: Adviser, rates: [(Str, F64)], budget: Int, name: Str) -> Text {
@@ -61,9 +61,94 @@ pub fn waiting_never_changes_advice(
 
   plan = advice_if_any(one, rates, budget)
   twin_plan = advice_if_any(twin, rates, budget)
+  prove (plan is none) == (twin_plan is none)
+  prove if plan is some(a) and twin_plan is some(b) {
+    identical(a.outlook, b.outlook) and a.stages.size == b.stages.size
+  }
+
+  prove if plan is some(a) and twin_plan is some(b) {
+    every at, row in a.stages {
+      row.workers - row.spare == b.stages[at].workers - b.stages[at].spare
+    }
+  }
+
+  prove if plan is some(a) and twin_plan is some(b) {
+    every at, row in a.stages { row.workers == b.stages[at].workers }
+  }
+
   proof_only(
     match (plan, twin_plan) {
       (some(first), some(second)) => differ_only_in_conditions(first, second)
+      (none, none) => true
+      else => false
+    }
+  )
+}
+
+// Nor does time spent busy while a stage warms up. Two advisers that are told different times stay
+// the same but for waiting, so by the laws above they go on to advise the same.
+pub fn warm_up_is_not_learned(
+  take one: Adviser,
+  take twin: Adviser,
+  name: Str,
+  reports: [Report],
+  others: [Report],
+) -> ProofOnly<Bool> {
+  proved require one.is_same_but_for_waiting(twin) and one.is_warming_up(name)
+  proved require reports.sum(report => report.items_in) == others.sum(report => report.items_in)
+  proved require reports.sum(report => report.items_out) == others.sum(report => report.items_out)
+  proved require reports.sum(report => report.busy.micros()) > 0
+  proved require others.sum(report => report.busy.micros()) > 0
+  claim result
+
+  one_accepts = accepts(edit one, :observe(name, reports))
+  twin_accepts = accepts(edit twin, :observe(name, others))
+  proof_only(if one_accepts and twin_accepts { one.is_same_but_for_waiting(twin) } else { true })
+}
+
+// Headroom never costs any rate. Take two advisers that are told the same, only one of which has
+// headroom. The first two laws say that they start and stay the same apart from that, and the third
+// that their advice differs only by spare workers, who carry more.
+
+pub fn headroom_is_not_described(
+  stages: [Stage],
+  links: [Link],
+  options: Settings,
+) -> ProofOnly<Bool> {
+  claim if succeeds { result }
+
+  one = Adviser(stages, links, options)
+  plain = Adviser(stages, links, Settings { ..options, headroom: 0.0, tolerance: 0.0 })
+  proof_only(one.is_same_but_for_headroom(plain) and not plain.has_headroom())
+}
+
+pub fn headroom_is_not_learned(
+  take one: Adviser,
+  take plain: Adviser,
+  change: Change,
+) -> ProofOnly<Bool> {
+  proved require one.is_same_but_for_headroom(plain)
+  claim result
+
+  one_accepts = accepts(edit one, change)
+  plain_accepts = accepts(edit plain, change)
+  proof_only(one_accepts == plain_accepts and one.is_same_but_for_headroom(plain))
+}
+
+pub fn headroom_only_adds_spare_workers(
+  one: Adviser,
+  plain: Adviser,
+  rates: [(Str, F64)],
+  budget: Int,
+) -> ProofOnly<Bool> {
+  proved require one.is_same_but_for_headroom(plain) and not plain.has_headroom()
+  claim result
+
+  plan = advice_if_any(one, rates, budget)
+  plain_plan = advice_if_any(plain, rates, budget)
+  proof_only(
+    match (plan, plain_plan) {
+      (some(first), some(second)) => differ_only_in_spare(first, second)
       (none, none) => true
       else => false
     }
@@ -113,5 +198,26 @@ spec fn differ_only_in_conditions(plan: Advice, other: Advice) -> Bool {
     and plan.stages.size == other.stages.size
     and every at, row in plan.stages {
       identical(other.stages[at], StageAdvice { ..row, condition: other.stages[at].condition })
+    }
+}
+
+spec fn differ_only_in_spare(plan: Advice, plain: Advice) -> Bool {
+  identical(plan.outlook, plain.outlook)
+    and plan.stages.size == plain.stages.size
+    and every at, row in plan.stages { has_only_gained(row, plain.stages[at]) }
+}
+
+spec fn has_only_gained(row: StageAdvice, plain: StageAdvice) -> Bool {
+  identical(plain, StageAdvice {
+    ..row,
+    workers: plain.workers,
+    capacity: plain.capacity,
+    spare: 0,
+  })
+    and row.spare == row.workers - plain.workers
+    and if row.spare == 0 {
+      identical(row.capacity, plain.capacity)
+    } else {
+      row.spare > 0 and row.capacity is some(more) and plain.capacity is some(less) and more > less
     }
 }

@@ -10,21 +10,41 @@ import ./topology { Load, Topology }
 // about a part in 10^11, and far more than rounding can put between them.
 const tie_steps = 1 << 16
 
+// Whether a count is the plain one, or else a higher one that's allowed and that carries more.
+pub spec fn is_no_worse(tracker: Tracker, plain: Int, count: Int) -> Bool {
+  count == plain
+    or (0 < plain < count <= tracker.stage.max_workers
+      and tracker.is_measured()
+      and tracker.forecast() is some(curve)
+      and curve.capacity(count) > curve.capacity(plain))
+}
+
 // A stage, the load that will really reach it, and its count with no headroom.
 data Basis { tracker: read Tracker, load: Load, plain: Int } where plain > 0
 
+spec fn Basis.is_valid(self) -> Bool { @tracker.allows(@plain) }
+
 // The stage's count for this many times its load, which is 1 plus a margin.
 fn Basis.count_for(self, scale: F64) -> Int {
+  proved require @is_valid()
+  claim @tracker.allows(result)
+
   max(@tracker.most_useful(Load { ..@load, rate: @load.rate * scale }), @plain)
 }
 
 // This count, or the plain one if that would carry as much.
 fn Basis.if_useful(self, count: Int) -> Int {
+  proved require @is_valid() and (count <= @plain or @tracker.allows(count))
+  claim is_no_worse(@tracker, @plain, result)
+
   if count > @plain and @tracker.gains(@plain, count) { count } else { @plain }
 }
 
 // What the stage gets if the budget allows.
 fn Basis.wanted(self, options: Settings, is_fed_short: Bool) -> Int {
+  proved require @is_valid()
+  claim is_no_worse(@tracker, @plain, result)
+
   // No margin adds to a load of nothing, even one that overflows.
   if @load.rate == 0.0 { return @plain }
 
@@ -56,6 +76,19 @@ pub fn with_spare(
   proved require trackers.size == topology.size() and plain.ratios.size == trackers.size
   proved require plain.loads.size == trackers.size and plain.counts.size == trackers.size
   proved require every at, count in plain.counts { trackers[at].allows(count) }
+  proved require plain.counts.sum() <= budget
+  claim result.size == trackers.size and result.sum() <= budget
+  claim every at, count in result { is_no_worse(trackers[at], plain.counts[at], count) }
+  claim if options.headroom == 0.0 { result == plain.counts }
+
+  // A stage that's named in a shortfall has none.
+  claim if plain.outlook is :short(all) {
+    every one in all {
+      every at, tracker in trackers {
+        if tracker.stage.name == one.stage { result[at] == plain.counts[at] }
+      }
+    }
+  }
 
   if options.headroom == 0.0 { return plain.counts }
 
@@ -95,7 +128,15 @@ pub fn with_spare(
 // may be able to cover a smaller one. So each pass only rules out the scales that wouldn't fit even
 // without that, and the next one tries the highest that's left. There's seldom a third.
 fn at_common_margin(bases: [Basis], wanted: [Int], top: F64, budget: Int) -> List<Int> {
-  proved require wanted.size == bases.size
+  proved require wanted.size == bases.size and bases.sum(basis => basis.plain) <= budget
+  proved require every basis in bases { basis.is_valid() }
+  claim result.size == bases.size and result.sum() <= budget
+  claim every at, basis in bases {
+    is_no_worse(basis.tracker, basis.plain, result[at])
+      and result[at] <= max(wanted[at], basis.plain)
+  }
+
+  claim terminates
 
   var scale_bits = top.bits()
   while scale_bits > F64.bits(1.0) {

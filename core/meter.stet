@@ -95,6 +95,9 @@ fn Stretches.add(edit self, work: Work, threshold: Threshold) {
 
   if @count() == threshold.stretches {
     oldest = @earlier.pop_front() else replace(edit @latest, Work {})
+    prove oldest.items_in <= @total.items_in
+      and oldest.items_out <= @total.items_out
+      and oldest.busy_micros <= @total.busy_micros
     @total = @total.minus(oldest)
   }
 
@@ -122,11 +125,14 @@ pub type Meter {
   for_ratio: Recent = Recent {},
 }
   claim @for_cost.count() <= @threshold.stretches
+  claim if @warm_up_used < @threshold.warm_up { @for_cost.count() == 0 }
 
 // The stretches at the current count, as far as the threshold, and the work since the last of them.
 pub spec fn Meter.stretches_counted(self) -> Int { @for_cost.count() }
 
 pub spec fn Meter.pending(self) -> Work { @for_cost.pending }
+
+pub spec fn Meter.has_same_cost(self, other: Meter) -> Bool { identical(@for_cost, other.for_cost) }
 
 pub fn Meter.new(threshold: Threshold) -> Meter { Meter { threshold } }
 
@@ -140,9 +146,9 @@ pub fn Meter.add(edit self, work: Work) {
 
   // This waits for enough items out as well. Otherwise a stage that sends one batch per thousand
   // items would seem to send nothing in most windows. It ends with an output, so that it has whole
-  // batches.
+  // batches. It isn't given the time, so that nothing keeps a warm-up's speed.
   @for_ratio.add(
-    work,
+    Work { ..work, busy_micros: 0 },
     total => work.items_out > 0 and min(total.items_in, total.items_out) >= threshold.items,
   )
 }

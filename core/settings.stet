@@ -40,6 +40,10 @@ pub spec fn Settings.is_valid(self) -> Bool {
     and 0.0 <= @tolerance <= @headroom
 }
 
+pub fn Settings.without_headroom(self) -> Settings {
+  Settings { ..self, headroom: 0.0, tolerance: 0.0 }
+}
+
 pub fn check(settings: Settings) {
   claim succeeds == settings.is_valid()
 

@@ -116,6 +116,13 @@ pub fn Tracker.inherit(edit self, earlier: Tracker) {
   if @stage.workers != earlier.stage.workers { @meter.restart_cost() }
 }
 
+// Whether two trackers know the same of their stage's speed, at this count and at others.
+pub spec fn Tracker.knows_same_speed(self, other: Tracker) -> Bool {
+  @meter.has_same_cost(other.meter)
+    and identical(@curve, other.curve)
+    and identical(@in_hand, other.in_hand)
+}
+
 // Whether the stage has enough measurements at its current count.
 pub fn Tracker.is_measured(self) -> Bool { @meter.cost() is not none }
 
