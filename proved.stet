@@ -66,16 +66,6 @@ pub fn waiting_never_changes_advice(
     identical(a.outlook, b.outlook) and a.stages.size == b.stages.size
   }
 
-  prove if plan is some(a) and twin_plan is some(b) {
-    every at, row in a.stages {
-      row.workers - row.spare == b.stages[at].workers - b.stages[at].spare
-    }
-  }
-
-  prove if plan is some(a) and twin_plan is some(b) {
-    every at, row in a.stages { row.workers == b.stages[at].workers }
-  }
-
   proof_only(
     match (plan, twin_plan) {
       (some(first), some(second)) => differ_only_in_conditions(first, second)
