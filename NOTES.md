@@ -5,8 +5,8 @@
   it can hang after its first stretch and before it has enough. It has no earlier result to fall
   short of, so for now it's listed as `:unknown`, like one that hangs from the start.
 - Can the common margin be over `headroom + tolerance`? For now it can't. It only matters for a
-  stage that gets fewer workers once its load is out of reach: a margin that high would take away
-  its spare workers to pay for the others'.
+  stage that gets fewer workers once its load is out of reach, and so fits at a higher margin. Up to
+  that limit the highest margin is taken, even if such a stage loses its spare workers by it.
 
 ## Rules that must always hold
 1. Time that my workers spend starved or blocked never counts as processing cost.

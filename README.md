@@ -91,6 +91,42 @@ are merely `:starved`, `:blocked` or `:busy`, or else `:unmeasured`. `advice.out
 The adviser assumes that a stage's items are spread evenly over its workers. What it learns is
 kept only in memory.
 
+## Running unattended
+
+The defaults size for exactly the rate that you ask, from the latest window, so noise resizes stages
+often. To apply every advice without looking, start with:
+
+```stet
+Settings { warm_up: 1, smoothing: 3, headroom: 0.2, tolerance: 0.15 }
+```
+
+On a simulated pipeline with 10% noise, whose stages are slow for a window after each resize, that
+resized in 4 of 8,000 windows and never missed the rate. The defaults resized in nearly all of them,
+and missed it in 14%. Keep `headroom - tolerance` above the noise that's left after smoothing, and
+make `warm_up` as many windows as a stage takes to settle.
+
+The price, besides the spare workers:
+- **A real slowdown is seen later.** It takes `smoothing` stretches to show in full, and doesn't show
+  at all during a warm-up.
+- **A resized stage is held longer, with its spare workers.** That's for `warm_up` windows and then
+  `smoothing` stretches. Until then it can't grow or shrink, no other stage can have those workers,
+  and a budget that's cut may get no advice.
+
+**How spare workers are given.** A stage's *plain count* is what it would get with no headroom. Its
+*count for a margin* m is what it would get, with an unlimited budget, for 1 + m times the load that
+will really reach it, with each short source at its achievable rate. That's never less than its
+plain count, and its maximum and diminishing returns still apply.
+- A stage keeps its current count if that lies from its count for `headroom - tolerance` to its
+  count for `headroom + tolerance`. Otherwise it gets its count for `headroom`.
+- A stage that's held, or named in a shortfall, gets its plain count. Any other stage that a short
+  source feeds gets no more than the larger of its plain and current counts.
+- If the budget is too small for all that, each stage is also capped at its count for one common
+  margin, the highest at which they all fit. Some budget may go unspent.
+- A stage that would carry no more than at its plain count gets its plain count.
+
+Missing headroom is no shortfall. Each stage's `spare` is its advised count less its plain count,
+and the table has a last column for it when any stage has some.
+
 ## Limits, and what to do about them
 
 - **A burst after a silence is taken as a batch,** and spread over the silence. If the stage has
@@ -110,8 +146,9 @@ kept only in memory.
 Proved, after any calls, of any advice that's returned (the claims are in adviser.stet):
 - Each stage's count is a whole number within the bounds that you last gave it, and the counts add
   up to no more than the budget.
-- A stage keeps its count, and is called `:unmeasured`, until it has reported `min_items` and
-  `min_busy` since it was added, forgotten or given another count. It isn't called that afterward.
+- A stage keeps its count, and is called `:unmeasured`, until it has had `warm_up` windows and then
+  `smoothing` stretches since it was added, forgotten or given another count. It isn't called that
+  afterward.
 - A stage that feeds another, and has sent nothing since it was added or forgotten, has just the
   `assumed_ratio` that you last gave it, or else no ratio.
 - Unless the outlook is `:short`, no stage that has a `load` has a `capacity` more than a billionth
@@ -124,6 +161,13 @@ Proved, after any calls, of any advice that's returned (the claims are in advise
 Proved, of the calls:
 - Time starved or blocked changes nothing in any advice but the stages' `condition` (proved.stet).
   A window of nothing but waiting doesn't even age what was learned.
+- Headroom never costs rate (proved.stet). Of two advisers that get the same calls, the one with
+  headroom refuses just when the other does, and has the same outlook, loads and conditions. Each
+  stage has `spare` more workers than in the other, never fewer, and if it has any it has a higher
+  `capacity`.
+- A window in which a stage is warming up leaves all that's known of its speed as it was. How long
+  its workers were busy in it, if they were at all, changes nothing in any later advice but the
+  stages' `condition` (proved.stet).
 - A refused call changes nothing, and the settings never change.
 - `observe`, `resize`, `apply` and `forget` accept all that's valid. `advise` never refuses over
   bounds or budget if the current counts keep to them.
@@ -137,7 +181,8 @@ these are only tested:
 - The true rates, the measured output ratios, the loads and the learned capacities, and that a stage
   that has stalled is noticed.
 - That the stages after an unknown ratio don't shrink.
-- That the counts give the best rate, with no worker to spare.
+- That the plain counts give the best rate, with no worker to spare.
+- How many spare workers a stage gets, and that the advice is steadier with these settings.
 - That a shortfall names the slowest of the stages that are too slow, that every source which falls
   short has one, its `desired` and `achievable` rates, and whether its cause is `:budget` or
   `:diminishing_returns`.
@@ -152,10 +197,12 @@ Besides examples, the tests:
 - Look for waste in pipelines of up to ten stages, with many sources that tie.
 - Check, with one source and curves that dip and recover, that the cause is `:budget` just if a
   larger budget would give it more.
-- Run generated histories of all the calls, with numbers of any size.
+- Compare the spare workers and the smoothed rates with slow models, for any curves and budget.
+- Run generated histories of all the calls, with numbers of any size, and with and without the
+  settings for running unattended.
 - Follow the advice on a simulated pipeline with contention, a saturated resource, a changing
-  workload and noise.
+  workload, noise and slow starts.
 - Run stages that send in batches of any size, and that stall after any change of count.
 - Time 100,000 stages, and 1,000 sources, which each took about 2 seconds when short of budget. The
   time grows with the stages times the sources that fall short: 10,000 such sources, timed by hand,
-  took half a minute.
+  took half a minute. Sharing a tight budget's spare workers among 100,000 stages took a second.
