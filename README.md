@@ -106,8 +106,8 @@ and missed it in 14%. Keep `headroom - tolerance` above the noise that's left af
 make `warm_up` as many windows as a stage takes to settle.
 
 The price, besides the spare workers:
-- **A real slowdown is seen later.** It takes `smoothing` stretches to show in full, and doesn't show
-  at all during a warm-up.
+- **A real slowdown is seen later.** It takes `smoothing` stretches to show in full, and doesn't
+  show at all during a warm-up.
 - **A resized stage is held longer, with its spare workers.** That's for `warm_up` windows and then
   `smoothing` stretches. Until then it can't grow or shrink, no other stage can have those workers,
   and a budget that's cut may get no advice.
