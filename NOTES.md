@@ -1,12 +1,10 @@
 # Notes
 
 ## Open questions
-- Should a stage that has never been measured be named in a shortfall if it hangs? With `smoothing`,
-  it can hang after its first stretch and before it has enough. It has no earlier result to fall
-  short of, so for now it's listed as `:unknown`, like one that hangs from the start.
-- Can the common margin be over `headroom + tolerance`? For now it can't. It only matters for a
-  stage that gets fewer workers once its load is out of reach, and so fits at a higher margin. Up to
-  that limit the highest margin is taken, even if such a stage loses its spare workers by it.
+- What should happen to a stage that's more than its `max_step` outside its bounds, such as after
+  its maximum is cut from 30 to 20 with a step of 4? No count keeps both rule 2 and rule 13, so for
+  now the adviser refuses, as it does when other rules conflict. Likewise for a budget that the
+  stages can't shrink to in one step.
 
 ## Rules that must always hold
 1. Time that my workers spend starved or blocked never counts as processing cost.
@@ -15,7 +13,8 @@
 4. A stage without enough measurements keeps the count that it has.
 5. If I won't get the rate that I asked for, I'm told, and told which stage limits it.
 6. I'm not told to run a worker that the pipeline has no use for. The spare workers that I ask for
-   with `headroom` and `tolerance` don't count as useless.
+   with `headroom` and `tolerance` don't count as useless, and nor do those that a stage's
+   `max_step` keeps it from shedding yet.
 7. A refused call changes nothing, and no call crashes or hangs my program.
 8. A stage that feeds another and has yet to send anything is never taken to drop everything, unless
    I said so.
@@ -25,12 +24,17 @@
     and no stage gets fewer workers or can carry less.
 12. A stage's speed while warming up never counts toward its true rate, or what's learned of its
     capacity.
+13. No advice moves a stage by more than its `max_step`, spare workers included.
+14. A stage's step is blamed for a shortfall only if it's advised to grow by that whole step.
 
 ## Other rules that a user would notice
 - If the rules conflict, the adviser refuses to advise, and says why. It doesn't pick one to break.
   That happens when a stage has to keep a count that's outside its bounds or leaves too little of
   the budget. So a budget that's cut just after `apply` may get no advice until the next window, and
-  a held stage that gets no items may block it until it's resized by hand.
+  a held stage that gets no items may block it until it's resized by hand. It also happens when a
+  stage's `max_step` keeps it from getting within its bounds, or from leaving enough of the budget.
+- A stage's `max_step` narrows its bounds for one advice. So a load that no count within the step
+  covers is out of reach, and "all the workers that a stage could still get" are those within it.
 - A stage that's fed through an unknown output ratio may grow for the known part of its load, but
   doesn't shrink (except to its maximum), even if that makes the budget too small.
 - A source's rate is what it takes in, as for any other stage.
