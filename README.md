@@ -76,7 +76,8 @@ are merely `:starved`, `:blocked` or `:busy`, or else `:unmeasured`. `advice.out
   cause: `:max_workers`, `:budget`, `:diminishing_returns` or `:unmeasured`. If a stage has never
   been measured or has no known ratio, any source that feeds it may get less, listed or not.
 - `:unknown(stages)`. No limit was found, but items may reach these stages, which have never been
-  measured or have no known ratio.
+  measured or have no known ratio. A stage that hangs before it's ever measured is listed here,
+  since it has no earlier result to fall short of.
 
 | Setting | Default | Meaning |
 |-|-|-|
@@ -121,7 +122,8 @@ plain count, and its maximum and diminishing returns still apply.
 - A stage that's held, or named in a shortfall, gets its plain count. Any other stage that a short
   source feeds gets no more than the larger of its plain and current counts.
 - If the budget is too small for all that, each stage is also capped at its count for one common
-  margin, the highest at which they all fit. Some budget may go unspent.
+  margin, the highest at which they all fit. That margin is at most `headroom + tolerance`. Some
+  budget may go unspent.
 - A stage that would carry no more than at its plain count gets its plain count.
 
 Missing headroom is no shortfall. Each stage's `spare` is its advised count less its plain count,
