@@ -44,7 +44,7 @@ pub type Outlook = met | short(List<Shortfall>) | unknown(List<Text>)
 pub data Shortfall { source: Text, desired: F64, achievable: F64, stage: Text, cause: Cause }
 
 // Why the limiting stage doesn't get more workers.
-pub type Cause = max_workers | budget | diminishing_returns | unmeasured
+pub type Cause = max_workers | budget | diminishing_returns | unmeasured | max_step
 
 pub fn Advice.stage(self, name: Str) -> read StageAdvice? {
   @stages.first_where(stage => stage.name == name)
@@ -104,6 +104,7 @@ pub Shortfall is Shown {
       :budget => "needs more workers than the budget has left"
       :diminishing_returns => "gains too little from more workers"
       :unmeasured => "hasn't been measured at its new count"
+      :max_step => "can't grow further in one step"
     }
 
     (achievable, desired) = rounded_apart(@achievable, @desired)

@@ -9,10 +9,12 @@ pub type Problem =
   | bad_setting(Text)
   | bad_workers(Text)
   | bad_bounds(Text)
+  | bad_max_step(Text)
   | bad_assumed_ratio(Text)
   | negative_report(Text)
   | too_many_reports(stage: Text, workers: Int)
   | held_out_of_bounds(Text)
+  | too_far_out_of_bounds(Text)
   | not_a_source(Text)
   | missing_rate(Text)
   | duplicate_rate(Text)
@@ -31,11 +33,13 @@ pub Problem is Shown {
       :bad_setting(rule) => "in the settings, {rule}"
       :bad_workers(name) => "{name} must have at least one worker"
       :bad_bounds(name) => "{name} must have 1 <= min_workers <= max_workers"
+      :bad_max_step(name) => "the max_step of {name} must be at least 1"
       :bad_assumed_ratio(name) => "the assumed ratio of {name} must be finite and not negative"
       :negative_report(name) => "a report for {name} has a negative count or time"
       :too_many_reports(name, workers) => "{name} has more reports than its {workers} workers"
       :held_out_of_bounds(name) =>
         "{name} has too few measurements to be resized, but its count is outside its bounds"
+      :too_far_out_of_bounds(name) => "{name} is further outside its bounds than its max_step"
       :not_a_source(name) => "{name} is fed by another stage, so it can't be given a rate"
       :missing_rate(name) => "the source {name} has no desired rate"
       :duplicate_rate(name) => "the source {name} has two desired rates"

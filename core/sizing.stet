@@ -218,5 +218,6 @@ fn outlook(
 fn cause_of(tracker: Tracker, workers: Int, limit: Limit) -> Cause {
   if workers == tracker.stage.max_workers { return :max_workers }
   if not tracker.is_measured() { return :unmeasured }
+  if workers - tracker.stage.workers == tracker.stage.max_step { return :max_step }
   if limit.could_gain { :budget } else { :diminishing_returns }
 }

@@ -12,13 +12,15 @@ pub data Stage {
   workers: Int,  // How many are running now.
   min_workers: Int = 1,
   max_workers: Int = Int.max_value(),
-  assumed_ratio: F64? = none,  // Items out per item in, to use until that has been measured.
+  assumed_ratio: F64? = none,       // Items out per item in, to use until that has been measured.
+  max_step: Int = Int.max_value(),  // The most workers that it may gain or lose in one advice.
 }
 
 // A stage needs a worker, since one with none could never be measured again.
 fn Stage.check(self) {
   if @workers < 1 { fail Problem.bad_workers(@name) }
   if not (1 <= @min_workers <= @max_workers) { fail Problem.bad_bounds(@name) }
+  if @max_step < 1 { fail Problem.bad_max_step(@name) }
   if @assumed_ratio is some(ratio) and not (ratio.is_finite() and ratio >= 0.0) {
     fail Problem.bad_assumed_ratio(@name)
   }
@@ -37,7 +39,7 @@ pub type Tracker {
   // The most items that a worker is taken to have in hand and not yet reported. It's a worker's
   // share of the last stretch measured, which would have held at least one whole batch.
   in_hand: F64 = 1.0,
-} where stage.workers >= 1 and 1 <= stage.min_workers <= stage.max_workers
+} where stage.workers >= 1 and 1 <= stage.min_workers <= stage.max_workers and stage.max_step >= 1
   claim @meter.threshold.items == @settings.min_items
     and @meter.threshold.busy == @settings.min_busy
     and @meter.threshold.warm_up == @settings.warm_up
@@ -152,9 +154,19 @@ pub fn Tracker.condition(self, load: Load, activity: Condition) -> Condition {
   if curve.covers(@stage.workers, load.rate) { activity } else { :bottleneck }
 }
 
-// Whether a count is within the stage's bounds, and is its current one if it lacks measurements.
+// Whether a count is within the stage's bounds and its step, and is its current one if it lacks
+// measurements.
 pub spec fn Tracker.allows(self, count: Int) -> Bool {
-  @stage.min_workers <= count <= @stage.max_workers and (@is_measured() or count == @stage.workers)
+  @stage.min_workers <= count <= @stage.max_workers
+    and -@stage.max_step <= count - @stage.workers <= @stage.max_step
+    and (@is_measured() or count == @stage.workers)
+}
+
+// The stage's bounds, narrowed to one step from its current count. They cross if it's more than a
+// step outside them.
+fn Tracker.next_bounds(self) -> (Int, Int) {
+  Stage { workers, min_workers, max_workers, max_step, .. } = @stage
+  (max(min_workers, workers - max_step), workers + min(max_step, max_workers - workers))
 }
 
 // The counts that the stage may be given, for its load at the desired rates.
@@ -163,6 +175,8 @@ pub fn Tracker.room(self, load: Load) -> Room {
 
   Stage { workers, min_workers, max_workers, .. } = @stage
   if @is_measured() and @forecast() is some(curve) {
+    (low, high) = @next_bounds()
+    if low > high { fail Problem.too_far_out_of_bounds(@stage.name) }
     return Room { floor: @floor(load), ceiling: @most_useful(load), curve }
   }
 
@@ -172,14 +186,14 @@ pub fn Tracker.room(self, load: Load) -> Room {
 
 // The part of a load that isn't known may need all the workers that the stage has.
 fn Tracker.floor(self, load: Load) -> Int {
-  Stage { workers, min_workers, max_workers, .. } = @stage
-  if load.is_complete { min_workers } else { workers.clamp(min_workers, max_workers) }
+  (low, high) = @next_bounds()
+  if load.is_complete { low } else { @stage.workers.clamp(low, high) }
 }
 
 // The stage's count for this load, if nothing else limits it.
 pub fn Tracker.most_useful(self, load: Load) -> Int {
   if @is_measured() and @curve is some(curve) {
-    curve.most_useful(load.rate, @floor(load), @stage.max_workers, @settings.min_gain)
+    curve.most_useful(load.rate, @floor(load), @next_bounds().1, @settings.min_gain)
   } else {
     @stage.workers
   }

@@ -1,4 +1,4 @@
-// Shorthand for the tests of warm-up, smoothing and headroom.
+// Shorthand for the tests of warm-up, smoothing, headroom and steps.
 import adviser { Advice, Adviser, Report, Settings, Stage }
 
 // A pipeline of one stage, and the count that it's running.
