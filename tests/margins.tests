@@ -1,5 +1,6 @@
 // Compares the spare workers with a slow model of the rules. The model only ever asks advisers that
-// have no headroom: one for the plain counts, and one for each stage alone for its other counts.
+// have no headroom and no steps: one for the plain counts, and one for each stage alone for its
+// other counts.
 import adviser { Advice, Adviser, Link, Report, Settings, Stage }
 import random
 
@@ -158,18 +159,44 @@ fn slow_counts(facts: [Facts], options: Settings, budget: Int) -> List<Int> {
   panic("the plain counts fit")
 }
 
+// The same stage with no step, and with bounds that leave it the counts within that distance.
+fn Node.bounded_by_step(self) -> Node {
+  Stage { name, workers, min_workers, max_workers, max_step, .. } = @stage
+  if max_step == Int.max_value() { return self }
+  stage = Stage {
+    name,
+    workers,
+    min_workers: max(min_workers, workers - max_step),
+    max_workers: min(max_workers, workers + max_step),
+  }
+
+  Node { ..self, stage }
+}
+
+fn Node.is_stopped_by_step(self, workers: Int) -> Bool {
+  workers - @stage.workers == @stage.max_step and workers < @stage.max_workers
+}
+
 fn expect_model(nodes: [Node], options: Settings, budget: Int) {
-  plain = advised(nodes, Settings {}, budget) catch :budget_too_small(needed) {
+  bounded = nodes.map(node => node.bounded_by_step())
+  plain = advised(bounded, Settings {}, budget) catch :budget_too_small(needed) {
     expect advised(nodes, options, budget) fails :budget_too_small(needed)
     return
   }
 
   var expected = copy plain
-  for at, workers in slow_counts(facts_of(nodes, plain), options, budget) {
+  for at, workers in slow_counts(facts_of(bounded, plain), options, budget) {
     edit row = expected.stages[at]
     row.spare = workers - row.workers
     row.workers = workers
     if row.spare > 0 { row.capacity = nodes[at].capacity(workers) }
+  }
+
+  if edit expected.outlook is :short(shortfalls) {
+    for edit one in shortfalls {
+      at = one.stage.to_int() else panic("the stages' names are numbers")
+      if nodes[at].is_stopped_by_step(expected.stages[at].workers) { one.cause = :max_step }
+    }
   }
 
   expect advised(nodes, options, budget) == expected
@@ -180,9 +207,18 @@ test "the advice is the model's, with any curves and any budget" (seed: Int) {
   for _ in 0..10 { expect_random_pipeline(edit rng) }
 }
 
-fn expect_random_pipeline(edit rng: random.Rng) {
+test "so it is when most of the stages have a step" (seed: Int) {
+  var rng = random.new(seed)
+  for _ in 0..10 { expect_random_pipeline(edit rng, has_steps: true) }
+}
+
+fn expect_random_pipeline(edit rng: random.Rng, has_steps: Bool = false) {
   var nodes = List<Node>()
   for at in 0..1 + rng.below(5) { nodes.push(random_node(at, edit rng)) }
+  for edit node in nodes {
+    if has_steps and rng.below(4) > 0 { node.stage.max_step = 1 + rng.below(5) }
+  }
+
   percent = [2, 5, 20, 50, 100][rng.below(5)]
   options = Settings {
     headroom: F64(percent) / 100.0,

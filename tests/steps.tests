@@ -139,3 +139,25 @@ test "nor is there for a budget that the stages can't shrink to in one step" {
   expect is_short(at_100().ask(1000.0, budget: 6), :budget, 600.0)
   expect at_100().ask(1000.0, budget: 5) fails :budget_too_small(6)
 }
+
+const roomy = Settings { headroom: 0.2, tolerance: 0.15 }
+
+test "only workers that a stage could shed are spare" {
+  (workers, max_step, advised, spare) = each((20, 4, 16, 0), (16, 4, 12, 0), (13, 1, 13, 1))
+  plan = at_100(Stage { ..careful, workers, max_step }, roomy).ask(1000.0)
+  expect counts(plan) == [advised] and spares(plan) == [spare] and plan.outlook == :met
+}
+
+test "spare workers keep to the step too, and the table shows a 0 for a stage that has none" {
+  stages = [
+    Stage { name: "a", workers: 10, max_step: 1 },
+    Stage { name: "b", workers: 40, max_step: 5 },
+  ]
+
+  expect "{linked(stages, roomy).advise([("a", 1000.0)], 100)}" == """
+    stage  condition  true rate  ratio  load  now  advised  spare
+    a      busy             100      1  1000   10       11      1
+    b      busy              50      1  1000   40       35      0
+    The desired rate will be met.
+    """
+}
