@@ -86,19 +86,22 @@ fn capacity(level: Level) -> Int {
   [100, 50, 102, 105, 107, 110, 112, 113, 120, 150, 200, 300, 1000][level]
 }
 
+fn links_of(nodes: [Node]) -> List<Link> {
+  List.filled_by(nodes.size - 1, at => {
+    Link { from: "{min(nodes[at + 1].feeder, at)}", to: "{at + 1}" }
+  })
+}
+
 // Returns the adviser, and the smallest budget that it accepts.
 fn observed(nodes: [Node], options: Settings) -> (Adviser, Int) {
-  var stages = List<Stage>(), links = List<Link>()
+  var stages = List<Stage>()
   for at, node in nodes {
     min_workers = node.min_workers.map(count => 1 + count / 4) else 1
     max_workers = max(node.max_workers else Int.max_value(), min_workers)
     stages.push(Stage { name: "{at}", workers: 1, min_workers, max_workers })
-    if at > 0 {
-      links.push(Link { from: "{min(node.feeder, at - 1)}", to: "{at}" })
-    }
   }
 
-  var pipeline = Adviser(stages, links, options), least = 0
+  var pipeline = Adviser(stages, links_of(nodes), options), least = 0
   for at, node in nodes {
     Stage { name, min_workers, max_workers, .. } = stages[at]
     first: List<(Count, Level)> = [(1, 0)]
@@ -126,6 +129,26 @@ test "the cause is true of any curves, bounds and budget" (nodes: [Node; 3]) {
         }
       }
     }
+  }
+}
+
+test "it's true with any steps too" (nodes: [Node; 3], steps: [Count?; 3], min_gain_is_tiny: Bool) {
+  (pipeline, _) =
+    observed(nodes, Settings { min_gain: if min_gain_is_tiny { 1e-12 } else { 0.05 } })
+  rows = pipeline.advise([("0", 0.0)], 1000).stages
+  var stepped = copy pipeline
+  stepped.revise(
+    List.filled_by(3, at => Stage {
+      name: rows[at].name,
+      workers: rows[at].current,
+      max_step: steps[at].map(count => 1 + count / 4) else Int.max_value(),
+    }),
+    links_of(nodes),
+  )
+
+  least = stepped.advise([("0", 0.0)], 1000).total_workers()
+  for rate in [111.0, 777.0, 10_000.0] {
+    for spare in [0, 1, 2, 5, 9, 30, 1000] { expect_true_cause(stepped, rate, least + spare) }
   }
 }
 

@@ -6,6 +6,7 @@ type Quarters = Int where 0 <= it <= 4
 type Ratio = Int where 0 <= it <= 6
 type Rate = Int where 1 <= it <= 12
 type Desired = Int where 0 <= it <= 40
+type Step = Int where 1 <= it <= 2
 type Spare = Int where 0 <= it <= 12
 
 // What the adviser has seen of a stage.
@@ -26,10 +27,16 @@ data Truth {
   from: [Quarters; 3],
   desired: Desired,
   history: History = :steady,
+  max_step: Step? = none,
 }
 
 fn Truth.low(self) -> Int { min(@bounds.0, @bounds.1) }
 fn Truth.high(self) -> Int { max(@bounds.0, @bounds.1) }
+
+fn Truth.is_within_step(self, count: Int) -> Bool {
+  step = @max_step else return true
+  (count - @current()).abs() <= step
+}
 
 fn Truth.is_held(self) -> Bool { @history is :resized | :unseen(_) }
 fn Truth.has_ratio(self) -> Bool { @history is not :silent(false) | :unseen(false) }
@@ -65,6 +72,7 @@ fn advised(truths: [Truth], budget: Int) -> Advice {
       workers: truth.current(),
       min_workers: truth.low(),
       max_workers: truth.high(),
+      max_step: truth.max_step else Int.max_value(),
       assumed_ratio: if truth.has_ratio() and not truth.has_sent() {
         F64(truth.halves_out) / 2.0
       } else {
@@ -169,7 +177,9 @@ fn every_staffing(truths: [Truth]) -> List<List<Int>> {
     (low, high) = choices(truths, at)
     var longer = List<List<Int>>()
     for counts in staffings {
-      for count in low..=high { longer.push(counts + [count]) }
+      for count in low..=high {
+        if truths[at].is_within_step(count) { longer.push(counts + [count]) }
+      }
     }
 
     staffings = longer
@@ -183,10 +193,12 @@ fn number(name: Str) -> Int { name.to_int() else panic("the stages' names are nu
 const tolerance = 1e-9
 
 test "the advice is the best that any staffing can do" (truths: [Truth; 4], spare: Spare) {
-  expect_best(truths, spare)
+  for tried in [copy truths[..], truths.map(truth => Truth { ..truth, max_step: none })] {
+    expect_best(tried, spare)
 
-  // Stages that scale in proportion tie more often.
-  expect_best(truths.map(truth => Truth { ..truth, history: :steady }), spare)
+    // Stages that scale in proportion tie more often.
+    expect_best(tried.map(truth => Truth { ..truth, history: :steady }), spare)
+  }
 }
 
 test "a stage that grew for another source is no longer named as the limit" {
@@ -199,6 +211,11 @@ test "a stage that grew for another source is no longer named as the limit" {
 
 fn expect_best(truths: [Truth], spare: Int) {
   staffings = every_staffing(truths)
+  if staffings.is_empty() {
+    expect advised(truths, 100) fails :too_far_out_of_bounds(_)
+    return
+  }
+
   least = staffings[0].sum()
   expect advised(truths, least - 1) fails :budget_too_small(_)
 
@@ -259,8 +276,11 @@ fn expect_best(truths: [Truth], spare: Int) {
 fn true_cause(truth: Truth, count: Int) -> Cause {
   if count == truth.high() { return :max_workers }
   if truth.is_held() { return :unmeasured }
+  if truth.max_step is some(step) and count == truth.current() + step { return :max_step }
   for more in count..=truth.high() {
-    if truth.capacity(more) > truth.capacity(count) { return :budget }
+    if truth.is_within_step(more) and truth.capacity(more) > truth.capacity(count) {
+      return :budget
+    }
   }
 
   :diminishing_returns

@@ -34,6 +34,7 @@ type Step =
   | resize(Name, Count)
   | forget(Name)
   | revise(Revision)
+  | set_max_step(Name, Count)
   | follow(left: Items, right: Items, budget: Int)
 
 // `windows` and `stretches` are what the stage has done since its count last changed, and `items`
@@ -55,6 +56,12 @@ const usual = Settings { min_items: 3, min_busy: 2us, memory: 4 }
 fn Known.is_measured(self) -> Bool { @stretches >= @options.smoothing }
 
 fn Known.is_in_bounds(self) -> Bool { @stage.min_workers <= @stage.workers <= @stage.max_workers }
+
+// Whether the stage is measured, and no count within its bounds is within its step.
+fn Known.is_stranded(self) -> Bool {
+  nearest = @stage.workers.clamp(@stage.min_workers, @stage.max_workers)
+  @is_measured() and (nearest - @stage.workers).abs() > @stage.max_step
+}
 
 fn Known.observe(edit self, window: Window) {
   @has_sent = @has_sent or window.items_out > 0
@@ -125,6 +132,18 @@ test "they hold with any warm-up, smoothing and headroom too" (
   tolerance = headroom * (F64(quarters) / 4.0)
   options = Settings { ..usual, warm_up, smoothing: 1 + more_stretches, headroom, tolerance }
   expect_history(bounds, first, steps, options)
+}
+
+test "they hold when every stage starts with a max_step" (
+  bounds: [(Count, Count); 4],
+  first: [Window; 4],
+  max_steps: [Count; 4],
+  steps: List<Step>,
+  has_headroom: Bool,
+) {
+  limits = Name.all.map(name => Step.set_max_step(name, max_steps[Int(name)]))
+  options = if has_headroom { Settings { ..usual, headroom: 1.0, tolerance: 0.5 } } else { usual }
+  expect_history(bounds, first, limits + steps, options)
 }
 
 test "a stage that keeps up to within rounding isn't named as the limit" {
@@ -198,12 +217,22 @@ fn expect_history(
 
         for edit twin in twins { twin.revise(known.map(one => one.stage), linked) }
       }
+      :set_max_step(name, max_step) => {
+        at = position(known, name.name) else continue
+        known[at].stage.max_step = max_step
+        for edit twin in twins { twin.revise(known.map(one => one.stage), linked) }
+      }
       :follow(left, right, budget) => {
         rates: List<(Str, F64)> = [("left", F64(left)), ("right", F64(right))]
         plan = twins[0].advise(rates, budget) catch problem {
           expect twins[1].advise(rates, budget) fails _
           expect twins[2].advise(rates, budget) fails _
-          expect problem is :budget_too_small(_) | :held_out_of_bounds(_)
+          if problem is :too_far_out_of_bounds(name) {
+            expect known.any(one => one.stage.name == name and one.is_stranded())
+          } else {
+            expect problem is :budget_too_small(_) | :held_out_of_bounds(_)
+          }
+
           expect not is_allowed_as_it_is(known, budget)
           continue
         }
@@ -253,6 +282,7 @@ fn expect_rules(plan: Advice, known: [Known], budget: Int) {
     expect row.name == stage.name and row.current == stage.workers
     expect (row.capacity is not none) == known[at].was_measured
     expect stage.min_workers <= row.workers <= stage.max_workers
+    expect (row.workers - stage.workers).abs() <= stage.max_step
     expect (row.condition != :unmeasured) == known[at].is_measured()
     if not known[at].is_measured() { expect row.workers == stage.workers }
     if row.capacity is some(capacity) { expect capacity.is_finite() and capacity > 0.0 }
@@ -319,4 +349,6 @@ fn expect_cause(cause: Cause, limiting: Known, workers: Int) {
   is_at_maximum = workers == limiting.stage.max_workers
   expect (cause == :max_workers) == is_at_maximum
   expect (cause == :unmeasured) == (not is_at_maximum and not limiting.is_measured())
+  is_whole_step = workers - limiting.stage.workers == limiting.stage.max_step
+  expect (cause == :max_step) == (not is_at_maximum and is_whole_step)
 }
