@@ -13,6 +13,7 @@ fn run(
   budget: Int,
   expected: Int,
   options: Settings = Settings {},
+  max_step: Int = Int.max_value(),
 ) {
   names = List.filled_by(chains * length, at => "stage {at}")
   var links = List<Link>(), rates = List<(Str, F64)>()
@@ -25,7 +26,7 @@ fn run(
   }
 
   start = Clock.monotonic()
-  var pipeline = Adviser(names.map(name => Stage { name, workers: 1 }), links, options)
+  var pipeline = Adviser(names.map(name => Stage { name, workers: 1, max_step }), links, options)
   for name in names {
     pipeline.observe(name, [Report { items_in: 100, items_out: 100, busy: 1s }])
   }
@@ -40,6 +41,7 @@ fn main() {
   run("100,000 stages, short of budget", 1, 100_000, _ => 1e12, 1_000_000_007, 1_000_000_000)
   run("1,000 sources, short of budget", 1000, 3, chain => 1000.0 + F64(chain), 20_000, 19_998)
   run("1,000 sources that all tie", 1000, 3, _ => 1000.0, 20_000, 19_998)
+  run("100,000 stages, short of a step", 1, 100_000, _ => 1000.0, 2_000_000, 500_000, max_step: 4)
 
   roomy = Settings { headroom: 0.2, tolerance: 0.15 }
   run(

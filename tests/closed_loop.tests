@@ -24,11 +24,15 @@ type World {
   rng: random.Rng = random.new(0),
 }
 
-fn World.new(middle: Truth, options: Settings = Settings {}) -> World {
+fn World.new(
+  middle: Truth,
+  options: Settings = Settings {},
+  max_step: Int = Int.max_value(),
+) -> World {
   World {
     truths: [Truth { rate: 300.0, ratio: 2.0 }, middle, Truth { rate: 450.0 }],
     pipeline: Adviser(
-      names.map(name => Stage { name, workers: 1 }),
+      names.map(name => Stage { name, workers: 1, max_step }),
       [Link { from: "first", to: "middle" }, Link { from: "middle", to: "last" }],
       options,
     ),
@@ -170,4 +174,25 @@ test "with those settings, a real slowdown is still made up for" {
   world.truths[1].rate = 55.0
   for _ in 0..10 { _ = world.step(1000.0) }
   expect world.throughput() >= 1000.0
+}
+
+test "with a step, it gets to the same counts, both up and down" {
+  max_step = each(1, 4, 100)
+  var world = World(Truth { rate: 110.0, contention: 0.03 }, Settings {}, max_step)
+  for (desired, expected) in [(1000.0, [4, 39, 5]), (200.0, [1, 4, 1])] {
+    for _ in 0..40 { _ = world.step(desired) }
+    expect world.step(desired).outlook == :met and world.counts == expected
+  }
+}
+
+test "noise never moves a stage by more than its step, and the rate is still reached" {
+  var world = World(Truth { rate: 110.0, contention: each(0.0, 0.02) }, unattended, max_step: 4)
+  world.noise = 0.1
+  world.cold_cost = 1.5
+  world.rng = random.new(each(0..20))
+  for round in 0..150 {
+    plan = world.step(1000.0)
+    expect plan.stages.all(row => (row.workers - row.current).abs() <= 4)
+    if round >= 50 { expect world.throughput() >= 1000.0 }
+  }
 }
