@@ -321,7 +321,8 @@ pub fn Adviser.advise(self, rates: [(Str, F64)], budget: Int) -> Advice fails Pr
   }
 
   // Each shortfall names a stage that's too slow, and that its source feeds. It says that the stage
-  // is at its maximum just if it is, and otherwise that it's unmeasured just if it is.
+  // is at its maximum just if it is. Otherwise it says that it's unmeasured just if it is, and
+  // blames its step just if it's advised to grow by all of it.
   claim if succeeds and result.outlook is :short(shortfalls) {
     not shortfalls.is_empty() and every shortfall in shortfalls {
       any at, one in @accounts() {
@@ -343,6 +344,11 @@ pub fn Adviser.advise(self, rates: [(Str, F64)], budget: Int) -> Advice fails Pr
   // Bounds and budget are never the reason for a refusal, if the pipeline keeps to them as it is.
   claim if fails :held_out_of_bounds(_) | :budget_too_small(_) {
     not sizing.is_allowed_as_it_is(@trackers, budget)
+  }
+
+  // Nor is a step, unless it really can't bring the stage that's named within its bounds.
+  claim if fails :too_far_out_of_bounds(name) {
+    any one in @accounts() { one.stage.name == name and one.is_stranded() }
   }
 
   sized = sizing.size_stages(@topology, @trackers, rates, budget)

@@ -79,10 +79,18 @@ pub spec fn Account.applied(self, rows: [StageAdvice]) -> Account {
 
 pub spec fn Account.has_enough(self, options: Settings) -> Bool { @stretches >= options.smoothing }
 
-// Whether a count is within the stage's bounds, and is its current one if it lacks measurements.
+// Whether a count is within the stage's bounds and its step, and is its current one if it lacks
+// measurements.
 pub spec fn Account.allows(self, count: Int, options: Settings) -> Bool {
   @stage.min_workers <= count <= @stage.max_workers
+    and @stage.workers - @stage.max_step <= count <= @stage.workers + @stage.max_step
     and (@has_enough(options) or count == @stage.workers)
+}
+
+// Whether no count within the stage's bounds is within its step.
+pub spec fn Account.is_stranded(self) -> Bool {
+  @stage.workers - @stage.max_step > @stage.max_workers
+    or @stage.workers + @stage.max_step < @stage.min_workers
 }
 
 // Whether a shortfall names this stage, with a cause that's true of it at this count.
@@ -96,4 +104,6 @@ pub spec fn Account.is_blamed_by(
   shortfall.stage == @stage.name
     and (shortfall.cause == :max_workers) == is_at_maximum
     and (shortfall.cause == :unmeasured) == (not is_at_maximum and not @has_enough(options))
+    and (shortfall.cause == :max_step)
+      == (not is_at_maximum and count == @stage.workers + @stage.max_step)
 }

@@ -13,7 +13,8 @@ const tie_steps = 1 << 16
 // Whether a count is the plain one, or else a higher one that's allowed and that carries more.
 pub spec fn is_no_worse(tracker: Tracker, plain: Int, count: Int) -> Bool {
   count == plain
-    or (0 < plain < count <= tracker.stage.max_workers
+    or (0 < plain < count
+      and tracker.allows(count)
       and tracker.is_measured()
       and tracker.forecast() is some(curve)
       and curve.capacity(count) > curve.capacity(plain))

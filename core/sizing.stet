@@ -46,6 +46,8 @@ pub spec fn blames(shortfall: Shortfall, tracker: Tracker, count: Int) -> Bool {
   shortfall.stage == tracker.stage.name
     and (shortfall.cause == :max_workers) == is_at_maximum
     and (shortfall.cause == :unmeasured) == (not is_at_maximum and not tracker.is_measured())
+    and (shortfall.cause == :max_step)
+      == (not is_at_maximum and count == tracker.stage.workers + tracker.stage.max_step)
 }
 
 pub fn size_stages(
@@ -184,6 +186,7 @@ fn outlook(
     and loads.size == trackers.size
   proved require plan.counts.size == trackers.size
     and allocation.names_stages(plan.limits, trackers.size)
+  proved require every at, count in plan.counts { trackers[at].allows(count) }
   claim (result is not :short(_)) == allocation.has_no_limit(plan.limits)
   claim lists_unknown(result, trackers, ratios, loads)
   claim if result is :short(all) {
@@ -216,6 +219,8 @@ fn outlook(
 }
 
 fn cause_of(tracker: Tracker, workers: Int, limit: Limit) -> Cause {
+  proved require workers > 0
+
   if workers == tracker.stage.max_workers { return :max_workers }
   if not tracker.is_measured() { return :unmeasured }
   if workers - tracker.stage.workers == tracker.stage.max_step { return :max_step }

@@ -169,6 +169,9 @@ fn Tracker.next_bounds(self) -> (Int, Int) {
   (max(min_workers, workers - max_step), workers + min(max_step, max_workers - workers))
 }
 
+// Whether any count is within both the stage's bounds and its step.
+pub spec fn Tracker.can_reach_bounds(self) -> Bool { @next_bounds().0 <= @next_bounds().1 }
+
 // The counts that the stage may be given, for its load at the desired rates.
 pub fn Tracker.room(self, load: Load) -> Room {
   claim if succeeds { @allows(result.floor) and @allows(result.ceiling) }
@@ -186,12 +189,16 @@ pub fn Tracker.room(self, load: Load) -> Room {
 
 // The part of a load that isn't known may need all the workers that the stage has.
 fn Tracker.floor(self, load: Load) -> Int {
+  proved require @can_reach_bounds()
+
   (low, high) = @next_bounds()
   if load.is_complete { low } else { @stage.workers.clamp(low, high) }
 }
 
 // The stage's count for this load, if nothing else limits it.
 pub fn Tracker.most_useful(self, load: Load) -> Int {
+  proved require @can_reach_bounds()
+
   if @is_measured() and @curve is some(curve) {
     curve.most_useful(load.rate, @floor(load), @next_bounds().1, @settings.min_gain)
   } else {
