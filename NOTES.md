@@ -5,6 +5,9 @@
   its maximum is cut from 30 to 20 with a step of 4? No count keeps both rule 2 and rule 13, so for
   now the adviser refuses, as it does when other rules conflict. Likewise for a budget that the
   stages can't shrink to in one step.
+- Should a stage take a step that seems to add nothing, on the way to a count that would? For now
+  it doesn't, since its count is chosen from those within the step. So noise can stop a stage whose
+  step is a few percent of its count, as README.md says under its limits.
 
 ## Rules that must always hold
 1. Time that my workers spend starved or blocked never counts as processing cost.

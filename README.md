@@ -59,10 +59,10 @@ in which the adviser learns that a stage's workers get in each other's way.
 
 A call that's refused fails with a `Problem` (core/problem.stet), and changes nothing.
 
-**Describing.** A `Stage` has at least one worker, and may have `min_workers`, `max_workers` and an
-`assumed_ratio` to use until its own is measured. A `Link` carries all of a stage's output, unless
-you give it a `share` from 0 to 1. A source that makes its own items reports each as one in and one
-out.
+**Describing.** A `Stage` has at least one worker, and may have `min_workers`, `max_workers`, a
+`max_step` (see below) and an `assumed_ratio` to use until its own is measured. A `Link` carries all
+of a stage's output, unless you give it a `share` from 0 to 1. A source that makes its own items
+reports each as one in and one out.
 
 A stage that feeds another, by a link with a share above 0, has no measured ratio until it has sent
 an item since it was added or forgotten. Until then its `assumed_ratio` stands, so give it one of 0
@@ -73,8 +73,9 @@ if it may drop everything. Without one, the stages after it may grow but don't s
 are merely `:starved`, `:blocked` or `:busy`, or else `:unmeasured`. `advice.outlook` is one of:
 - `:met`.
 - `:short(shortfalls)`. Each gives a source, the rate that it can get, the limiting stage, and the
-  cause: `:max_workers`, `:budget`, `:diminishing_returns` or `:unmeasured`. If a stage has never
-  been measured or has no known ratio, any source that feeds it may get less, listed or not.
+  cause: `:max_workers`, `:max_step`, `:budget`, `:diminishing_returns` or `:unmeasured`. If a stage
+  has never been measured or has no known ratio, any source that feeds it may get less, listed or
+  not.
 - `:unknown(stages)`. No limit was found, but items may reach these stages, which have never been
   measured or have no known ratio. A stage that hangs before it's ever measured is listed here,
   since it has no earlier result to fall short of.
@@ -129,6 +130,31 @@ plain count, and its maximum and diminishing returns still apply.
 Missing headroom is no shortfall. Each stage's `spare` is its advised count less its plain count,
 and the table has a last column for it when any stage has some.
 
+## Limiting how far a stage moves
+
+If a big jump hurts a stage, give it a `max_step`: the most workers that it may gain or lose in one
+advice, spare ones included. It's at least 1, and by default there's no limit. `revise` can change
+it, and you can still record a resize of any size yourself.
+
+```stet
+Stage { name: "store", workers: 10, max_step: 4 }
+```
+
+Within that distance of its current count, the stage's count is chosen as usual, and so are its
+plain count and its counts for a margin. So workers that it can't shed yet aren't `spare`. The other
+stages are sized for the rate that results. A shortfall's cause is `:max_step` if the limiting stage
+is advised to grow by its whole step, and that leaves it under its maximum.
+
+The price:
+- **A large change takes several advices, with the stage held after each.** From 10 workers to 20,
+  that stage goes to 14, then 18, then 20. It's held after each for `warm_up` windows and then
+  `smoothing` stretches, and you're short of the rate until the last. On the way down, no other
+  stage can have the workers that it has yet to shed.
+- **A deep cut may get no advice.** `advise` fails with `:budget_too_small` if the stages can't
+  shrink to the budget in one step, and with `:too_far_out_of_bounds` if a measured stage is more
+  than its step outside its bounds. Make such a change a step at a time, or resize the stage
+  yourself.
+
 ## Limits, and what to do about them
 
 - **A burst after a silence is taken as a batch,** and spread over the silence. If the stage has
@@ -142,12 +168,20 @@ and the table has a last column for it when any stage has some.
   on a resource that 4 would saturate keeps all 200. Run it with fewer for a window, and tell the
   adviser with `resize` and `observe`. To keep it there once `memory` has run out, set its
   `max_workers`.
+- **A very small step teaches little.** If one step adds less than the noise, it can seem to add
+  nothing, and the stage then stops for diminishing returns until `memory` runs out or you `forget`
+  it. With 10% noise and the settings for running unattended, a simulated stage that needed 100
+  workers never stopped so with a step of 8, but was stopped most of the time with 1 or 2. A
+  saturated stage also goes on growing, unless it can grow by a quarter within `memory`
+  measurements. So make the step about a tenth of the stage's count, or more.
 
 ## What's proved, and what's tested
 
 Proved, after any calls, of any advice that's returned (the claims are in adviser.stet):
 - Each stage's count is a whole number within the bounds that you last gave it, and the counts add
   up to no more than the budget.
+- No stage's count, spare workers included, is further from its current one than the `max_step`
+  that you last gave it.
 - A stage keeps its count, and is called `:unmeasured`, until it has had `warm_up` windows and then
   `smoothing` stretches since it was added, forgotten or given another count. It isn't called that
   afterward.
@@ -157,8 +191,8 @@ Proved, after any calls, of any advice that's returned (the claims are in advise
   under it. It's then `:unknown`, with their names, if items may reach stages that have never been
   measured or have no `output_ratio`, and otherwise `:met`.
 - Each shortfall names a stage that its source feeds, and whose `capacity` doesn't cover its `load`.
-  The cause is `:max_workers` just if the stage is at its maximum, and otherwise `:unmeasured` just
-  if it is.
+  The cause is `:max_workers` just if the stage is at its maximum. Otherwise it's `:unmeasured` just
+  if the stage is, and `:max_step` just if it's advised its current count plus its `max_step`.
 
 Proved, of the calls:
 - Time starved or blocked changes nothing in any advice but the stages' `condition` (proved.stet).
@@ -172,7 +206,8 @@ Proved, of the calls:
   stages' `condition` (proved.stet).
 - A refused call changes nothing, and the settings never change.
 - `observe`, `resize`, `apply` and `forget` accept all that's valid. `advise` never refuses over
-  bounds or budget if the current counts keep to them.
+  bounds or budget if the current counts keep to them, and only calls a stage too far out of bounds
+  if it's more than its step outside them.
 - Every call ends, and none panics. That includes printing what `advise` returns, but not running
   out of memory. There are two exceptions: `observe`, once one stage has had 2^64 reports, and
   `total_workers`, if you edit the counts to add up to more than an Int holds. `stet add`
@@ -183,7 +218,7 @@ these are only tested:
 - The true rates, the measured output ratios, the loads and the learned capacities, and that a stage
   that has stalled is noticed.
 - That the stages after an unknown ratio don't shrink.
-- That the plain counts give the best rate, with no worker to spare.
+- That the plain counts give the best rate that the steps allow, with no worker that could be shed.
 - How many spare workers a stage gets, and that the advice is steadier with these settings.
 - That a shortfall names the slowest of the stages that are too slow, that every source which falls
   short has one, its `desired` and `achievable` rates, and whether its cause is `:budget` or
@@ -195,11 +230,12 @@ these are only tested:
 
 Besides examples, the tests:
 - Try every staffing of four-stage pipelines, with held stages, stages that have yet to send,
-  unknown ratios and curves of any shape.
+  unknown ratios, steps and curves of any shape.
 - Look for waste in pipelines of up to ten stages, with many sources that tie.
 - Check, with one source and curves that dip and recover, that the cause is `:budget` just if a
   larger budget would give it more.
-- Compare the spare workers and the smoothed rates with slow models, for any curves and budget.
+- Compare the spare workers and the smoothed rates with slow models, for any curves, steps and
+  budget.
 - Run generated histories of all the calls, with numbers of any size, and with and without the
   settings for running unattended.
 - Follow the advice on a simulated pipeline with contention, a saturated resource, a changing
