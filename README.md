@@ -171,7 +171,7 @@ The price:
 - **A very small step teaches little.** If one step adds less than the noise, it can seem to add
   nothing, and the stage then stops for diminishing returns until `memory` runs out or you `forget`
   it. With 10% noise and the settings for running unattended, a simulated stage that needed 100
-  workers never stopped so with a step of 8, but was stopped most of the time with 1 or 2. A
+  workers was stopped in over half the windows with a step of 1 or 2, and hardly ever with 8. A
   saturated stage also goes on growing, unless it can grow by a quarter within `memory`
   measurements. So make the step about a tenth of the stage's count, or more.
 
