@@ -187,20 +187,20 @@ Proved, after any calls, of any advice that's returned (the claims are in advise
   afterward.
 - A stage that feeds another, and has sent nothing since it was added or forgotten, has just the
   `assumed_ratio` that you last gave it, or else no ratio.
-- Unless the outlook is `:short`, no stage that has a `load` has a `capacity` more than a billionth
-  under it. It's then `:unknown`, with their names, if items may reach stages that have never been
-  measured or have no `output_ratio`, and otherwise `:met`.
+- If any stage's `capacity` is more than a billionth under its `load`, the outlook is `:short`.
+- The outlook is never `:met` while items may reach a stage that has never been measured or has no
+  `output_ratio`. An `:unknown` outlook names just those stages.
 - Each shortfall names a stage that its source feeds, and whose `capacity` doesn't cover its `load`.
-  The cause is `:max_workers` just if the stage is at its maximum. Otherwise it's `:unmeasured` just
-  if the stage is, and `:max_step` just if it's advised its current count plus its `max_step`.
+  The cause is `:max_workers` just if the stage is advised its maximum. Otherwise it's `:unmeasured`
+  just if the stage is held, and `:max_step` just if it's advised to grow by its whole step.
 
 Proved, of the calls:
 - Time starved or blocked changes nothing in any advice but the stages' `condition` (proved.stet).
   A window of nothing but waiting doesn't even age what was learned.
-- Headroom never costs rate (proved.stet). Of two advisers that get the same calls, the one with
-  headroom refuses just when the other does, and has the same outlook, loads and conditions. Each
-  stage has `spare` more workers than in the other, never fewer, and if it has any it has a higher
-  `capacity`.
+- In any one advice, headroom only adds `spare` workers, and only where they raise a stage's
+  `capacity` (proved.stet). From the same counts and reports, an adviser without headroom has the
+  same refusals, outlook, loads and conditions. Once you apply the advice, though, spare workers can
+  cost rate: no other stage can have them while theirs is held, or until its step lets them go.
 - A window in which a stage is warming up leaves all that's known of its speed as it was. How long
   its workers were busy in it, if they were at all, changes nothing in any later advice but the
   stages' `condition` (proved.stet).
@@ -211,10 +211,12 @@ Proved, of the calls:
 - Every call ends, and none panics. That includes printing what `advise` returns, but not running
   out of memory. There are two exceptions: `observe`, once one stage has had 2^64 reports, and
   `total_workers`, if you edit the counts to add up to more than an Int holds. `stet add`
-  mentions those two, and three loops that it doesn't try to prove but `stet prove` does.
+  mentions those two, and four loops that it doesn't try to prove but `stet prove` does.
 
-The proofs stop at the numbers. They take each `load` and `capacity` as the adviser works it out, so
-these are only tested:
+The proofs take each `load` and `capacity` as the adviser works it out, so a `:met` is a forecast.
+Nor do they say where a run of advices leads. These are only tested:
+- That following the advice reaches your rate. It can take far longer than it should, after a
+  slowdown in a stage with a step, or if the rate rises while a stage is held (see REVIEWS.md).
 - The true rates, the measured output ratios, the loads and the learned capacities, and that a stage
   that has stalled is noticed.
 - That the stages after an unknown ratio don't shrink.
