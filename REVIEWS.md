@@ -74,3 +74,96 @@ These follow from what README.md or NOTES.md says, but could hurt a user.
   8. This is the second open question.
 - **A saturated stage keeps its workers.** One that carries 400 of 1000 items/s at any count starts
   with 200. With the default settings it's tried at 500, and never below 200, as README.md warns.
+
+## 2027-01-07, a second look
+
+I looked where the review above didn't: branching graphs, runs of a week (10,080 windows), single
+odd windows, rare output and missing reports. I called the package from a program of my own, and
+found three bugs. Nothing panicked. These showed nothing wrong:
+- 40,000 random graphs with joins, shares, several sources, steps and ties. The counts matched my
+  own arithmetic, and the order of the stages didn't change what the worst-off source got.
+- Following the advice on 3,000 random graphs with no noise. All settled, and fell well short of the
+  best rate only where a stage slows down with more workers (see below).
+- 10,000 stages that feed one, 10,000 that one feeds, and 500,000 links. Each advice took a tenth of
+  a second or less.
+
+The settings and "a window at 100" are as above, and each window is again followed by `advise` and
+`apply`. In "a window of 400 in all", every worker reports 60s busy, and they share 400 items a
+second (24,000) in and out as evenly as they can, whatever their count. That's a stage whose
+resource, such as a database, is saturated.
+
+### Bugs
+
+**1. A saturated stage that already meets its rate is grown until it has the whole budget.**
+- *Input.* A lone stage has 4 workers, and no step or maximum. Ask for 350 items/s, with a budget of
+  1000. It runs four windows of 360 in all, then four of 440, and so on in turn.
+- *Right answer.* It stays at about 4 workers, and goes back there after any trial of more. Those
+  cover the rate in every window, and no higher count ever carries more. SPEC.md says that the
+  adviser learns diminishing returns from earlier changes, and README.md that they still apply to
+  spare workers. NOTES.md's rule 6 rules out the rest.
+- *What it did.* It advised 5, 6, 8, 11, 15, 20, 26, 33 and so on, once every 8 windows, and never
+  fewer. It had 105 after window 115 and 1000 after window 235, and still had them at the end of the
+  week. It called at most 204 of them spare. From window 4 on, every advice said "The desired rate
+  will be met", so nothing warns the user.
+- It doesn't need a pattern. With windows of 400 in all and 10% random noise, 40 runs of a week
+  ended with 167 to 1000 workers, and half of them with 1000. Without noise it keeps 4, and so it
+  does when asked for 300. The default settings keep 4 at 350, but had over 900 when asked for 390.
+
+**2. A saturated stage that can't meet its rate takes the budget too, and another source loses over
+half its rate.**
+- *Input.* Two unlinked sources share a budget of 200. `a` has 4 workers, runs the windows of bug 1
+  and is asked for 1000 items/s. `b` has 50, runs every window at 100 and is asked for 5000.
+- *Right answer.* `a` gets about 400 with a few workers, the cause is `:diminishing_returns`, and
+  `b` gets its 5000. That's what happens if every window is of 400 in all: `a` is tried with 12 now
+  and then, and goes back to 4.
+- *What it did.* Each time that `a` was tried with more workers, it kept some of them: 14 after
+  window 12, 47 after 124, 144 after 236 and 177 after 340. `b` was short in every window from then
+  on, and ended the week with 20 workers and 2000 of 5000. `a` had 180, and carried what 4 had.
+- With `a` alone and a budget of 1000, it has them all from window 452 on, and the advice says "a
+  needs more workers than the budget has left". No budget would help, so that breaks NOTES.md's rule
+  10, and tells the owner to buy more.
+- With random noise, `a` alone ended the week with all 1000 in 40 of 40 runs at 10%, typically after
+  about 3,200 windows. The default settings did the same at 10% and at 5%. A stage that follows
+  Amdahl's law (100 a worker, 20% contention, asked for 2000) stops at 76 workers without noise.
+  With 10% it went to 1000, for 5% more rate.
+- This isn't README.md's limit about a small step, since there's no step, nor the one about a stage
+  that starts with too many. The adviser added these workers itself.
+
+**3. After a silence, a stage with a rare output leaves the next one too small for many windows,
+where README.md says one.**
+- *Input.* With the default settings, `a` (1 worker) links to `b` (10 workers). Ask for 100 items/s
+  with a budget of 100, and don't apply the advice. In every window `a` takes in 6000 items in 60s.
+  It sends 5 in each of windows 1 to 60, none in 61 to 660, and 5 in each from then on. `b` takes
+  120s for each.
+- *Right answer.* `b` is advised 10 again after window 662. README.md's limits say that if a stage
+  "has really begun to send more, the stages after it are too small for one more window".
+- *What it did.* It advised 1, with "The desired rate will be met", after each of windows 661 to
+  671, and 10 only after 672. With 1 item a window in place of 5, that lasted for 59 windows. With
+  30 or more it's one window, as promised.
+
+### For the owner to decide
+
+These follow from what README.md or NOTES.md says, but could hurt a user.
+- **One odd window causes a long run of resizes.** With the default settings, a stage of 100 workers
+  runs at 100 and is asked for 10,000 items/s, with a budget of 10,000. After a single window at
+  200, it's advised 50, 75, 84, 88 and so on. That's 13 resizes, and 12 windows too slow, each with
+  `:met`. After a single window at 10, it's resized 36 times, and has 130 workers or more for 100
+  windows. The unattended settings make 4 and 3 resizes, and are too slow for 8 windows in the first
+  case.
+- **The adviser can jump past a stage's best count, and never look back.** Say that n workers carry
+  100n / (1 + 0.002n(n - 1)) items/s, which peaks at 1143 with 22. With the default settings, start
+  with 2, ask for 10,000 for 20 windows and then for 1000, which 14 would carry. It stays at 55 and
+  gets 793 for the whole week, since no lower count is tried. README.md warns of that only by a
+  stage that starts with too many.
+- **Workers that stop reporting still count as working.** If only 2 of a stage's 10 workers report
+  for 200 windows, or none does, the outlook stays `:met` for a rate that needs all 10. So a hang is
+  only seen if the hung workers go on reporting.
+- **Idle polling that's reported as busy is charged to the next items.** With the default settings,
+  a stage that needs 10 workers gets no items for 480 windows, and is busy for 0.6s of each. Its
+  first window back at 100 takes it to 58 workers, and it has 17 or more for 100 windows. README.md
+  could say to report polling as `starved`.
+- **With several sources, `:budget` can be the cause where a larger budget gives less.** Rule 10
+  leaves this case out. In one graph, a source got 74 items/s with `:budget`, and 60.5 once the
+  budget was ample, as another source then took its share of a common stage. An ample budget was no
+  help in 49 of the 40,000 graphs, and in 1,421 one more worker of budget lowered some source's
+  rate.
