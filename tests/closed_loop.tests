@@ -1,6 +1,7 @@
 // Follows the advice on a simulated pipeline, whose stages slow each other down by backpressure.
 import adviser { Advice, Adviser, Link, Report, Settings, Stage }
 import random
+import ./helpers { unattended }
 
 // A stage as it really is. Its workers contend by Amdahl's law, and share a resource that can serve
 // `most` items a second.
@@ -139,9 +140,6 @@ test "noise of 5% doesn't strand it short of the rate or far over" {
     if round >= 3 { expect 900.0 <= world.throughput() <= 1250.0 }
   }
 }
-
-// The values that README.md suggests.
-const unattended = Settings { warm_up: 1, smoothing: 3, headroom: 0.2, tolerance: 0.15 }
 
 // Of 200 windows after the first 20, how many end in a resize, and how many leave it too slow.
 fn disturbances(options: Settings, contention: F64, seed: Int) -> (Int, Int) {

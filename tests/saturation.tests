@@ -1,0 +1,83 @@
+// Follows the advice for a stage whose shared resource is saturated, and whose reports are noisy.
+import adviser { Advice, Adviser, Settings, Stage }
+import random
+import ./helpers { counts_over, minute_of, unattended }
+
+const four = Stage { name: "only", workers: 4 }
+
+// Four windows of 360 items a second, then four of 440, and so on in turn.
+fn saturated(window: Int) -> F64 {
+  if (window - 1) / 4 % 2 == 0 { 360.0 } else { 440.0 }
+}
+
+fn median(counts: [Int]) -> Int { counts.sorted()[counts.size / 2] }
+
+test "a saturated stage that meets its rate stays near the workers that it has" {
+  counts = counts_over(1000, four, unattended, 350.0, (_, window) => saturated(window))
+  expect counts.all(count => count <= 20)
+}
+
+// Two unlinked sources share a budget of 200. a is asked for 1000 items a second, and b for 5000.
+fn beside_another(windows: Int, carried_by_a: fn(Int, Int) -> F64) -> List<Advice> {
+  stages = [Stage { name: "a", workers: 4 }, Stage { name: "b", workers: 50 }]
+  var pipeline = Adviser(stages, [], unattended), plans = List<Advice>(), a = 4, b = 50
+  for window in 1..=windows {
+    pipeline.observe("a", minute_of(carried_by_a(a, window), a))
+    pipeline.observe("b", minute_of(100.0 * F64(b), b))
+    plan = pipeline.advise([("a", 1000.0), ("b", 5000.0)], 200)
+    pipeline.apply(plan)
+    a = plan.stages[0].workers
+    b = plan.stages[1].workers
+    plans.push(plan)
+  }
+
+  plans
+}
+
+test "one that can't meet its rate gives workers back, and doesn't take another source's" {
+  plans = beside_another(1000, (_, window) => saturated(window))
+  expect plans.count(plan => plan.stages[0].workers <= 20) >= 900
+  for plan in plans {
+    expect plan.stages[1].workers >= 50
+    if plan.outlook is :short(all) { expect all.all(one => one.cause != :budget) }
+  }
+}
+
+test "it gets its rate once the resource is no longer the limit" {
+  plans = beside_another(1000, (workers, window) => {
+    if window <= 500 { saturated(window) } else { 100.0 * F64(workers) }
+  })
+
+  expect plans[649..].all(plan => plan.outlook == :met)
+}
+
+test "a week of random noise doesn't grow it" {
+  (rate, options) = each((350.0, unattended), (1000.0, unattended), (1000.0, Settings {}))
+  for seed in 0..10 {
+    var rng = random.new(seed)
+    counts = counts_over(10_080, four, options, rate, (_, _) => 400.0 * (0.9 + 0.2 * rng.float()))
+    expect median(counts.last_items(1000)) <= 20
+  }
+}
+
+// The items a second that each worker takes in, if every window is 0.2% slower than the last.
+fn declining(window: Int) -> F64 { 100.0 * F64(0.998).powi(window) }
+
+// How many windows a declining stage runs with too few workers for 5000 items a second.
+fn windows_short(windows: Int, max_step: Int) -> Int {
+  stage = Stage { name: "only", workers: 60, max_step }
+  counts = counts_over(windows, stage, unattended, 5000.0, (workers, window) => {
+    F64(workers) * declining(window)
+  })
+
+  var short = 0
+  for at, count in counts {
+    if F64(count) * declining(at + 2) < 5000.0 { short += 1 }
+  }
+
+  short
+}
+
+test "a real, slow decline isn't taken for saturation" {
+  expect windows_short(400, max_step: each(10, Int.max_value())) <= 40
+}
