@@ -81,3 +81,39 @@ fn windows_short(windows: Int, max_step: Int) -> Int {
 test "a real, slow decline isn't taken for saturation" {
   expect windows_short(400, max_step: each(10, Int.max_value())) <= 40
 }
+
+type Count = Int where 1 <= it <= 12
+type Percent = Int where 0 <= it <= 10
+type Ask = Int where 80 <= it <= 400
+type Run = Int where 1 <= it <= 12
+
+// A window is off by up to the noise, either at random or by all of it, up and down in turn.
+type Noise = random(seed: Int) | in_turn(Run, offset: Run)
+
+test "no saturated stage is grown for good, whatever its noise, rate, step and settings" (
+  workers: Count,
+  noise: Noise,
+  percent: Percent,
+  percent_asked: Ask,
+  max_step: Count?,
+  is_unattended: Bool,
+) {
+  // The workers that it starts with already saturate the resource, so any others add nothing.
+  level = 100.0 * F64(workers)
+  stage = Stage { name: "only", workers, max_step: max_step else Int.max_value() }
+  options = if is_unattended { unattended } else { Settings {} }
+  var rng = random.new(if noise is :random(seed) { seed } else { 0 })
+  counts = counts_over(2000, stage, options, level * F64(percent_asked) / 100.0, (_, window) => {
+    error = match noise {
+      :random(_) => 2.0 * rng.float() - 1.0
+      :in_turn(run, offset) => if (window + offset) / run % 2 == 0 { -1.0 } else { 1.0 }
+    }
+
+    level * (1.0 + error * F64(percent) / 100.0)
+  })
+
+  // Noise can pass for a small gain, so it may keep some of them. If it turns in time with the
+  // holds, a higher count may even look better on every visit, so the stage just has to come back.
+  near = counts.last_items(1000).count(count => count <= 5 * workers)
+  expect near >= if noise is :random(_) { 500 } else { 100 }
+}
