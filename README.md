@@ -155,6 +155,26 @@ The price:
   than its step outside its bounds. Make such a change a step at a time, or resize the stage
   yourself.
 
+## Noise, saturation and slowdowns
+
+The adviser learns by comparing each count with the last, so noise can make every step look like a
+gain. It therefore also remembers a stage's *base*: the lowest count that it has run at since what
+it carries last doubled or halved. Once the stage has three times those workers, it's judged by what
+it really did there, however long ago, and gives back those that added too little. If giving them
+back costs a fifth of what it carried, they were needed, and it grows again.
+
+Reports can't always tell these three apart, so that has limits:
+- **A saturated stage isn't kept at its best count.** It can creep to about three times its base
+  before it's sent back. Noise of 10% can pass for a gain that's worth about five times, or more if
+  it keeps time with the holds. It's also still tried with as many workers as its load would need,
+  for one hold, each time that `memory` runs out. Set its `max_workers` if that would hurt.
+- **A swing of a factor of two moves the base,** to whatever count the stage has then. So noise of
+  over about 20% after smoothing, or frequent outages, can still let it grow. Raise `smoothing`.
+- **A gradual slowdown that triples a stage's count looks like saturation.** The stage is then cut
+  to find out, and is too slow until it has grown back. With no step, that's a hold or two, with as
+  little as a third of its workers. With one, it's cut a step at a time until it has lost a fifth.
+  To avoid that, `forget` the stage before its count has tripled.
+
 ## Limits, and what to do about them
 
 - **A burst after a silence is taken as a batch,** and spread over the silence. If the stage has
@@ -172,8 +192,8 @@ The price:
   nothing, and the stage then stops for diminishing returns until `memory` runs out or you `forget`
   it. With 10% noise and the settings for running unattended, a simulated stage that needed 100
   workers was stopped in over half the windows with a step of 1 or 2, and hardly ever with 8. A
-  saturated stage also goes on growing, unless it can grow by a quarter within `memory`
-  measurements. So make the step about a tenth of the stage's count, or more.
+  saturated stage also goes on growing until it has tripled, unless it can grow by a quarter within
+  `memory` measurements. So make the step about a tenth of the stage's count, or more.
 
 ## What's proved, and what's tested
 
@@ -242,6 +262,7 @@ Besides examples, the tests:
   settings for running unattended.
 - Follow the advice on a simulated pipeline with contention, a saturated resource, a changing
   workload, noise and slow starts.
+- Follow it for saturated stages with up to 10% noise, random or in turns, and any rate and step.
 - Run stages that send in batches of any size, and that stall after any change of count.
 - Time 100,000 stages, and 1,000 sources, which each took about 2 seconds when short of budget. The
   time grows with the stages times the sources that fall short: 10,000 such sources, timed by hand,

@@ -16,6 +16,14 @@ const trend_span = 1.25
 // workload, and the measurement is dropped.
 const max_drift = 2.0
 
+// A stage that grows to this many times its base count, and is still on its plateau, is suspected
+// of being saturated. That's far enough for noise not to hide a real gain.
+const suspect_growth = 3.0
+
+// A suspect stage needed its workers after all, if a cut leaves it under this part of what it
+// carried at its base.
+const least_after_cut = 0.8
+
 pub type Workers = Int where it > 0
 
 // `drift` is how far the cost has moved since, while the count wasn't changing. `age` counts the
@@ -24,47 +32,119 @@ data Point { workers: Workers, measured_cost: F64, drift: F64 = 1.0, age: Int = 
 
 fn Point.cost(self) -> F64 { @measured_cost * @drift }
 
+fn Point.capacity(self) -> F64 { F64(@workers) / @cost() }
+
 // What each worker adds to the cost per item, on the way to a higher count.
 fn Point.slope_to(self, higher: Point) -> F64 {
   (higher.cost() - @cost()) / F64(higher.workers - @workers)
 }
 
+// How far workers are worth adding from here, if each adds this much to the cost per item. With a
+// cost of fixed + slope * n, the nth worker adds fixed / (fixed + slope * n) of an average one.
+fn Point.reach(self, slope: F64, min_gain: F64) -> Int {
+  if slope <= 0.0 { return Int.max_value() }
+  fixed = @cost() - slope * F64(@workers)
+  (fixed / slope * (1.0 / min_gain - 1.0)).to_int_clamped(@workers)
+}
+
+// A run of measurements in which the stage has carried about the same, whatever its count. Noise
+// can make each count look better than the one before, so this reaches back past them all.
+//
+// `base` is the result at the run's lowest count, which is never scaled. Its `age` starts again at
+// each new count. `peak` is the most that the stage has carried in the run.
+data Plateau { base: Point, peak: F64, is_suspect: Bool = false }
+
+fn Plateau.new(base: Point) -> Plateau { Plateau { base, peak: base.capacity() } }
+
+// The plateau after another measurement, which may start a new one.
+fn Plateau.after(self, latest: Point, last_count: Workers) -> Plateau {
+  carried = latest.capacity()
+  is_cut = latest.workers < last_count
+  if latest.workers <= @base.workers
+      or carried > max_drift * @base.capacity()
+      or carried * max_drift < @peak
+      or (@is_suspect and is_cut and carried < least_after_cut * @base.capacity()) {
+    return Plateau(latest)
+  }
+
+  age = if latest.workers == last_count { @base.age.saturating_add(1) } else { 1 }
+  Plateau { ..self, base: Point { ..@base, age }, peak: max(@peak, carried) }
+}
+
+// Whether a result is for the base count, or for a higher one whose workers add too little to it.
+fn Plateau.supersedes(self, point: Point, min_gain: F64) -> Bool {
+  if point.workers <= @base.workers { return point.workers == @base.workers }
+  @base.reach(@base.slope_to(point), min_gain) < point.workers
+}
+
 // The points are in order of their counts.
-pub type Curve { points: List<Point> } where points.size > 0
+pub type Curve { points: List<Point>, plateau: Plateau, last_count: Workers } where points.size > 0
 
 pub fn Curve.new(workers: Workers, cost: F64) -> Curve {
-  Curve { points: [Point { workers, measured_cost: cost }] }
+  first = Point { workers, measured_cost: cost }
+  Curve { points: [first], plateau: Plateau(first), last_count: workers }
 }
 
 // Adds a measurement, and forgets those that are more than `memory` measurements old.
-pub fn Curve.record(edit self, workers: Workers, cost: F64, memory: Int) {
+pub fn Curve.record(edit self, workers: Workers, cost: F64, memory: Int, min_gain: F64) {
+  latest = Point { workers, measured_cost: cost }
+  var points = @earlier_results(latest, memory), plateau = @plateau.after(latest, @last_count)
+  base = plateau.base
+  if F64(workers) >= suspect_growth * F64(base.workers)
+      and not points.any(point => point.workers == base.workers and point.drift == 1.0) {
+    plateau.is_suspect = true
+  }
+
+  // A suspect stage is judged by what it really did at its base. Results at far higher counts stay,
+  // so that those aren't tried again at once. Once it has run at one count for all of its memory,
+  // it's free to try more workers, and the base comes back to judge those.
+  if plateau.is_suspect and base.age <= memory {
+    points.retain(point => {
+      F64(point.workers) >= trend_span * F64(workers) or not plateau.supersedes(point, min_gain)
+    })
+
+    insert_in_order(edit points, base)
+  }
+
+  insert_in_order(edit points, latest)
+  self = Curve { points, plateau, last_count: workers }
+}
+
+// The results at other counts that still stand after this measurement, scaled and aged.
+fn Curve.earlier_results(self, latest: Point, memory: Int) -> List<Point> {
   // If the count is the same as last time, then it's the items that changed, and they would have
   // changed the cost at every count.
-  previous = @points.first_where(point => point.age == 0 and point.workers == workers)
-  drift = if previous is some(same) { cost / same.cost() } else { 1.0 }
+  previous = @points.first_where(point => point.age == 0 and point.workers == latest.workers)
+  drift = if previous is some(same) { latest.cost() / same.cost() } else { 1.0 }
 
-  var points = @points
-    .filter(point => point.workers != workers and point.age < memory)
+  @points
+    .filter(point => point.workers != latest.workers and point.age < memory)
+    .filter(point => not @is_suspect_base(point))
     .map(point => Point { ..point, drift: point.drift * drift, age: point.age + 1 })
     .filter(point => 1.0 / max_drift <= point.drift <= max_drift)
+}
 
-  points.insert(points.count(point => point.workers < workers), Point {
-    workers,
-    measured_cost: cost,
-  })
+// Such a point is only there for as long as the plateau puts it back.
+fn Curve.is_suspect_base(self, point: Point) -> Bool {
+  @plateau.is_suspect and point.workers == @plateau.base.workers
+}
 
-  @points = points
+fn insert_in_order(edit points: List<Point>, new: Point) {
+  claim points.size == old points.size + 1
+
+  points.insert(points.count(point => point.workers < new.workers), new)
 }
 
 fn Curve.highest(self) -> Point { @points[@points.size - 1] }
 
 // What each worker past the highest count adds to the cost per item. It never counts on workers
-// getting faster.
+// getting faster, or on a suspect stage doing better than it has since its base.
 fn Curve.trend(self) -> F64 {
   top = @highest()
   lower =
     @points.last_where(point => F64(point.workers) * trend_span <= F64(top.workers)) else return 0.0
-  max(lower.slope_to(top), 0.0)
+  base = @points.first_where(point => @is_suspect_base(point)) else lower
+  max(max(lower.slope_to(top), base.slope_to(top)), 0.0)
 }
 
 fn Curve.cost_at(self, workers: Workers) -> F64 {
@@ -135,18 +215,11 @@ fn Curve.pays(self, from: Workers, to: Workers, min_gain: F64) -> Bool {
   @capacity(to) - @capacity(from) >= min_gain * F64(to - from) / @cost_at(to)
 }
 
-// How far workers are worth adding from one measured count, up to the next if there is one. With a
-// cost of base + slope * n, the nth worker adds base / (base + slope * n) of an average one.
+// How far workers are worth adding from one measured count, up to the next if there is one.
 fn Curve.reach(self, at: Size, min_gain: F64) -> Int {
   require at < @points.size
 
   point = @points[at]
-  (slope, end) = match @points.get(at + 1) {
-    some(next) => (point.slope_to(next), next.workers)
-    none => (@trend(), Int.max_value())
-  }
-
-  if slope <= 0.0 { return end }
-  base = point.cost() - slope * F64(point.workers)
-  min((base / slope * (1.0 / min_gain - 1.0)).to_int_clamped(point.workers), end)
+  next = @points.get(at + 1) else return point.reach(@trend(), min_gain)
+  min(point.reach(point.slope_to(next), min_gain), next.workers)
 }

@@ -5,7 +5,10 @@ const min_gain = 0.05
 fn learned(measurements: [(Int, F64)]) -> Curve {
   (first_count, first_capacity) = measurements[0]
   var curve = Curve(first_count, F64(first_count) / first_capacity)
-  for (count, capacity) in measurements[1..] { curve.record(count, F64(count) / capacity, memory) }
+  for (count, capacity) in measurements[1..] {
+    curve.record(count, F64(count) / capacity, memory, min_gain)
+  }
+
   curve
 }
 
@@ -77,10 +80,57 @@ test "a lesson is forgotten when the workload is very different" {
 
 test "a lesson is forgotten when it's old" {
   var curve = learned([(16, 400.0)])
-  for _ in 0..memory { curve.record(8, 0.02, memory) }
+  for _ in 0..memory { curve.record(8, 0.02, memory, min_gain) }
   expect useful(curve, 600.0) == 8
-  curve.record(8, 0.02, memory)
+  curve.record(8, 0.02, memory, min_gain)
   expect useful(curve, 600.0) == 12
+}
+
+// Each count starts at 440 items a second and falls to 360, so each looks better than the last.
+const creep: List<(Int, F64)> = [
+  (4, 360.0),
+  (5, 440.0),
+  (5, 360.0),
+  (8, 440.0),
+  (8, 360.0),
+  (11, 440.0),
+  (11, 360.0),
+]
+
+test "a stage that has tripled its count for nothing is judged by its base" {
+  expect useful(learned(creep), 1000.0) > 11
+  curve = learned(creep + [(12, 360.0)])
+  expect useful(curve, 1000.0) == 4 and curve.capacity(4).is_near(360.0, 1e-9)
+}
+
+test "a count that really beats the base is still known" {
+  curve = learned([(4, 400.0), (6, 600.0), (12, 600.0), (12, 590.0)])
+  expect curve.plateau.is_suspect and useful(curve, 1000.0) == 6
+}
+
+test "a suspect stage is tried with more once its memory has run out, and then sent back" {
+  var curve = learned(creep + List.filled(memory, (12, 360.0)))
+  expect useful(curve, 900.0) == 4
+  curve.record(12, 12.0 / 360.0, memory, min_gain)
+  expect useful(curve, 900.0) == 30
+  curve.record(30, 30.0 / 360.0, memory, min_gain)
+  expect useful(curve, 900.0) == 4
+}
+
+test "a plateau ends at its base, with a large gain or loss, or with a cut that costs a fifth" {
+  (workers, capacity, base) = each(
+    (4, 360.0, 4),
+    (3, 360.0, 3),
+    (12, 719.0, 4),
+    (12, 721.0, 12),
+    (12, 221.0, 4),
+    (12, 219.0, 12),
+    (10, 289.0, 4),
+    (10, 287.0, 10),
+  )
+
+  plateau = learned(creep + [(12, 360.0), (workers, capacity)]).plateau
+  expect plateau.base.workers == base and plateau.is_suspect == (workers > base)
 }
 
 type Count = Int where 1 <= it <= 40
@@ -140,6 +190,9 @@ test "where a stage stops doesn't depend on the counts that it was tried at" (
   // The nth worker adds 7 / (7 + n) of an average one, so the 109th is the last to add 6%.
   counts: List<Int> = [2, 6] + others.map(count => Int(count))
   var curve = Curve(1, 1.0 / amdahl(1))
-  for count in counts { curve.record(count, F64(count) / amdahl(count), counts.size) }
+  for count in counts {
+    curve.record(count, F64(count) / amdahl(count), counts.size, 0.06)
+  }
+
   expect curve.most_useful(1e6, 1, Int.max_value(), 0.06) == 109
 }

@@ -79,7 +79,7 @@ fn Tracker.learn(edit self, work: Work) {
   cost = @meter.cost() else return
   @in_hand = max(@meter.latest_items() / F64(@stage.workers), 1.0)
   if edit @curve is some(curve) {
-    curve.record(@stage.workers, cost, @settings.memory)
+    curve.record(@stage.workers, cost, @settings.memory, @settings.min_gain)
   } else {
     @curve = Curve(@stage.workers, cost)
   }
