@@ -1,5 +1,5 @@
 // Follows the advice for a stage whose workers all slow down, and never get in each other's way.
-import adviser { Stage }
+import adviser { Settings, Stage }
 import ./helpers { counts_over, unattended }
 
 test "a stage with a step is only cut back to where it was, and then grows" {
@@ -11,4 +11,43 @@ test "a stage with a step is only cut back to where it was, and then grows" {
 
   expect counts[39] == 60 and counts[40..].all(count => count >= 60)
   expect counts[by_window - 1..].all(count => count >= needed)
+}
+
+type Start = Int where 1 <= it <= 60
+type Step = Int where 5 <= it <= 30
+type Percent = Int where 20 <= it <= 95
+type Window = Int where 1 <= it <= 80
+type Few = Int where 0 <= it <= 2
+
+test "after any slowdown, a stage is only cut back to where it was, and then grows" (
+  workers: Start,
+  max_step: Step?,
+  percent: Percent,
+  last_fast: Window,
+  warm_up: Few,
+  more_stretches: Few,
+  has_headroom: Bool,
+) {
+  roomy = Settings { ..unattended, warm_up, smoothing: 1 + more_stretches }
+  options = if has_headroom { roomy } else { Settings { ..roomy, headroom: 0.0, tolerance: 0.0 } }
+  stage = Stage { name: "only", workers, max_step: max_step else Int.max_value() }
+  counts = counts_over(600, stage, options, 5000.0, (count, window) => {
+    F64(count * if window <= last_fast { 100 } else { percent })
+  })
+
+  // A stage that was being held may go back to the count before. Its result from that hold is only
+  // partly slow, so that can mislead it again.
+  hold = warm_up + options.smoothing
+  now = counts[last_fast - 1]
+  before = if last_fast > hold { counts[last_fast - hold - 1] } else { 1 }
+  var cuts = 0
+  for at in last_fast..counts.size {
+    if counts[at] < counts[at - 1] and counts[at] * percent < 5000 {
+      cuts += 1
+      expect counts[at] >= min(before, now)
+    }
+  }
+
+  if before == now { expect cuts <= 1 }
+  expect counts.last_items(100).all(count => count * percent >= 5000)
 }
