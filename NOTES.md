@@ -68,6 +68,8 @@
   it stays the same.
 - If the cost changes while the count doesn't, the items have changed, and all the earlier results
   are scaled to match. One that would be scaled by more than a factor of two is forgotten.
+- So they are if a stage goes back to a count and is slower than its result there said, apart from
+  the result at the count that it has just left. Being faster there scales nothing.
 - A stage's base is its first measured count. It moves to the current count whenever the stage is
   measured at or under it, carries over twice what it last did there, or carries under half the most
   that it has since.

@@ -163,6 +163,9 @@ it carries last doubled or halved. Once the stage has three times those workers,
 it really did there, however long ago, and gives back those that added too little. If giving them
 back costs a fifth of what it carried, they were needed, and it grows again.
 
+After a slowdown, a higher count can seem to carry less than a lower one did. The stage then goes
+back, and if it's slower there too, its older results are scaled to match, and it grows.
+
 Reports can't always tell these three apart, so that has limits:
 - **A saturated stage isn't kept at its best count.** It can creep to about three times its base
   before it's sent back. Noise of 10% can pass for a gain that's worth about five times, or more if
@@ -170,6 +173,9 @@ Reports can't always tell these three apart, so that has limits:
   for one hold, each time that `memory` runs out. Set its `max_workers` if that would hurt.
 - **A swing of a factor of two moves the base,** to whatever count the stage has then. So noise of
   over about 20% after smoothing, or frequent outages, can still let it grow. Raise `smoothing`.
+- **A slowdown can cost one cut,** back to where the stage was, and the hold after it. One that
+  starts while the stage is held can cost more, or pass for diminishing returns until `memory` runs
+  out. If you know of a slowdown, `forget` the stage.
 - **A gradual slowdown that triples a stage's count looks like saturation.** The stage is then cut
   to find out, and is too slow until it has grown back. With no step, that's a hold or two, with as
   little as a third of its workers. With one, it's cut a step at a time until it has lost a fifth.
@@ -235,8 +241,8 @@ Proved, of the calls:
 
 The proofs take each `load` and `capacity` as the adviser works it out, so a `:met` is a forecast.
 Nor do they say where a run of advices leads. These are only tested:
-- That following the advice reaches your rate. It can take far longer than it should, after a
-  slowdown in a stage with a step, or if the rate rises while a stage is held (see REVIEWS.md).
+- That following the advice reaches your rate. It can take far longer than it should if the rate
+  rises while a stage is held (see REVIEWS.md).
 - The true rates, the measured output ratios, the loads and the learned capacities, and that a stage
   that has stalled is noticed.
 - That the stages after an unknown ratio don't shrink.
@@ -263,6 +269,7 @@ Besides examples, the tests:
 - Follow the advice on a simulated pipeline with contention, a saturated resource, a changing
   workload, noise and slow starts.
 - Follow it for saturated stages with up to 10% noise, random or in turns, and any rate and step.
+- Follow it through slowdowns to as little as a fifth of the speed, at any time and with any step.
 - Run stages that send in batches of any size, and that stall after any change of count.
 - Time 100,000 stages, and 1,000 sources, which each took about 2 seconds when short of budget. The
   time grows with the stages times the sources that fall short: 10,000 such sources, timed by hand,

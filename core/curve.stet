@@ -26,7 +26,7 @@ const least_after_cut = 0.8
 
 pub type Workers = Int where it > 0
 
-// `drift` is how far the cost has moved since, while the count wasn't changing. `age` counts the
+// `drift` is how far the cost has moved since, as seen at other counts. `age` counts the
 // measurements that came after this one.
 data Point { workers: Workers, measured_cost: F64, drift: F64 = 1.0, age: Int = 0 }
 
@@ -112,16 +112,26 @@ pub fn Curve.record(edit self, workers: Workers, cost: F64, memory: Int, min_gai
 
 // The results at other counts that still stand after this measurement, scaled and aged.
 fn Curve.earlier_results(self, latest: Point, memory: Int) -> List<Point> {
-  // If the count is the same as last time, then it's the items that changed, and they would have
-  // changed the cost at every count.
-  previous = @points.first_where(point => point.age == 0 and point.workers == latest.workers)
-  drift = if previous is some(same) { latest.cost() / same.cost() } else { 1.0 }
-
+  drift = @drift_at(latest)
   @points
     .filter(point => point.workers != latest.workers and point.age < memory)
     .filter(point => not @is_suspect_base(point))
-    .map(point => Point { ..point, drift: point.drift * drift, age: point.age + 1 })
+    .map(point => Point {
+      ..point,
+      // A count that has only just been left was measured with the same items.
+      drift: if point.workers == @last_count { point.drift } else { point.drift * drift },
+      age: point.age + 1,
+    })
     .filter(point => 1.0 / max_drift <= point.drift <= max_drift)
+}
+
+// If a count is measured again at another cost, then it's the items that changed, and they would
+// have changed the cost at every count. But a stage tends to leave a count on a bad window, so
+// being faster when it comes back is mostly noise.
+fn Curve.drift_at(self, latest: Point) -> F64 {
+  same = @points.first_where(point => point.workers == latest.workers) else return 1.0
+  drift = latest.cost() / same.cost()
+  if latest.workers == @last_count { drift } else { max(drift, 1.0) }
 }
 
 // Such a point is only there for as long as the plateau puts it back.

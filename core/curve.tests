@@ -67,6 +67,12 @@ test "going back to an earlier count replaces just that count's result" {
   expect curve.capacity(8).is_near(300.0, 1e-9) and curve.capacity(16).is_near(500.0, 1e-9)
 }
 
+test "being slower on going back scales the results from before, but being faster doesn't" {
+  (capacity, expected) = each((600.0, 300.0), (1000.0, 400.0))
+  curve = learned([(4, 400.0), (8, 800.0), (16, 1200.0), (8, capacity)])
+  expect curve.capacity(4).is_near(expected, 1e-9) and curve.capacity(16).is_near(1200.0, 1e-9)
+}
+
 test "a lesson is kept until the cost has doubled or halved" {
   expect learned([(8, 400.0), (16, 400.0), (16, each(201.0, 799.0))]).points.size == 2
   expect learned([(8, 400.0), (16, 400.0), (16, each(199.0, 801.0))]).points.size == 1
