@@ -72,19 +72,20 @@
   the result at the count that it has just left. Being faster there scales nothing.
 - A stage's base is its first measured count. It moves to the current count whenever the stage is
   measured at or under it, carries over twice what it last did there, or carries under half the most
-  that it has since.
-- A stage is suspected of being saturated once it has three times its base's workers, and its result
-  there has been scaled or forgotten. Until the base moves, that result stands unscaled, and the
-  cost past the highest count rises at least as fast as it has from there. An earlier result whose
-  last worker adds less than `min_gain`, on a line from the base's, is forgotten, unless its count
-  is at least a quarter over the current one.
+  that it has since the last such swing.
+- A stage is suspected of being saturated once it has three times its base's workers, at over twice
+  the cost per item, and its result there has been scaled or forgotten. Until the base moves, that
+  result stands unscaled, and the cost past the highest count rises at least as fast as it has from
+  there. An earlier result whose last worker adds less than `min_gain`, on a line from the base's,
+  is forgotten, unless its count is at least a quarter over the current one.
 - A suspect stage's base also moves if a cut leaves it with under four fifths of that result.
 - A stage whose load is out of reach stops where a worker adds less than `min_gain`, even if it has
   run with more. But up to its highest measured count, it gets any workers that do cover its load.
 - No lower count is tried for a load that's out of reach. Such a stage only gives workers back
   where a lower count's result shows them to add too little.
 - A stage that's limited by diminishing returns is tried with more workers again, once `memory`
-  measurements have passed. A suspect one has to have spent them all at one count.
+  measurements have passed. For a suspect one, they count from when its base's result was taken,
+  or else from when it was last tried.
 - If a shortfall's two numbers would print alike, both get the fewest extra decimal places that tell
   them apart, without trailing zeros. Each adds them to its usual places: 4 under 1, 2 under 100,
   and otherwise 1.

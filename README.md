@@ -159,9 +159,10 @@ The price:
 
 The adviser learns by comparing each count with the last, so noise can make every step look like a
 gain. It therefore also remembers a stage's *base*: the lowest count that it has run at since what
-it carries last doubled or halved. Once the stage has three times those workers, it's judged by what
-it really did there, however long ago, and gives back those that added too little. If giving them
-back costs a fifth of what it carried, they were needed, and it grows again.
+it carries last doubled or halved. Once the stage has three times those workers, and each is under
+half as fast, it's judged by what it really did there, however long ago, and gives back those that
+added too little. If that leaves it a fifth under what it carried there, they were needed, and it
+grows again.
 
 After a slowdown, a higher count can seem to carry less than a lower one did. The stage then goes
 back, and if it's slower there too, its older results are scaled to match, and it grows.
@@ -171,8 +172,9 @@ Reports can't always tell these three apart, so that has limits:
   before it's sent back. Noise of 10% can pass for a gain that's worth about five times, or more if
   it keeps time with the holds. It's also still tried with as many workers as its load would need,
   for one hold, each time that `memory` runs out. Set its `max_workers` if that would hurt.
-- **A swing of a factor of two moves the base,** to whatever count the stage has then. So noise of
-  over about 20% after smoothing, or frequent outages, can still let it grow. Raise `smoothing`.
+- **A swing of a factor of two moves the base,** to whatever count the stage has then. So can a cut
+  on a very bad window. Noise of over about 20% after smoothing, or frequent outages, can therefore
+  still let it grow. Raise `smoothing`, or set its `max_workers`.
 - **A slowdown can cost one cut,** back to where the stage was, and the hold after it. One that
   starts while the stage is held can cost more, or pass for diminishing returns until `memory` runs
   out. If you know of a slowdown, `forget` the stage.

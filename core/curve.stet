@@ -17,7 +17,8 @@ const trend_span = 1.25
 const max_drift = 2.0
 
 // A stage that grows to this many times its base count, and is still on its plateau, is suspected
-// of being saturated. That's far enough for noise not to hide a real gain.
+// of being saturated. That's far enough for noise not to hide a real gain. Its cost has to have
+// passed `max_drift` too, since a slowdown of less than that doesn't end the plateau.
 const suspect_growth = 3.0
 
 // A suspect stage needed its workers after all, if a cut leaves it under this part of what it
@@ -50,25 +51,28 @@ fn Point.reach(self, slope: F64, min_gain: F64) -> Int {
 // A run of measurements in which the stage has carried about the same, whatever its count. Noise
 // can make each count look better than the one before, so this reaches back past them all.
 //
-// `base` is the result at the run's lowest count, which is never scaled. Its `age` starts again at
-// each new count. `peak` is the most that the stage has carried in the run.
+// `base` is the result at the run's lowest count, which is never scaled. Once it's too old, its
+// `age` starts again at the next new count. `peak` is the most that the stage has carried in the
+// run.
 data Plateau { base: Point, peak: F64, is_suspect: Bool = false }
 
 fn Plateau.new(base: Point) -> Plateau { Plateau { base, peak: base.capacity() } }
 
 // The plateau after another measurement, which may start a new one.
-fn Plateau.after(self, latest: Point, last_count: Workers) -> Plateau {
+fn Plateau.after(self, latest: Point, last_count: Workers, memory: Int) -> Plateau {
   carried = latest.capacity()
   is_cut = latest.workers < last_count
-  if latest.workers <= @base.workers
-      or carried > max_drift * @base.capacity()
+  if carried > max_drift * @base.capacity()
       or carried * max_drift < @peak
       or (@is_suspect and is_cut and carried < least_after_cut * @base.capacity()) {
     return Plateau(latest)
   }
 
-  age = if latest.workers == last_count { @base.age.saturating_add(1) } else { 1 }
-  Plateau { ..self, base: Point { ..@base, age }, peak: max(@peak, carried) }
+  peak = max(@peak, carried)
+  if latest.workers <= @base.workers { return Plateau { base: latest, peak } }
+  is_renewed = @base.age > memory and latest.workers != last_count
+  age = if is_renewed { 1 } else { @base.age.saturating_add(1) }
+  Plateau { ..self, base: Point { ..@base, age }, peak }
 }
 
 // Whether a result is for the base count, or for a higher one whose workers add too little to it.
@@ -88,16 +92,18 @@ pub fn Curve.new(workers: Workers, cost: F64) -> Curve {
 // Adds a measurement, and forgets those that are more than `memory` measurements old.
 pub fn Curve.record(edit self, workers: Workers, cost: F64, memory: Int, min_gain: F64) {
   latest = Point { workers, measured_cost: cost }
-  var points = @earlier_results(latest, memory), plateau = @plateau.after(latest, @last_count)
+  var points = @earlier_results(latest, memory)
+  var plateau = @plateau.after(latest, @last_count, memory)
   base = plateau.base
   if F64(workers) >= suspect_growth * F64(base.workers)
+      and cost > max_drift * base.cost()
       and not points.any(point => point.workers == base.workers and point.drift == 1.0) {
     plateau.is_suspect = true
   }
 
   // A suspect stage is judged by what it really did at its base. Results at far higher counts stay,
-  // so that those aren't tried again at once. Once it has run at one count for all of its memory,
-  // it's free to try more workers, and the base comes back to judge those.
+  // so that those aren't tried again at once. When the base is too old, the stage is free to try
+  // more workers, and the base comes back to judge those.
   if plateau.is_suspect and base.age <= memory {
     points.retain(point => {
       F64(point.workers) >= trend_span * F64(workers) or not plateau.supersedes(point, min_gain)

@@ -115,7 +115,8 @@ test "a count that really beats the base is still known" {
 }
 
 test "a suspect stage is tried with more once its memory has run out, and then sent back" {
-  var curve = learned(creep + List.filled(memory, (12, 360.0)))
+  // Moving between counts doesn't put that off.
+  var curve = learned(creep + [(13, 360.0), (12, 360.0), (13, 360.0), (12, 360.0)])
   expect useful(curve, 900.0) == 4
   curve.record(12, 12.0 / 360.0, memory, min_gain)
   expect useful(curve, 900.0) == 30

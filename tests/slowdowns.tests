@@ -51,3 +51,31 @@ test "after any slowdown, a stage is only cut back to where it was, and then gro
   if before == now { expect cuts <= 1 }
   expect counts.last_items(100).all(count => count * percent >= 5000)
 }
+
+test "a slowdown at a resize that passes for saturation doesn't stop the stage for good" {
+  // 50 workers at a fifth of the speed carry little more than 8 did.
+  stage = Stage { name: "only", workers: 8 }
+  options = Settings { warm_up: 2, smoothing: 2 }
+  counts = counts_over(600, stage, options, 5000.0, (workers, window) => {
+    F64(workers * if window <= 4 { 100 } else { 20 })
+  })
+
+  expect counts.last_items(100).all(count => count >= 250)
+}
+
+test "one slowdown doesn't get a stage suspected of being saturated, and cut again" {
+  (workers, percent, needed) = each((31, 54, 93), (54, 32, 157))
+  stage = Stage { name: "only", workers }
+  counts = counts_over(
+    200,
+    stage,
+    Settings { warm_up: 1, smoothing: 2 },
+    5000.0,
+    (count, window) => {
+      F64(count * if window <= 29 { 100 } else { percent })
+    },
+  )
+
+  reached = counts.find(needed) else panic("the stage gets what it needs")
+  expect counts[reached..].all(count => count == needed)
+}
