@@ -47,3 +47,34 @@ test "so it is when the stages report in turn" {
     expect plan.outlook == :met and plan.stages.map(row => row.workers) == [50, 136]
   }
 }
+
+type Count = Int where 1 <= it <= 20
+type Speed = Int where 20 <= it <= 200
+type Rate = Int where 100 <= it <= 5000
+type Period = Int where 1 <= it <= 3
+type Few = Int where 0 <= it <= 2
+
+data Drawn { workers: Count, rate: Speed, period: Period, remainder: Few }
+
+test "whatever was asked before, any chain gets its rate within two holds, and keeps it" (
+  first: Drawn,
+  others: [Drawn?; 5],
+  earlier: List<Rate>,
+  rate: Rate,
+  warm_up: Few,
+  more_stretches: Few,
+  has_headroom: Bool,
+) {
+  nodes = ([first] + others.filter_map(one => one)).map(one => {
+    Node { workers: one.workers, rate: one.rate, period: one.period, remainder: one.remainder }
+  })
+
+  roomy = Settings { ..unattended, warm_up, smoothing: 1 + more_stretches }
+  options = if has_headroom { roomy } else { Settings { ..roomy, headroom: 0.0, tolerance: 0.0 } }
+  hold = (warm_up + options.smoothing) * (nodes.map(node => node.period).max() else 1)
+  rates = earlier.map(one => F64(one)) + List.filled(5 * hold, F64(rate))
+  for plan in follow(nodes, options, rates)[earlier.size + 2 * hold - 1..] {
+    expect plan.outlook == :met
+    for at, node in nodes { expect plan.stages[at].workers * node.rate >= rate }
+  }
+}
