@@ -17,7 +17,7 @@
 5. If I won't get the rate that I asked for, I'm told, and told which stage limits it.
 6. I'm not told to run a worker that the pipeline has no use for. The spare workers that I ask for
    with `headroom` and `tolerance` don't count as useless, and nor do those that a stage's
-   `max_step` keeps it from shedding yet.
+   `max_step` keeps it from shedding yet, or that it will need once a limiting stage's hold ends.
 7. A refused call changes nothing, and no call crashes or hangs my program.
 8. A stage that feeds another and has yet to send anything is never taken to drop everything, unless
    I said so.
@@ -42,7 +42,9 @@
   doesn't shrink (except to its maximum), even if that makes the budget too small.
 - A source's rate is what it takes in, as for any other stage.
 - When the rate can't be met, the other stages' plain counts are for the rate that can, and some of
-  the budget may go unspent.
+  the budget may go unspent. But while a held stage limits a source, they're for the rate that the
+  held stages are expected to allow in their next advice. That growth only uses workers that no
+  source can use now, and a stage that's named in a shortfall has none of it.
 - Sources that share a limit get the same fraction of their desired rates. A source that doesn't
   feed the limiting stage isn't held back by it. Workers that are too few to help them all go to
   any source that can use them, which needn't be the first, and no other source gets less for it.

@@ -130,6 +130,15 @@ plain count, and its maximum and diminishing returns still apply.
 Missing headroom is no shortfall. Each stage's `spare` is its advised count less its plain count,
 and the table has a last column for it when any stage has some.
 
+## While a stage is held
+
+A resized stage keeps its count until it has been measured there. If it limits a source meanwhile,
+that source's other stages **grow early**, and don't wait. They're sized for what it's expected to
+carry once its hold ends, within its maximum, its step and the budget. So a new rate doesn't have to
+wait for them to be held in their turn. Those workers are part of a stage's plain count, and aren't
+`spare`. They never lower a source's rate in that advice, and the shortfall is still for what you
+get now.
+
 ## Limiting how far a stage moves
 
 If a big jump hurts a stage, give it a `max_step`: the most workers that it may gain or lose in one
@@ -243,12 +252,12 @@ Proved, of the calls:
 
 The proofs take each `load` and `capacity` as the adviser works it out, so a `:met` is a forecast.
 Nor do they say where a run of advices leads. These are only tested:
-- That following the advice reaches your rate. It can take far longer than it should if the rate
-  rises while a stage is held (see REVIEWS.md).
+- That following the advice reaches your rate, and gives back workers that added nothing.
 - The true rates, the measured output ratios, the loads and the learned capacities, and that a stage
   that has stalled is noticed.
 - That the stages after an unknown ratio don't shrink.
-- That the plain counts give the best rate that the steps allow, with no worker that could be shed.
+- That the plain counts give the best rate that the steps allow, with no worker that could be shed
+  but those that are needed once a hold ends.
 - How many spare workers a stage gets, and that the advice is steadier with these settings.
 - That a shortfall names the slowest of the stages that are too slow, that every source which falls
   short has one, its `desired` and `achievable` rates, and whether its cause is `:budget` or
@@ -272,6 +281,7 @@ Besides examples, the tests:
   workload, noise and slow starts.
 - Follow it for saturated stages with up to 10% noise, random or in turns, and any rate and step.
 - Follow it through slowdowns to as little as a fifth of the speed, at any time and with any step.
+- Follow it for chains whose rate changes while stages are held, and which report at any intervals.
 - Run stages that send in batches of any size, and that stall after any change of count.
 - Time 100,000 stages, and 1,000 sources, which each took about 2 seconds when short of budget. The
   time grows with the stages times the sources that fall short: 10,000 such sources, timed by hand,

@@ -85,7 +85,16 @@ test "a stage that was just resized is held, and named if that's too few" {
   var adviser = observed()
   adviser.resize("parse", 5)
   plan = adviser.advise(goal, 100)
-  expect counts(plan) == [1, 5, 2, 1] and is_short(plan, "parse", :unmeasured, 500.0)
+  expect counts(plan)[1] == 5 and is_short(plan, "parse", :unmeasured, 500.0)
+}
+
+test "the others then grow early, as far as the held stage's maximum and the budget will let it" {
+  (max_parsers, budget, indexers) = each((100, 100, 4), (7, 100, 3), (100, 13, 3), (100, 10, 2))
+  var adviser = observed(max_parsers)
+  adviser.resize("parse", 5)
+  plan = adviser.advise(goal, budget)
+  expect counts(plan) == [1, 5, indexers, 1] and plan.stages.all(row => row.spare == 0)
+  expect is_short(plan, "parse", :unmeasured, 500.0)
 }
 
 test "a stage that hangs after a resize is held, and named" {

@@ -107,13 +107,59 @@ pub fn size_stages(
   needed = rooms.sum(room => i128(room.floor))
   if needed > budget { fail Problem.budget_too_small(needed) }
 
-  plan = allocation.allocate(Request { topology, desired, ratios, loads, rooms, budget })
+  request = Request { topology, desired, ratios, loads, rooms, budget }
+  plan = allocation.allocate(request)
   Sizing {
     ratios,
     loads,
-    counts: plan.counts,
+    counts: grown_early(request, trackers, plan),
     outlook: outlook(trackers, desired, ratios, loads, plan),
   }
+}
+
+// While a held stage limits a source, the other stages grow for what it can carry once its hold
+// ends. If they were only sized for it as it is, they'd be held in their turn, and would then hold
+// it back.
+//
+// This only uses workers that the plan leaves over, and sets aside those that the held stages will
+// need. No stage that's named as a limit changes, so the plan's outlook stays true.
+fn grown_early(request: Request, trackers: [Tracker], plan: Allocation) -> List<Int> {
+  proved require request.is_valid() and trackers.size == request.rooms.size
+  proved require allocation.fits(plan.counts, request.rooms, request.budget)
+  proved require allocation.names_stages(plan.limits, trackers.size)
+  claim allocation.fits(result, request.rooms, request.budget)
+  claim every at, count in plan.counts { count <= result[at] }
+  claim if allocation.has_no_limit(plan.limits) { result == plan.counts }
+  claim every limit in plan.limits {
+    if limit is some(reached) { result[reached.stage] == plan.counts[reached.stage] }
+  }
+
+  if not plan.limits.any(limit => limit is some(one) and not trackers[one.stage].is_measured()) {
+    return plan.counts
+  }
+
+  var is_named = List.filled(trackers.size, false)
+  for limit in plan.limits {
+    if limit is some(reached) { is_named[reached.stage] = true }
+  }
+
+  rooms = List.filled_by(trackers.size, at => {
+    floor = plan.counts[at]
+    ceiling = if not trackers[at].is_measured() {
+      max(trackers[at].most_useful_after_hold(request.loads[at]), floor)
+    } else if is_named[at] {
+      floor
+    } else {
+      request.rooms[at].ceiling
+    }
+
+    Room { floor, ceiling, curve: request.rooms[at].curve }
+  })
+
+  later = allocation.allocate(Request { ..request, rooms }).counts
+  List.filled_by(trackers.size, at => {
+    if trackers[at].is_measured() { later[at] } else { plan.counts[at] }
+  })
 }
 
 pub fn ratios_of(topology: Topology, trackers: [Tracker]) -> List<F64?> {

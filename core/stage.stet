@@ -206,6 +206,17 @@ pub fn Tracker.most_useful(self, load: Load) -> Int {
   }
 }
 
+// How far a held stage is expected to grow for this load, in the first advice after its hold.
+pub fn Tracker.most_useful_after_hold(self, load: Load) -> Int {
+  curve = @forecast() else return @stage.workers
+  curve.most_useful(
+    load.rate,
+    @stage.workers,
+    max(@next_bounds().1, @stage.workers),
+    @settings.min_gain,
+  )
+}
+
 // Whether the stage is known to carry more at one count than another, and not just by rounding.
 pub fn Tracker.gains(self, from: Workers, to: Workers) -> Bool {
   curve = @curve else return false

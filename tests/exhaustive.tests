@@ -251,11 +251,17 @@ fn expect_best(truths: [Truth], spare: Int) {
   expect carried(truths, counts, promised) >= 1.0 - tolerance
   for other in allowed {
     expect carried(truths, other, desired) <= carried(truths, counts, desired) + tolerance
+  }
 
-    // Not one of the workers could be spared.
-    if carried(truths, other, promised) >= 1.0 - tolerance {
-      for at, count in counts { expect other[at] >= count }
-    }
+  // Not one of the workers could be spared, now or else once a limiting stage's hold ends.
+  enough = allowed.filter(other => carried(truths, other, promised) >= 1.0 - tolerance)
+  fewest =
+    List.filled_by(4, at => enough.map(other => other[at]).min() else panic("some are enough"))
+  named = shortfalls.map(shortfall => number(shortfall.stage))
+  if named.any(at => truths[at].is_held()) {
+    expect_early_growth(truths, counts, fewest, named, budget)
+  } else {
+    expect counts == fewest
   }
 
   // The stage that's named is full, takes items from that source, and can't grow for that cause.
@@ -270,6 +276,37 @@ fn expect_best(truths: [Truth], spare: Int) {
     var raised = copy promised
     raised[number(shortfall.source)] += 1e-4
     expect allowed.all(other => carried(truths, other, raised) < 1.0 - tolerance)
+  }
+}
+
+// The stages that aren't held have their part of the best staffing that could follow the holds.
+fn expect_early_growth(truths: [Truth], counts: [Int], fewest: [Int], named: [Int], budget: Int) {
+  freed = truths.map(truth => {
+    if truth.history is not :resized { return truth }
+    Truth { ..truth, workers: truth.current(), history: :steady }
+  })
+
+  // None has fewer workers than it needs now, and a limit that isn't held doesn't move.
+  free = [0, 1, 2, 3].filter(at => not truths[at].is_held())
+  later = every_staffing(freed).filter(other => {
+    other.sum() <= budget
+      and [0, 1, 2, 3].all(at => other[at] >= fewest[at])
+      and free.all(at => not named.has(at) or other[at] == fewest[at])
+  })
+
+  desired = desired_rates(truths)
+  best = later.map(other => carried(truths, other, desired)).max() else panic("fewest is one")
+  expect later.any(other => {
+    free.all(at => other[at] == counts[at]) and carried(truths, other, desired) >= best - tolerance
+  })
+
+  // With several sources, one that isn't the worst off may get up to all of its rate.
+  sources = [0, 1, 2, 3].count(at => is_source(truths, at) and desired[at] > 0.0)
+  for at in free {
+    needed = load(truths, at, desired) * if sources == 1 { best } else { 1.0 }
+    for fewer in fewest[at]..counts[at] {
+      expect truths[at].capacity(fewer) < needed * (1.0 - tolerance)
+    }
   }
 }
 

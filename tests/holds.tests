@@ -48,6 +48,20 @@ test "so it is when the stages report in turn" {
   }
 }
 
+test "growing early takes nothing from another source" {
+  // a is held at 5 and feeds b. c, which has no links, needs 20 workers.
+  names: List<Text> = ["a", "b", "c"]
+  var pipeline =
+    Adviser(names.map(name => Stage { name, workers: 1 }), [Link { from: "a", to: "b" }])
+  for name in names { pipeline.observe(name, [minute_at(100)]) }
+  pipeline.resize("a", 5)
+  (budget, early) = each((30, 5), (36, 8), (100, 10))
+  plan = pipeline.advise([("a", 1000.0), ("c", 2000.0)], budget)
+  expect plan.stages.map(row => row.workers) == [5, early, 20]
+  expect "{plan.outlook}"
+    == "a will get 500 of 1000 items/s: a hasn't been measured at its new count."
+}
+
 type Count = Int where 1 <= it <= 20
 type Speed = Int where 20 <= it <= 200
 type Rate = Int where 100 <= it <= 5000
