@@ -74,6 +74,7 @@ spec fn account_of(tracker: Tracker) -> Account {
     stretches: tracker.meter.stretches_counted(),
     items: tracker.meter.pending().items_in,
     busy_micros: tracker.meter.pending().busy_micros,
+    stretch_micros: tracker.meter.latest_stretch().busy_micros,
     was_measured: tracker.curve is not none,
     has_sent: tracker.meter.has_sent(),
   }
@@ -321,8 +322,8 @@ pub fn Adviser.advise(self, rates: [(Str, F64)], budget: Int) -> Advice fails Pr
   }
 
   // Each shortfall names a stage that's too slow, and that its source feeds. It says that the stage
-  // is at its maximum just if it is. Otherwise it says that it's unmeasured just if it is, and
-  // blames its step just if it's advised to grow by all of it.
+  // is at its maximum just if it is. Otherwise it says that it's unmeasured just if it is, that
+  // it gains too little if it has hung, and else blames its step just if it's to grow by all of it.
   claim if succeeds and result.outlook is :short(shortfalls) {
     not shortfalls.is_empty() and every shortfall in shortfalls {
       any at, one in @accounts() {

@@ -7,14 +7,16 @@ import ./stage { Stage }
 
 // How a stage was last described, and the work that it has reported since its count last changed.
 // After the warm-up, that's counted in `stretches`, as far as `smoothing`, and `items` and
-// `busy_micros` are the work since the last of them. `was_measured` says whether it has had enough
-// at any count, and `has_sent` whether it has sent an item, since it was added or forgotten.
+// `busy_micros` are the work since the last of them, which took `stretch_micros`. `was_measured`
+// says whether it has had enough at any count, and `has_sent` whether it has sent an item, since it
+// was added or forgotten.
 pub spec data Account {
   stage: Stage,
   warm_up_used: Int,
   stretches: Int,
   items: Int,
   busy_micros: Int,
+  stretch_micros: Int,
   was_measured: Bool,
   has_sent: Bool,
 }
@@ -26,6 +28,7 @@ pub spec fn Account.fresh(stage: Stage) -> Account {
     stretches: 0,
     items: 0,
     busy_micros: 0,
+    stretch_micros: 0,
     was_measured: false,
     has_sent: false,
   }
@@ -45,7 +48,7 @@ pub spec fn Account.observed(self, reports: [Report], options: Settings) -> Acco
   }
 
   stretches = min(@stretches + 1, options.smoothing)
-  counted = Account { ..self, stretches, items: 0, busy_micros: 0, has_sent }
+  counted = Account { ..self, stretches, items: 0, busy_micros: 0, stretch_micros: busy_micros, has_sent }
   Account { ..counted, was_measured: @was_measured or counted.has_enough(options) }
 }
 
@@ -63,7 +66,7 @@ pub spec fn Account.revised(self, stage: Stage) -> Account {
   if stage.workers == @stage.workers {
     Account { ..self, stage }
   } else {
-    Account { ..self, stage, warm_up_used: 0, stretches: 0, items: 0, busy_micros: 0 }
+    Account { ..self, stage, warm_up_used: 0, stretches: 0, items: 0, busy_micros: 0, stretch_micros: 0 }
   }
 }
 
@@ -79,12 +82,19 @@ pub spec fn Account.applied(self, rows: [StageAdvice]) -> Account {
 
 pub spec fn Account.has_enough(self, options: Settings) -> Bool { @stretches >= options.smoothing }
 
+// Whether the stage is measured, and has since been busy for over twice as long as its latest stretch
+// took.
+pub spec fn Account.is_hung(self, options: Settings) -> Bool {
+  @has_enough(options) and @busy_micros > 2 * @stretch_micros
+}
+
 // Whether a count is within the stage's bounds and its step, and is its current one if it lacks
-// measurements.
+// measurements. A hung stage only grows to its minimum.
 pub spec fn Account.allows(self, count: Int, options: Settings) -> Bool {
   @stage.min_workers <= count <= @stage.max_workers
     and @stage.workers - @stage.max_step <= count <= @stage.workers + @stage.max_step
     and (@has_enough(options) or count == @stage.workers)
+    and (not @is_hung(options) or count <= max(@stage.workers, @stage.min_workers))
 }
 
 // Whether no count within the stage's bounds is within its step.
@@ -105,5 +115,6 @@ pub spec fn Account.is_blamed_by(
     and (shortfall.cause == :max_workers) == is_at_maximum
     and (shortfall.cause == :unmeasured) == (not is_at_maximum and not @has_enough(options))
     and (shortfall.cause == :max_step)
-      == (not is_at_maximum and count == @stage.workers + @stage.max_step)
+      == (not is_at_maximum and not @is_hung(options) and count == @stage.workers + @stage.max_step)
+    and (is_at_maximum or not @is_hung(options) or shortfall.cause == :diminishing_returns)
 }

@@ -132,6 +132,8 @@ pub spec fn Meter.stretches_counted(self) -> Int { @for_cost.count() }
 
 pub spec fn Meter.pending(self) -> Work { @for_cost.pending }
 
+pub spec fn Meter.latest_stretch(self) -> Work { @for_cost.latest }
+
 pub spec fn Meter.has_same_cost(self, other: Meter) -> Bool { identical(@for_cost, other.for_cost) }
 
 pub fn Meter.new(threshold: Threshold) -> Meter { Meter { threshold } }

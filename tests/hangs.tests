@@ -1,5 +1,5 @@
 // Checks that a measured stage that stays busy and finishes nothing isn't given more workers.
-import adviser { Advice, Cause, Settings }
+import adviser { Advice, Cause, Settings, Stage }
 import ./helpers { Lone, is_about }
 
 fn is_short(plan: Advice, cause: Cause, achievable: F64) -> Bool {
@@ -24,4 +24,56 @@ test "a hung stage stops growing after twice its latest stretch, until it ends a
   for _ in 0..2 { lone.run_at(100) }
   plan = lone.ask(1000.0)
   expect plan.stages[0].workers == 10 and plan.outlook == :met
+}
+
+type Count = Int where 1 <= it <= 30
+type Rate = Int where 1 <= it <= 200
+type Few = Int where 0 <= it <= 2
+
+// The stage ran at each of these counts and rates, and the last is its current one.
+data Past { first: (Count, Rate), later: List<(Count, Rate)> }
+
+test "whatever its past and its settings, a stage that stays hung is named and doesn't grow" (
+  past: Past,
+  min_workers: Count,
+  max_workers: Count?,
+  max_step: Count?,
+  budget: Count?,
+  more_stretches: Few,
+  has_headroom: Bool,
+) {
+  headroom = if has_headroom { 0.5 } else { 0.0 }
+  options = Settings { smoothing: 1 + more_stretches, headroom }
+  var lone = Lone(1, options)
+  for (workers, rate) in [past.first] + past.later {
+    lone.resize(workers)
+    for _ in 0..options.smoothing { lone.run_at(rate) }
+  }
+
+  most = max(max_workers else Int.max_value(), min_workers)
+  step = max_step else Int.max_value()
+  stage = Stage {
+    name: "only",
+    workers: lone.workers,
+    min_workers,
+    max_workers: most,
+    max_step: step,
+  }
+
+  lone.pipeline.revise([stage], [])
+  for hung in 1..=20 {
+    lone.run_at(0)
+    if hung <= 2 { continue }
+
+    // No count that it has run at ever carried this much.
+    plan = lone.ask(10_000.0, budget else 1_000_000) catch problem {
+      expect problem is :too_far_out_of_bounds(_) | :budget_too_small(_)
+      return
+    }
+
+    workers = plan.stages[0].workers
+    expect workers <= max(lone.workers, min_workers)
+    cause: Cause = if workers == most { :max_workers } else { :diminishing_returns }
+    expect plan.outlook is :short([only]) and only.cause == cause
+  }
 }
