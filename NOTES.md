@@ -29,6 +29,8 @@
     capacity.
 13. No advice moves a stage by more than its `max_step`, spare workers included.
 14. A stage's step is blamed for a shortfall only if it's advised to grow by that whole step.
+15. A stage that has been busy for over twice as long as its latest stretch took, without ending
+    another, is never advised to grow, even by spare workers, unless its minimum requires it.
 
 ## Other rules that a user would notice
 - If the rules conflict, the adviser refuses to advise, and says why. It doesn't pick one to break.
@@ -62,6 +64,8 @@
   come in than went into the last.
 - A burst after a silence is a batch, and is spread over the silence.
 - A stage's rate doesn't allow for batches, so that a hang is seen at once.
+- A hung stage may still shrink. Under its maximum, the cause of its shortfall is diminishing returns
+  even if the budget is short too, or its minimum makes it grow by a whole step.
 - A stage that was just resized is held, but its earlier results still predict what it can carry.
   If its busy time shows that it's slower than that, even allowing for `min_items` and for each
   worker's share of the last stretch that it was measured by, it's expected to carry that much less.

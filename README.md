@@ -152,7 +152,7 @@ Stage { name: "store", workers: 10, max_step: 4 }
 Within that distance of its current count, the stage's count is chosen as usual, and so are its
 plain count and its counts for a margin. So workers that it can't shed yet aren't `spare`. The other
 stages are sized for the rate that results. A shortfall's cause is `:max_step` if the limiting stage
-is advised to grow by its whole step, and that leaves it under its maximum.
+is advised to grow by its whole step, and that leaves it under its maximum, unless it has hung.
 
 The price:
 - **A large change takes several advices, with the stage held after each.** From 10 workers to 20,
@@ -201,6 +201,13 @@ Reports can't always tell these three apart, so that has limits:
 - **A stage's rate doesn't allow for batches.** One that reports its items in less often than once a
   window looks up to twice as slow between batches, and its advice swings. Use windows that are
   longer than a batch, or add up that stage's reports and `observe` them when a batch ends.
+- **A short hang looks like a batch.** A measured stage has *hung* once it's been busy for over twice
+  as long as its latest stretch took, without ending another. From then until it ends one, it only
+  grows if its minimum requires it, and any shortfall that it causes is for `:diminishing_returns`,
+  or `:max_workers` at its maximum. Before then it just looks up to three times as slow, so it may
+  be advised more workers, with the rate promised. A stage whose batches get over twice as long is
+  taken to have hung too. So is one that polls an empty queue and calls that `busy`, and the time is
+  charged to its next items. Report idle polling as `starved`.
 - **No lower count is tried for a load that's out of reach.** A stage that starts with 200 workers
   on a resource that 4 would saturate keeps all 200. Run it with fewer for a window, and tell the
   adviser with `resize` and `observe`. To keep it there once `memory` has run out, set its
@@ -219,6 +226,8 @@ Proved, after any calls, of any advice that's returned (the claims are in advise
   up to no more than the budget.
 - No stage's count, spare workers included, is further from its current one than the `max_step`
   that you last gave it.
+- A stage that has hung, as the limits above define it, gets no more workers than it has, spare ones
+  included, or else just its minimum.
 - A stage keeps its count, and is called `:unmeasured`, until it has had `warm_up` windows and then
   `smoothing` stretches since it was added, forgotten or given another count. It isn't called that
   afterward.
@@ -229,7 +238,8 @@ Proved, after any calls, of any advice that's returned (the claims are in advise
   `output_ratio`. An `:unknown` outlook names just those stages.
 - Each shortfall names a stage that its source feeds, and whose `capacity` doesn't cover its `load`.
   The cause is `:max_workers` just if the stage is advised its maximum. Otherwise it's `:unmeasured`
-  just if the stage is held, and `:max_step` just if it's advised to grow by its whole step.
+  just if the stage is held, and `:diminishing_returns` if it has hung. For any other stage, it's
+  `:max_step` just if it's advised to grow by its whole step.
 
 Proved, of the calls:
 - Time starved or blocked changes nothing in any advice but the stages' `condition` (proved.stet).
@@ -261,7 +271,7 @@ Nor do they say where a run of advices leads. These are only tested:
 - How many spare workers a stage gets, and that the advice is steadier with these settings.
 - That a shortfall names the slowest of the stages that are too slow, that every source which falls
   short has one, its `desired` and `achievable` rates, and whether its cause is `:budget` or
-  `:diminishing_returns`.
+  `:diminishing_returns` if the stage hasn't hung.
 - That a shortfall's two numbers never print alike.
 - Whether a measured stage is called a bottleneck, starved, blocked or busy.
 - That there's still advice when stages have to be resized to fit a new budget or new bounds.

@@ -48,7 +48,15 @@ pub spec fn Account.observed(self, reports: [Report], options: Settings) -> Acco
   }
 
   stretches = min(@stretches + 1, options.smoothing)
-  counted = Account { ..self, stretches, items: 0, busy_micros: 0, stretch_micros: busy_micros, has_sent }
+  counted = Account {
+    ..self,
+    stretches,
+    items: 0,
+    busy_micros: 0,
+    stretch_micros: busy_micros,
+    has_sent,
+  }
+
   Account { ..counted, was_measured: @was_measured or counted.has_enough(options) }
 }
 
@@ -66,7 +74,15 @@ pub spec fn Account.revised(self, stage: Stage) -> Account {
   if stage.workers == @stage.workers {
     Account { ..self, stage }
   } else {
-    Account { ..self, stage, warm_up_used: 0, stretches: 0, items: 0, busy_micros: 0, stretch_micros: 0 }
+    Account {
+      ..self,
+      stage,
+      warm_up_used: 0,
+      stretches: 0,
+      items: 0,
+      busy_micros: 0,
+      stretch_micros: 0,
+    }
   }
 }
 
@@ -82,8 +98,8 @@ pub spec fn Account.applied(self, rows: [StageAdvice]) -> Account {
 
 pub spec fn Account.has_enough(self, options: Settings) -> Bool { @stretches >= options.smoothing }
 
-// Whether the stage is measured, and has since been busy for over twice as long as its latest stretch
-// took.
+// Whether the stage is measured, and has since been busy for over twice as long as its latest
+// stretch took.
 pub spec fn Account.is_hung(self, options: Settings) -> Bool {
   @has_enough(options) and @busy_micros > 2 * @stretch_micros
 }

@@ -168,6 +168,13 @@ pub fn Meter.cost(self) -> F64? {
   F64(work.busy_micros) / F64(work.items_in) / 1e6
 }
 
+// Whether the workers have been busy for over twice as long as the latest stretch took, without
+// ending another. A shorter wait may only be a batch.
+pub fn Meter.is_overdue(self) -> Bool {
+  Stretches { latest, pending, .. } = @for_cost
+  pending.busy_micros - latest.busy_micros > latest.busy_micros
+}
+
 // The items in of the latest stretch, and of any windows since.
 pub fn Meter.latest_items(self) -> F64 {
   F64(@for_cost.latest.items_in + @for_cost.pending.items_in)

@@ -47,7 +47,10 @@ pub spec fn blames(shortfall: Shortfall, tracker: Tracker, count: Int) -> Bool {
     and (shortfall.cause == :max_workers) == is_at_maximum
     and (shortfall.cause == :unmeasured) == (not is_at_maximum and not tracker.is_measured())
     and (shortfall.cause == :max_step)
-      == (not is_at_maximum and count == tracker.stage.workers + tracker.stage.max_step)
+      == (not is_at_maximum
+        and not tracker.is_hung()
+        and count == tracker.stage.workers + tracker.stage.max_step)
+    and (is_at_maximum or not tracker.is_hung() or shortfall.cause == :diminishing_returns)
 }
 
 pub fn size_stages(
@@ -139,7 +142,11 @@ fn grown_early(request: Request, trackers: [Tracker], plan: Allocation) -> List<
   }
 
   var is_named = List.filled(trackers.size, false)
-  for limit in plan.limits {
+  for done, limit in plan.limits {
+    invariant is_named.size == trackers.size and every earlier in plan.limits[..done] {
+      if earlier is some(reached) { is_named[reached.stage] }
+    }
+
     if limit is some(reached) { is_named[reached.stage] = true }
   }
 
@@ -269,6 +276,7 @@ fn cause_of(tracker: Tracker, workers: Int, limit: Limit) -> Cause {
 
   if workers == tracker.stage.max_workers { return :max_workers }
   if not tracker.is_measured() { return :unmeasured }
+  if tracker.is_hung() { return :diminishing_returns }
   if workers - tracker.stage.workers == tracker.stage.max_step { return :max_step }
   if limit.could_gain { :budget } else { :diminishing_returns }
 }

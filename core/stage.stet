@@ -128,6 +128,9 @@ pub spec fn Tracker.knows_same_speed(self, other: Tracker) -> Bool {
 // Whether the stage has enough measurements at its current count.
 pub fn Tracker.is_measured(self) -> Bool { @meter.cost() is not none }
 
+// Whether the stage is measured, but has stopped finishing its work. More workers wouldn't help it.
+pub fn Tracker.is_hung(self) -> Bool { @is_measured() and @meter.is_overdue() }
+
 // What the stage is expected to carry. While it's held, its earlier results say that, unless its
 // workers have since been busy for too long with too little to show for it. That isn't learned,
 // since it's only a limit and not a measurement.
@@ -155,18 +158,20 @@ pub fn Tracker.condition(self, load: Load, activity: Condition) -> Condition {
 }
 
 // Whether a count is within the stage's bounds and its step, and is its current one if it lacks
-// measurements.
+// measurements. A hung stage only grows to its minimum.
 pub spec fn Tracker.allows(self, count: Int) -> Bool {
   @stage.min_workers <= count <= @stage.max_workers
     and -@stage.max_step <= count - @stage.workers <= @stage.max_step
     and (@is_measured() or count == @stage.workers)
+    and (not @is_hung() or count <= max(@stage.workers, @stage.min_workers))
 }
 
-// The stage's bounds, narrowed to one step from its current count. They cross if it's more than a
-// step outside them.
+// The stage's bounds, narrowed to one step from its current count, and to no needless growth if it
+// has hung. They cross if it's more than a step outside them.
 fn Tracker.next_bounds(self) -> (Int, Int) {
   Stage { workers, min_workers, max_workers, max_step, .. } = @stage
-  (max(min_workers, workers - max_step), workers + min(max_step, max_workers - workers))
+  most = if @is_hung() { workers.clamp(min_workers, max_workers) } else { max_workers }
+  (max(min_workers, workers - max_step), workers + min(max_step, most - workers))
 }
 
 // Whether any count is within both the stage's bounds and its step.

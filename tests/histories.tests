@@ -38,15 +38,17 @@ type Step =
   | follow(left: Items, right: Items, budget: Int)
 
 // `windows` and `stretches` are what the stage has done since its count last changed, and `items`
-// and `busy` since its last stretch, up to enough. `was_measured` says whether it has had enough at
-// any count, and `has_sent` whether any item has come out.
+// (up to enough) and `busy` since its last stretch, which took `stretch`. Those times are in
+// microseconds. `was_measured` says whether it has had enough at any count, and `has_sent` whether
+// any item has come out.
 data Known {
   stage: Stage,
   options: Settings,
   windows: Int = 0,
   stretches: Int = 0,
   items: Int = 0,
-  busy: Duration = 0s,
+  busy: i128 = 0,
+  stretch: i128 = 0,
   was_measured: Bool = false,
   has_sent: Bool = false,
 }
@@ -54,6 +56,8 @@ data Known {
 const usual = Settings { min_items: 3, min_busy: 2us, memory: 4 }
 
 fn Known.is_measured(self) -> Bool { @stretches >= @options.smoothing }
+
+fn Known.is_hung(self) -> Bool { @is_measured() and @busy > 2 * @stretch }
 
 fn Known.is_in_bounds(self) -> Bool { @stage.min_workers <= @stage.workers <= @stage.max_workers }
 
@@ -68,9 +72,9 @@ fn Known.observe(edit self, window: Window) {
   if window.items_in > 0 or window.items_out > 0 or window.busy > 0s { @windows += 1 }
   if @windows <= @options.warm_up { return }
   @items += min(window.items_in, 3)
-  @busy += min(window.busy, 2us)
-  if @items >= 3 and @busy >= 2us {
-    self = Known { ..self, stretches: @stretches + 1, items: 0, busy: 0s }
+  @busy += window.busy.micros()
+  if @items >= 3 and @busy >= 2 {
+    self = Known { ..self, stretches: @stretches + 1, items: 0, busy: 0, stretch: @busy }
   }
 
   @was_measured = @was_measured or @is_measured()
@@ -84,7 +88,7 @@ fn Known.resize(edit self, workers: Int) {
       windows: 0,
       stretches: 0,
       items: 0,
-      busy: 0s,
+      busy: 0,
     }
   }
 }
@@ -285,6 +289,7 @@ fn expect_rules(plan: Advice, known: [Known], budget: Int) {
     expect (row.workers - stage.workers).abs() <= stage.max_step
     expect (row.condition != :unmeasured) == known[at].is_measured()
     if not known[at].is_measured() { expect row.workers == stage.workers }
+    if known[at].is_hung() { expect row.workers <= max(stage.workers, stage.min_workers) }
     if row.capacity is some(capacity) { expect capacity.is_finite() and capacity > 0.0 }
   }
 
@@ -350,5 +355,6 @@ fn expect_cause(cause: Cause, limiting: Known, workers: Int) {
   expect (cause == :max_workers) == is_at_maximum
   expect (cause == :unmeasured) == (not is_at_maximum and not limiting.is_measured())
   is_whole_step = workers - limiting.stage.workers == limiting.stage.max_step
-  expect (cause == :max_step) == (not is_at_maximum and is_whole_step)
+  expect (cause == :max_step) == (not is_at_maximum and not limiting.is_hung() and is_whole_step)
+  if limiting.is_hung() and not is_at_maximum { expect cause == :diminishing_returns }
 }

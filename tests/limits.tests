@@ -37,6 +37,18 @@ test "a stage looks slower between its batches, unless each window has a whole o
   expect row(by_minute, 1000.0).workers == 15
 }
 
+test "a short hang still grows a stage, and a long wait for a batch or for input stops it" {
+  var pipeline = lone(1)
+  pipeline.observe("only", [Report { items_in: 6000, items_out: 0, busy: 1m }])
+  (busy, workers) = each((2m, 3), (2m + 1us, 1))
+  var polled = copy pipeline
+  pipeline.observe("only", [Report { items_in: 0, items_out: 0, busy }])
+  expect row(pipeline, 100.0).workers == workers
+
+  polled.observe("only", [Report { items_in: 0, items_out: 0, busy: 0s, starved: busy }])
+  expect row(polled, 1000.0).workers == 10
+}
+
 test "a saturated stage keeps its workers, until it has been run with fewer" {
   // The resource serves 400 items a second, however many workers share it.
   var pipeline = lone(200)
