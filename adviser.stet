@@ -354,20 +354,44 @@ pub fn Adviser.advise(self, rates: [(Str, F64)], budget: Int) -> Advice fails Pr
 
   sized = sizing.size_stages(@topology, @trackers, rates, budget)
   counts = headroom.with_spare(@topology, @trackers, sized, @options, budget)
-  Advice {
-    stages: List.filled_by(
-      @trackers.size,
-      at => describe(
-        @trackers[at],
-        @activities[at],
-        sized.ratios[at],
-        sized.loads[at],
-        sized.counts[at],
-        counts[at],
-      ),
+  stages = List.filled_by(
+    @trackers.size,
+    at => describe(
+      @trackers[at],
+      @activities[at],
+      sized.ratios[at],
+      sized.loads[at],
+      sized.counts[at],
+      counts[at],
     ),
-    outlook: sized.outlook,
+  )
+
+  prove every at, row in stages {
+    describes(row, @trackers[at], sized.ratios[at], sized.loads[at], counts[at])
   }
+
+  Advice { stages, outlook: sized.outlook }
+}
+
+spec fn describes(
+  row: StageAdvice,
+  tracker: Tracker,
+  ratio: F64?,
+  load: Load,
+  workers: Int,
+) -> Bool {
+  row.name == tracker.stage.name
+    and row.workers == workers
+    and row.current == tracker.stage.workers
+    and (row.condition == :unmeasured) == not tracker.is_measured()
+    and identical(row.load, load.rate)
+    and row.is_load_complete == load.is_complete
+    and identical(row.output_ratio, ratio)
+    and (row.capacity is none) == (tracker.curve is none)
+    and workers > 0
+    and if tracker.forecast() is some(curve) {
+      identical(row.capacity, some(curve.capacity(workers)))
+    }
 }
 
 fn describe(

@@ -136,6 +136,44 @@ pub fn headroom_only_adds_spare_workers(
 
   plan = advice_if_any(one, rates, budget)
   plain_plan = advice_if_any(plain, rates, budget)
+  prove (plan is none) == (plain_plan is none)
+  prove if plan is some(a) and plain_plan is some(b) {
+    identical(a.outlook, b.outlook) and a.stages.size == b.stages.size
+  }
+
+  prove if plan is some(a) and plain_plan is some(b) {
+    every at, row in a.stages { b.stages[at].spare == 0 }
+  }
+
+  prove if plan is some(a) and plain_plan is some(b) {
+    every at, row in a.stages {
+      row.spare == row.workers - b.stages[at].workers and row.spare >= 0
+    }
+  }
+
+  prove if plan is some(a) and plain_plan is some(b) {
+    every at, row in a.stages {
+      row.condition == b.stages[at].condition and identical(row.true_rate, b.stages[at].true_rate)
+    }
+  }
+
+  prove if plan is some(a) and plain_plan is some(b) {
+    every at, row in a.stages {
+      row.spare != 0 or identical(row.capacity, b.stages[at].capacity)
+    }
+  }
+
+  prove if plan is some(a) and plain_plan is some(b) {
+    every at, row in a.stages {
+      row.spare == 0
+        or (row.capacity is some(more) and b.stages[at].capacity is some(less) and more > less)
+    }
+  }
+
+  prove if plan is some(a) and plain_plan is some(b) {
+    every at, row in a.stages { has_only_gained(row, b.stages[at]) }
+  }
+
   proof_only(
     match (plan, plain_plan) {
       (some(first), some(second)) => differ_only_in_spare(first, second)
