@@ -195,9 +195,12 @@ Reports can't always tell these three apart, so that has limits:
 ## Limits, and what to do about them
 
 - **A burst after a silence is taken as a batch,** and spread over the silence. If the stage has
-  really begun to send more, the stages after it are too small for one more window. If you know of
-  such a change, `forget` the stage before you report that window. Otherwise, keep a reserve with
-  the later stages' `min_workers`.
+  really begun to send more, the stages after it can be advised too few workers, with the rate
+  promised, until it has sent `min_items` and then that many again. If `min_items` take n windows to
+  go through it, that's up to 2n - 1 windows: with the default of 30, it's 1 at 30 items a window or
+  more, 11 at 5, and 59 at 1. A later stage that's held by then has to wait out its hold too. If you
+  know of such a change, `forget` the stage before you report that window. Otherwise, keep a reserve
+  with the later stages' `min_workers`.
 - **A stage's rate doesn't allow for batches.** One that reports its items in less often than once a
   window looks up to twice as slow between batches, and its advice swings. Use windows that are
   longer than a batch, or add up that stage's reports and `observe` them when a batch ends.

@@ -1,5 +1,5 @@
 // Checks each of the limits that README.md gives, and what it says to do about it.
-import adviser { Adviser, Report, Settings, Stage, StageAdvice }
+import adviser { Adviser, Link, Report, Settings, Stage, StageAdvice }
 
 fn lone(workers: Int) -> Adviser { Adviser([Stage { name: "only", workers }], []) }
 
@@ -7,7 +7,7 @@ fn row(pipeline: Adviser, rate: F64) -> StageAdvice {
   pipeline.advise([("only", rate)], 1000).stages[0]
 }
 
-test "a burst after a silence is a batch for one window, unless the stage is forgotten" {
+test "a large burst after a silence is a batch for one window, unless the stage is forgotten" {
   var pipeline = lone(1)
   burst = Report { items_in: 6000, items_out: 6000, busy: 60s }
   pipeline.observe("only", [burst])
@@ -22,6 +22,50 @@ test "a burst after a silence is a batch for one window, unless the stage is for
     pipeline.observe("only", [burst])
     expect row(pipeline, 100.0).output_ratio == ratio
   }
+}
+
+// a takes in 6000 items and sends these on to b, which takes two minutes over each. Returns b's
+// advised count.
+fn send(edit pipeline: Adviser, items: Int) -> Int {
+  pipeline.observe("a", [Report { items_in: 6000, items_out: items, busy: 60s }])
+  pipeline.observe("b", [Report { items_in: items, items_out: 0, busy: 2m * items }])
+  pipeline.advise([("a", 100.0)], 1000).stages[1].workers
+}
+
+// A pipeline in which a has sent this many items a window for a while, and then none for 600
+// windows.
+fn silenced(items: Int, windows: Int, options: Settings = Settings {}) -> Adviser {
+  stages = [Stage { name: "a", workers: 1 }, Stage { name: "b", workers: 10 }]
+  var pipeline = Adviser(stages, [Link { from: "a", to: "b" }], options)
+  for window in 1..=windows + 600 {
+    _ = send(edit pipeline, if window <= windows { items } else { 0 })
+  }
+
+  pipeline
+}
+
+test "a rare output after a silence leaves the next stage too small for longer" {
+  (items, windows) = each((5, 11), (1, 59))
+  var pipeline = silenced(items, 60)
+  var told = copy pipeline
+  told.forget("a")
+  expect send(edit told, items) == 2 * items
+
+  for _ in 0..windows { expect send(edit pipeline, items) == 1 }
+  expect send(edit pipeline, items) == 2 * items
+}
+
+type Few = Int where 1 <= it <= 40
+
+test "that ends by the time that the stage has sent min_items, and then that many again" (
+  items: Few,
+  min_items: Few,
+  more_windows: Few,
+) {
+  stretch = min_items.ceil_div(items)
+  var pipeline = silenced(items, stretch + more_windows, Settings { min_items })
+  for _ in 0..2 * stretch - 1 { _ = send(edit pipeline, items) }
+  for _ in 0..3 * stretch { expect send(edit pipeline, items) == 2 * items }
 }
 
 test "a stage looks slower between its batches, unless each window has a whole one" {
