@@ -82,6 +82,11 @@ test "a real, slow decline isn't taken for saturation" {
   expect windows_short(400, max_step: each(10, Int.max_value())) <= 40
 }
 
+test "one that triples the count costs a few holds, as README.md says" {
+  (max_step, most) = each((Int.max_value(), 8), (10, 40))
+  expect 0 < windows_short(1200, max_step) <= most
+}
+
 type Count = Int where 1 <= it <= 12
 type Percent = Int where 0 <= it <= 10
 type Ask = Int where 80 <= it <= 400
