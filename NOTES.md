@@ -1,13 +1,7 @@
 # Notes
 
 ## Open questions
-- What should happen to a stage that's more than its `max_step` outside its bounds, such as after
-  its maximum is cut from 30 to 20 with a step of 4? No count keeps both rule 2 and rule 13, so for
-  now the adviser refuses, as it does when other rules conflict. Likewise for a budget that the
-  stages can't shrink to in one step.
-- Should a stage take a step that seems to add nothing, on the way to a count that would? For now
-  it doesn't, since its count is chosen from those within the step. So noise can stop a stage whose
-  step is a few percent of its count, as README.md says under its limits.
+None.
 
 ## Rules that must always hold
 1. Time that my workers spend starved or blocked never counts as processing cost.
@@ -39,7 +33,8 @@
   a held stage that gets no items may block it until it's resized by hand. It also happens when a
   stage's `max_step` keeps it from getting within its bounds, or from leaving enough of the budget.
 - A stage's `max_step` narrows its bounds for one advice. So a load that no count within the step
-  covers is out of reach, and "all the workers that a stage could still get" are those within it.
+  covers is out of reach, and "all the workers that a stage could still get" are those within it. A
+  step that seems to add nothing isn't taken, even on the way to a count that would add more.
 - A stage that's fed through an unknown output ratio may grow for the known part of its load, but
   doesn't shrink (except to its maximum), even if that makes the budget too small.
 - A source's rate is what it takes in, as for any other stage.
