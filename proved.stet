@@ -136,13 +136,15 @@ pub fn headroom_only_adds_spare_workers(
 
   plan = advice_if_any(one, rates, budget)
   plain_plan = advice_if_any(plain, rates, budget)
+
+  // Taken all at once, the advice's parts are too much for the search.
   prove (plan is none) == (plain_plan is none)
   prove if plan is some(a) and plain_plan is some(b) {
     identical(a.outlook, b.outlook) and a.stages.size == b.stages.size
   }
 
   prove if plan is some(a) and plain_plan is some(b) {
-    every at, row in a.stages { b.stages[at].spare == 0 }
+    every at in 0..a.stages.size { b.stages[at].spare == 0 }
   }
 
   prove if plan is some(a) and plain_plan is some(b) {
