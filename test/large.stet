@@ -14,6 +14,7 @@ fn run(
   expected: Int,
   options: Settings = Settings {},
   max_step: Int = Int.max_value(),
+  are_sources_held: Bool = false,
 ) {
   names = List.filled_by(chains * length, at => "stage {at}")
   var links = List<Link>(), rates = List<(Str, F64)>()
@@ -31,6 +32,10 @@ fn run(
     pipeline.observe(name, [Report { items_in: 100, items_out: 100, busy: 1s }])
   }
 
+  if are_sources_held {
+    for (name, _) in rates { pipeline.resize(name, 2) }
+  }
+
   total = pipeline.advise(rates, budget).total_workers()
   Console.print("{label}: {total} workers in {(Clock.monotonic() - start).ms()} ms")
   if total != expected { fail WrongAdvice { label } }
@@ -42,6 +47,24 @@ fn main() {
   run("1,000 sources, short of budget", 1000, 3, chain => 1000.0 + F64(chain), 20_000, 19_998)
   run("1,000 sources that all tie", 1000, 3, _ => 1000.0, 20_000, 19_998)
   run("100,000 stages, short of a step", 1, 100_000, _ => 1000.0, 2_000_000, 500_000, max_step: 4)
+  run(
+    "100,000 stages, growing early",
+    1,
+    100_000,
+    _ => 1000.0,
+    2_000_000,
+    999_992,
+    are_sources_held: true,
+  )
+  run(
+    "1,000 held sources, short of budget",
+    1000,
+    3,
+    _ => 1000.0,
+    15_000,
+    12_000,
+    are_sources_held: true,
+  )
 
   roomy = Settings { headroom: 0.2, tolerance: 0.15 }
   run(
