@@ -1,7 +1,9 @@
 # Notes
 
 ## Open questions
-None.
+- Is rule 10 meant of the adviser's forecast, or of the real stage? For now it's the forecast. A
+  noisy, saturated stage is only found out once it has tripled its count, so a budget that runs out
+  before then is still blamed. Suspecting it sooner would cut more stages that are really slowing.
 
 ## Rules that must always hold
 1. Time that my workers spend starved or blocked never counts as processing cost.
@@ -59,8 +61,8 @@ None.
   come in than went into the last.
 - A burst after a silence is a batch, and is spread over the silence.
 - A stage's rate doesn't allow for batches, so that a hang is seen at once.
-- A hung stage may still shrink. Under its maximum, the cause of its shortfall is diminishing returns
-  even if the budget is short too, or its minimum makes it grow by a whole step.
+- A hung stage may still shrink. Under its maximum, the cause of its shortfall is diminishing
+  returns even if the budget is short too, or its minimum makes it grow by a whole step.
 - A stage that was just resized is held, but its earlier results still predict what it can carry.
   If its busy time shows that it's slower than that, even allowing for `min_items` and for each
   worker's share of the last stretch that it was measured by, it's expected to carry that much less.

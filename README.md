@@ -84,7 +84,7 @@ are merely `:starved`, `:blocked` or `:busy`, or else `:unmeasured`. `advice.out
 |-|-|-|
 | `min_items`, `min_busy` | 30, 10ms | The work that makes one *stretch*, which is the least that a stage is measured by. Windows add up. |
 | `min_gain` | 0.05 | A worker that would add less than this fraction of an average one isn't worth trying, or keeping for a load that's out of reach. |
-| `memory` | 100 | How many measurements later an earlier count's result is forgotten. Once a stage is measured, each window with any work in it counts as one. |
+| `memory` | 100 | How many measurements later an earlier count's result is forgotten, though a stage's base can come back (see below). Once a stage is measured, each window with any work in it counts as one. |
 | `warm_up` | 0 | After a stage is added, forgotten or given another count, this many of its windows count only toward its output ratio and whether it has sent anything. A window of nothing but waiting doesn't use one up. |
 | `smoothing` | 1 | A stage's true rate is its items in over its busy time, in this many of its latest stretches at its current count, plus any windows since. Until it has that many, it's unmeasured and held. |
 | `headroom` | 0 | Asks for spare workers, by sizing each stage for this fraction more than its load. |
@@ -103,8 +103,8 @@ Settings { warm_up: 1, smoothing: 3, headroom: 0.2, tolerance: 0.15 }
 ```
 
 On a simulated pipeline with 10% noise, whose stages are slow for a window after each resize, that
-resized in 4 of 8,000 windows and never missed the rate. The defaults resized in nearly all of them,
-and missed it in 14%. Keep `headroom - tolerance` above the noise that's left after smoothing, and
+resized in 4 of 8,000 windows and never missed the rate. The defaults resized in over 90% of them,
+and missed it in 5%. Keep `headroom - tolerance` above the noise that's left after smoothing, and
 make `warm_up` as many windows as a stage takes to settle.
 
 The price, besides the spare workers:
@@ -178,9 +178,10 @@ back, and if it's slower there too, its older results are scaled to match, and i
 
 Reports can't always tell these three apart, so that has limits:
 - **A saturated stage isn't kept at its best count.** It can creep to about three times its base
-  before it's sent back. Noise of 10% can pass for a gain that's worth about five times, or more if
-  it keeps time with the holds. It's also still tried with as many workers as its load would need,
-  for one hold, each time that `memory` runs out. Set its `max_workers` if that would hurt.
+  before it's sent back, and if the budget runs out first, the budget is blamed. Noise of 10% can
+  pass for a gain that's worth about five times, or more if it keeps time with the holds. It's also
+  still tried with as many workers as its load would need, for one hold, each time that `memory`
+  runs out. Set its `max_workers` if that would hurt.
 - **A swing of a factor of two moves the base,** to whatever count the stage has then. So can a cut
   on a very bad window. Noise of over about 20% after smoothing, or frequent outages, can therefore
   still let it grow. Raise `smoothing`, or set its `max_workers`.
@@ -190,7 +191,8 @@ Reports can't always tell these three apart, so that has limits:
 - **A gradual slowdown that triples a stage's count looks like saturation.** The stage is then cut
   to find out, and is too slow until it has grown back. With no step, that's a hold or two, with as
   little as a third of its workers. With one, it's cut a step at a time until it has lost a fifth.
-  To avoid that, `forget` the stage before its count has tripled.
+  Either may first stop for diminishing returns, until `memory` runs out. To avoid that, `forget`
+  the stage before its count has tripled.
 
 ## Limits, and what to do about them
 
@@ -204,13 +206,13 @@ Reports can't always tell these three apart, so that has limits:
 - **A stage's rate doesn't allow for batches.** One that reports its items in less often than once a
   window looks up to twice as slow between batches, and its advice swings. Use windows that are
   longer than a batch, or add up that stage's reports and `observe` them when a batch ends.
-- **A short hang looks like a batch.** A measured stage has *hung* once it's been busy for over twice
-  as long as its latest stretch took, without ending another. From then until it ends one, it only
-  grows if its minimum requires it, and any shortfall that it causes is for `:diminishing_returns`,
-  or `:max_workers` at its maximum. Before then it just looks up to three times as slow, so it may
-  be advised more workers, with the rate promised. A stage whose batches get over twice as long is
-  taken to have hung too. So is one that polls an empty queue and calls that `busy`, and the time is
-  charged to its next items. Report idle polling as `starved`.
+- **A short hang looks like a batch.** A measured stage has *hung* once it's been busy for over
+  twice as long as its latest stretch took, without ending another. From then until it ends one, it
+  only grows if its minimum requires it, and any shortfall that it causes is for
+  `:diminishing_returns`, or `:max_workers` at its maximum. Before then it just looks up to three
+  times as slow, so it may be advised more workers, with the rate promised. A stage whose batches
+  get over twice as long is taken to have hung too. So is one that polls an empty queue and calls
+  that `busy`, and the time is charged to its next items. Report idle polling as `starved`.
 - **No lower count is tried for a load that's out of reach.** A stage that starts with 200 workers
   on a resource that 4 would saturate keeps all 200. Run it with fewer for a window, and tell the
   adviser with `resize` and `observe`. To keep it there once `memory` has run out, set its
@@ -299,3 +301,4 @@ Besides examples, the tests:
 - Time 100,000 stages, and 1,000 sources, which each took about 2 seconds when short of budget. The
   time grows with the stages times the sources that fall short: 10,000 such sources, timed by hand,
   took half a minute. Sharing a tight budget's spare workers among 100,000 stages took a second.
+  While a held stage is a limit, the stages are sized twice, so an advice can take twice as long.
