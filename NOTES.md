@@ -1,10 +1,5 @@
 # Notes
 
-## Open questions
-- Is rule 10 meant of the adviser's forecast, or of the real stage? For now it's the forecast. A
-  noisy, saturated stage is only found out once it has tripled its count, so a budget that runs out
-  before then is still blamed. Suspecting it sooner would cut more stages that are really slowing.
-
 ## Rules that must always hold
 1. Time that my workers spend starved or blocked never counts as processing cost.
 2. Every stage gets a whole number of workers within its bounds.
@@ -18,7 +13,8 @@
 8. A stage that feeds another and has yet to send anything is never taken to drop everything, unless
    I said so.
 9. A shortfall never prints the same number for what I get and what I asked for.
-10. With one source, I'm never told that the budget is the limit when no budget would help.
+10. With one source, I'm never told that the budget is the limit when the adviser's forecast says
+    that no budget would help. The real stage may be saturated before the forecast shows it.
 11. Headroom never costs me rate. With the same measurements, the outlook is the same as without it,
     and no stage gets fewer workers or can carry less.
 12. A stage's speed while warming up never counts toward its true rate, or what's learned of its
