@@ -1,7 +1,7 @@
 // Follows the advice for a stage whose shared resource is saturated, and whose reports are noisy.
 import adviser { Advice, Adviser, Settings, Stage }
 import random
-import ./helpers { counts_over, minute_of, unattended }
+import ./helpers { Lone, counts_over, minute_of, unattended }
 
 const four = Stage { name: "only", workers: 4 }
 
@@ -15,6 +15,30 @@ fn median(counts: [Int]) -> Int { counts.sorted()[counts.size / 2] }
 test "a saturated stage that meets its rate stays near the workers that it has" {
   counts = counts_over(1000, four, unattended, 350.0, (_, window) => saturated(window))
   expect counts.all(count => count <= 20)
+}
+
+test "a stage is only suspected of being saturated at over twice its base's cost" {
+  (last_rate, workers) = each((55, 6), (45, 4))
+  var lone = Lone(4, Settings {})
+  lone.run_at(100)
+  lone.resize(12)
+  lone.run_at(66)
+  lone.run_at(last_rate)
+  plan = lone.ask(400.0, budget: 1000)
+  expect plan.stages[0].workers == workers and plan.outlook == :met
+}
+
+test "a suspect stage's cost is expected to rise at least as fast as it has from its base" {
+  var lone = Lone(4, Settings {})
+  for (workers, rate) in [(4, 100), (12, 25), (12, 40), (20, 30)] {
+    lone.resize(workers)
+    lone.run_at(rate)
+  }
+
+  plan = lone.ask(1000.0, budget: 1000)
+  expect plan.stages[0].workers == 54
+  expect "{plan.outlook}"
+    == "only will get 651.3 of 1000 items/s: only gains too little from more workers."
 }
 
 // Two unlinked sources share a budget of 200. a is asked for 1000 items a second, and b for 5000.
