@@ -26,6 +26,35 @@ test "a hung stage stops growing after twice its latest stretch, until it ends a
   expect plan.stages[0].workers == 10 and plan.outlook == :met
 }
 
+// A stage of 10 workers that has run a window at 100 items a second each, and then three empty
+// ones.
+fn hung_stage() -> Lone {
+  var lone = Lone(10, Settings {})
+  for rate in [100, 0, 0, 0] { lone.run_at(rate) }
+  lone
+}
+
+test "a hung stage may shrink, for a lower rate or a smaller budget" {
+  lower = hung_stage().ask(100.0, budget: 1000)
+  expect lower.stages[0].workers == 4 and lower.outlook == :met
+
+  smaller = hung_stage().ask(1000.0, budget: 8)
+  expect smaller.stages[0].workers == 8
+  expect "{smaller.outlook}"
+    == "only will get 200 of 1000 items/s: only gains too little from more workers."
+}
+
+test "a hang's time is charged to the items that end it" {
+  var lone = hung_stage()
+  lone.run_at(100)
+  plan = lone.ask(1000.0, budget: 1000)
+  expect is_about(plan.stages[0].true_rate, 25.0)
+  expect plan.stages[0].workers == 40 and plan.outlook == :met
+
+  lone.run_at(100)
+  expect lone.ask(1000.0, budget: 1000).stages[0].workers == 10
+}
+
 type Count = Int where 1 <= it <= 30
 type Rate = Int where 1 <= it <= 200
 type Few = Int where 0 <= it <= 2

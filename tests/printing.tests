@@ -1,5 +1,48 @@
-// Checks the two numbers in a shortfall's text.
+// Checks the text of refusals, and the two numbers in a shortfall's text.
 import adviser { Adviser, Link, Report, Shortfall, Stage }
+
+const a_to_b = Link { from: "a", to: "b" }
+
+fn unreported(most_a: Int = Int.max_value(), links: [Link] = [a_to_b]) -> Adviser {
+  Adviser(
+    [Stage { name: "a", workers: 10, max_workers: most_a }, Stage { name: "b", workers: 3 }],
+    links,
+  )
+}
+
+fn refusal(pipeline: Adviser, rates: [(Str, F64)], budget: Int = 1000) -> Text {
+  _ = pipeline.advise(rates, budget) catch problem { return "{problem}" }
+  "no refusal"
+}
+
+test "refused advice says what's wrong with the rates, the budget or the bounds" {
+  expect refusal(unreported(), []) == "the source a has no desired rate"
+  expect refusal(unreported(), [("a", 100.0), ("b", 100.0)])
+    == "b is fed by another stage, so it can't be given a rate"
+  expect refusal(unreported(), [("a", 100.0)], budget: 12)
+    == "the budget must be at least 13, for the minimums and the stages that can't shrink yet"
+  expect refusal(unreported(most_a: 8), [("a", 100.0)])
+    == "a has too few measurements to be resized, but its count is outside its bounds"
+}
+
+test "a refused window says how many workers the stage has" {
+  var pipeline = unreported()
+  pipeline.observe("b", [Report { items_in: 6000, items_out: 6000, busy: 60s }; 4]) catch problem {
+    expect "{problem}" == "b has more reports than its 3 workers"
+    return
+  }
+
+  panic("four reports are too many")
+}
+
+test "a refused description names the stages of its cycle" {
+  _ = unreported(links: [a_to_b, Link { from: "b", to: "a" }]) catch problem {
+    expect "{problem}" == "these stages feed each other in a cycle: a, b"
+    return
+  }
+
+  panic("a cycle is refused")
+}
 
 fn last_line(items_in: Int, desired: F64) -> Text {
   var pipeline = Adviser([Stage { name: "a", workers: 1 }], [])
