@@ -179,6 +179,11 @@ pub fn Curve.covers(self, workers: Workers, load: F64) -> Bool {
   @capacity(workers) >= load * (1.0 - rounding_slack)
 }
 
+// Whether one count carries more than another, and not just by rounding.
+pub fn Curve.gains(self, from: Workers, to: Workers) -> Bool {
+  @capacity(to) > @capacity(from) and not @covers(from, @capacity(to))
+}
+
 // The fewest workers from `low` to `high` that cover the load, if any do.
 pub fn Curve.fewest(self, load: F64, low: Int, high: Int) -> Int? {
   require 0 < low <= high

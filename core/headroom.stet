@@ -3,8 +3,8 @@
 
 import ./settings { Settings }
 import ./sizing { Sizing }
-import ./stage { Tracker }
-import ./topology { Load, Topology }
+import ./stage { Choices, Tracker }
+import ./topology { Topology }
 
 // Two stages tie for a worker if the scales at which they need it are this few floats apart. That's
 // about a part in 10^11, and far more than rounding can put between them.
@@ -20,17 +20,22 @@ pub spec fn is_no_worse(tracker: Tracker, plain: Int, count: Int) -> Bool {
       and curve.capacity(count) > curve.capacity(plain))
 }
 
-// A stage, the load that will really reach it, and its count with no headroom.
-data Basis { tracker: read Tracker, load: Load, plain: Int } where plain > 0
+// A stage, the items a second that will really reach it, and its count with no headroom.
+data Basis { tracker: read Tracker, choices: Choices, rate: F64, plain: Int } where plain > 0
 
-spec fn Basis.is_valid(self) -> Bool { @tracker.allows(@plain) }
+spec fn Basis.is_valid(self) -> Bool {
+  @tracker.allows(@plain)
+    and @tracker.allows(@choices.low)
+    and @tracker.allows(@choices.high)
+    and identical(@choices.curve, @tracker.forecast())
+}
 
 // The stage's count for this many times its load, which is 1 plus a margin.
 fn Basis.count_for(self, scale: F64) -> Int {
   proved require @is_valid()
   claim @tracker.allows(result)
 
-  max(@tracker.most_useful(Load { ..@load, rate: @load.rate * scale }), @plain)
+  max(@choices.most_useful(@rate * scale), @plain)
 }
 
 // This count, or the plain one if that would carry as much.
@@ -38,7 +43,8 @@ fn Basis.if_useful(self, count: Int) -> Int {
   proved require @is_valid() and (count <= @plain or @tracker.allows(count))
   claim is_no_worse(@tracker, @plain, result)
 
-  if count > @plain and @tracker.gains(@plain, count) { count } else { @plain }
+  curve = @choices.curve else return @plain
+  if count > @plain and curve.gains(@plain, count) { count } else { @plain }
 }
 
 // What the stage gets if the budget allows.
@@ -47,7 +53,7 @@ fn Basis.wanted(self, options: Settings, is_fed_short: Bool) -> Int {
   claim is_no_worse(@tracker, @plain, result)
 
   // No margin adds to a load of nothing, even one that overflows.
-  if @load.rate == 0.0 { return @plain }
+  if @rate == 0.0 { return @plain }
 
   Settings { headroom, tolerance, .. } = options
   current = @tracker.stage.workers
@@ -59,8 +65,8 @@ fn Basis.wanted(self, options: Settings, is_fed_short: Bool) -> Int {
 
 // The fewest workers up to `most` that carry this many times the load, or else `most`.
 fn Basis.up_to(self, most: Int, scale: F64) -> Int {
-  if most > @plain and @tracker.curve is some(curve) {
-    curve.fewest(@load.rate * scale, @plain, most) else most
+  if most > @plain and @choices.curve is some(curve) {
+    curve.fewest(@rate * scale, @plain, most) else most
   } else {
     most
   }
@@ -111,7 +117,8 @@ pub fn with_spare(
   real_loads = topology.carry(real_rates, plain.ratios)
   short_loads = topology.carry(short_rates, plain.ratios)
   bases = List.filled_by(trackers.size, at => {
-    Basis { tracker: trackers[at], load: real_loads[at], plain: plain.counts[at] }
+    choices = trackers[at].choices(real_loads[at])
+    Basis { tracker: trackers[at], choices, rate: real_loads[at].rate, plain: plain.counts[at] }
   })
 
   wanted = List.filled_by(trackers.size, at => {

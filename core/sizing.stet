@@ -130,6 +130,7 @@ fn grown_early(request: Request, trackers: [Tracker], plan: Allocation) -> List<
   proved require request.is_valid() and trackers.size == request.rooms.size
   proved require allocation.fits(plan.counts, request.rooms, request.budget)
   proved require allocation.names_stages(plan.limits, trackers.size)
+  proved require every at, count in plan.counts { trackers[at].allows(count) }
   claim allocation.fits(result, request.rooms, request.budget)
   claim every at, count in plan.counts { count <= result[at] }
   claim if allocation.has_no_limit(plan.limits) { result == plan.counts }
@@ -151,16 +152,16 @@ fn grown_early(request: Request, trackers: [Tracker], plan: Allocation) -> List<
   }
 
   rooms = List.filled_by(trackers.size, at => {
-    floor = plan.counts[at]
-    ceiling = if not trackers[at].is_measured() {
-      max(trackers[at].most_useful_after_hold(request.loads[at]), floor)
-    } else if is_named[at] {
-      floor
-    } else {
-      request.rooms[at].ceiling
+    if not trackers[at].is_measured() {
+      return trackers[at].choices_after_hold().into_room(request.loads[at].rate)
     }
 
-    Room { floor, ceiling, curve: request.rooms[at].curve }
+    floor = plan.counts[at]
+    Room {
+      ..request.rooms[at],
+      floor,
+      ceiling: if is_named[at] { floor } else { request.rooms[at].ceiling },
+    }
   })
 
   later = allocation.allocate(Request { ..request, rooms }).counts
@@ -221,7 +222,8 @@ fn rooms_of(trackers: [Tracker], loads: [Load]) -> List<Room> {
   var rooms = List<Room>()
   for at, tracker in trackers {
     if not loads[at].rate.is_finite() { fail Problem.load_too_large(tracker.stage.name) }
-    rooms.push(tracker.room(loads[at]))
+    tracker.check_bounds()
+    rooms.push(tracker.choices(loads[at]).into_room(loads[at].rate))
   }
 
   rooms

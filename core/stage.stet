@@ -1,7 +1,7 @@
 // One stage: what the user says of it, what it has reported, and the counts that it may be given.
 
 import ./allocation { Room }
-import ./curve { Curve, Workers }
+import ./curve { Curve }
 import ./meter { Meter, Report, Threshold, Work }
 import ./problem { Problem }
 import ./settings { Settings }
@@ -131,9 +131,9 @@ pub fn Tracker.is_measured(self) -> Bool { @meter.cost() is not none }
 // Whether the stage is measured, but has stopped finishing its work. More workers wouldn't help it.
 pub fn Tracker.is_hung(self) -> Bool { @is_measured() and @meter.is_overdue() }
 
-// What the stage is expected to carry. While it's held, its earlier results say that, unless its
-// workers have since been busy for too long with too little to show for it. That isn't learned,
-// since it's only a limit and not a measurement.
+// What the stage is expected to carry, which is all that an advice goes by. It's what has been
+// learned, unless the stage is held and its workers have since been busy for too long with too
+// little to show for it. That isn't learned, since it's only a limit and not a measurement.
 pub fn Tracker.forecast(self) -> Curve? {
   claim (result is none) == (@curve is none)
 
@@ -152,8 +152,8 @@ pub fn Tracker.ratio(self, feeds_another: Bool) -> F64? {
 }
 
 pub fn Tracker.condition(self, load: Load, activity: Condition) -> Condition {
-  curve = @curve else return :unmeasured
   if not @is_measured() { return :unmeasured }
+  curve = @forecast() else return :unmeasured
   if curve.covers(@stage.workers, load.rate) { activity } else { :bottleneck }
 }
 
@@ -174,56 +174,61 @@ fn Tracker.next_bounds(self) -> (Int, Int) {
   (max(min_workers, workers - max_step), workers + min(max_step, most - workers))
 }
 
-// Whether any count is within both the stage's bounds and its step.
-pub spec fn Tracker.can_reach_bounds(self) -> Bool { @next_bounds().0 <= @next_bounds().1 }
+// Whether the stage allows any count.
+pub spec fn Tracker.has_choices(self) -> Bool {
+  if @is_measured() { @next_bounds().0 <= @next_bounds().1 } else { @allows(@stage.workers) }
+}
 
-// The counts that the stage may be given, for its load at the desired rates.
-pub fn Tracker.room(self, load: Load) -> Room {
-  claim if succeeds { @allows(result.floor) and @allows(result.ceiling) }
+// Fails if every count would break a rule.
+pub fn Tracker.check_bounds(self) {
+  claim if succeeds { @has_choices() }
 
   Stage { workers, min_workers, max_workers, .. } = @stage
-  if @is_measured() and @forecast() is some(curve) {
+  if @is_measured() {
     (low, high) = @next_bounds()
     if low > high { fail Problem.too_far_out_of_bounds(@stage.name) }
-    return Room { floor: @floor(load), ceiling: @most_useful(load), curve }
+  } else if not (min_workers <= workers <= max_workers) {
+    fail Problem.held_out_of_bounds(@stage.name)
   }
-
-  if not (min_workers <= workers <= max_workers) { fail Problem.held_out_of_bounds(@stage.name) }
-  Room { floor: workers, ceiling: workers, curve: @forecast() }
 }
 
-// The part of a load that isn't known may need all the workers that the stage has.
-fn Tracker.floor(self, load: Load) -> Int {
-  proved require @can_reach_bounds()
+// The counts that a stage may be given in one advice, and its forecast.
+pub data Choices { low: Int, high: Int, curve: Curve?, min_gain: F64 } where 0 < low <= high
 
+// The stage's count for this many items a second, if nothing else limits it.
+pub fn Choices.most_useful(self, rate: F64) -> Int {
+  claim @low <= result <= @high
+
+  curve = @curve else return @low
+  curve.most_useful(rate, @low, @high, @min_gain)
+}
+
+// The counts that are worth having for this many items a second.
+pub fn Choices.into_room(take self, rate: F64) -> Room {
+  Room { floor: @low, ceiling: @most_useful(rate), curve: @curve }
+}
+
+pub fn Tracker.choices(self, load: Load) -> Choices {
+  proved require @has_choices()
+  claim @allows(result.low) and @allows(result.high) and identical(result.curve, @forecast())
+
+  workers = @stage.workers
+  if not @is_measured() { return @choices_between(workers, workers) }
+
+  // The part of a load that isn't known may need all the workers that the stage has.
   (low, high) = @next_bounds()
-  if load.is_complete { low } else { @stage.workers.clamp(low, high) }
+  @choices_between(if load.is_complete { low } else { workers.clamp(low, high) }, high)
 }
 
-// The stage's count for this load, if nothing else limits it.
-pub fn Tracker.most_useful(self, load: Load) -> Int {
-  proved require @can_reach_bounds()
+// The counts that a held stage may grow to, in the first advice after its hold.
+pub fn Tracker.choices_after_hold(self) -> Choices {
+  proved require @allows(@stage.workers)
 
-  if @is_measured() and @curve is some(curve) {
-    curve.most_useful(load.rate, @floor(load), @next_bounds().1, @settings.min_gain)
-  } else {
-    @stage.workers
-  }
+  @choices_between(@stage.workers, @next_bounds().1)
 }
 
-// How far a held stage is expected to grow for this load, in the first advice after its hold.
-pub fn Tracker.most_useful_after_hold(self, load: Load) -> Int {
-  curve = @forecast() else return @stage.workers
-  curve.most_useful(
-    load.rate,
-    @stage.workers,
-    max(@next_bounds().1, @stage.workers),
-    @settings.min_gain,
-  )
-}
+fn Tracker.choices_between(self, low: Int, high: Int) -> Choices {
+  proved require 0 < low <= high
 
-// Whether the stage is known to carry more at one count than another, and not just by rounding.
-pub fn Tracker.gains(self, from: Workers, to: Workers) -> Bool {
-  curve = @curve else return false
-  curve.capacity(to) > curve.capacity(from) and not curve.covers(from, curve.capacity(to))
+  Choices { low, high, curve: @forecast(), min_gain: @settings.min_gain }
 }

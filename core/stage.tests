@@ -17,7 +17,8 @@ fn condition_after(given: Report, load: Load) -> Condition {
 }
 
 fn Tracker.range(self, rate: F64, is_complete: Bool = true) -> (Int, Int) {
-  room = @room(Load { rate, is_complete })
+  @check_bounds()
+  room = @choices(Load { rate, is_complete }).into_room(rate)
   (room.floor, room.ceiling)
 }
 
