@@ -75,7 +75,7 @@ spec fn account_of(tracker: Tracker) -> Account {
     items: tracker.meter.pending().items_in,
     busy_micros: tracker.meter.pending().busy_micros,
     stretch_micros: tracker.meter.latest_stretch().busy_micros,
-    was_measured: tracker.curve is not none,
+    was_measured: tracker.results is not none,
     has_sent: tracker.meter.has_sent(),
   }
 }
@@ -387,7 +387,7 @@ spec fn describes(
     and identical(row.load, load.rate)
     and row.is_load_complete == load.is_complete
     and identical(row.output_ratio, ratio)
-    and (row.capacity is none) == (tracker.curve is none)
+    and (row.capacity is none) == (tracker.results is none)
     and workers > 0
     and if tracker.forecast() is some(curve) {
       identical(row.capacity, some(curve.capacity(workers)))

@@ -37,7 +37,7 @@ pub spec fn lists_unknown(
 }
 
 spec fn is_unknown(tracker: Tracker, ratio: F64?, load: Load) -> Bool {
-  (tracker.curve is none or ratio is none) and (load.rate != 0.0 or not load.is_complete)
+  (tracker.results is none or ratio is none) and (load.rate != 0.0 or not load.is_complete)
 }
 
 // Whether a shortfall names this stage, with a cause that's true of it.
@@ -256,7 +256,7 @@ fn outlook(
 
   var shortfalls = List<Shortfall>(), unknown = List<Text>()
   for at, tracker in trackers {
-    is_known = tracker.curve is not none and ratios[at] is not none
+    is_known = tracker.results is not none and ratios[at] is not none
     if not is_known and not loads[at].is_nothing() { unknown.push(tracker.stage.name) }
     limit = plan.limits[at] else continue
     shortfalls.push(Shortfall {

@@ -1,9 +1,10 @@
 // One stage: what the user says of it, what it has reported, and the counts that it may be given.
 
 import ./allocation { Room }
-import ./curve { Curve }
+import ./curve { Curve, Point }
 import ./meter { Meter, Report, Threshold, Work }
 import ./problem { Problem }
+import ./results { Results }
 import ./settings { Settings }
 import ./topology { Load }
 
@@ -33,7 +34,7 @@ pub type Condition = unmeasured | bottleneck | starved | blocked | busy
 pub type Tracker {
   pub readonly stage: Stage,
   pub readonly meter: Meter,
-  pub readonly curve: Curve? = none,  // It's none until the stage is first measured.
+  pub readonly results: Results? = none,  // It's none until the stage is first measured.
   pub readonly settings: Settings,
 
   // The most items that a worker is taken to have in hand and not yet reported. It's a worker's
@@ -45,7 +46,7 @@ pub type Tracker {
     and @meter.threshold.warm_up == @settings.warm_up
     and @meter.threshold.stretches == @settings.smoothing
   claim if @stage.assumed_ratio is some(ratio) { ratio.is_finite() and ratio >= 0.0 }
-  claim if @is_measured() { @curve is not none }
+  claim if @is_measured() { @results is not none }
 
 pub fn Tracker.new(take stage: Stage, settings: Settings) -> Tracker {
   proved require settings.is_valid()
@@ -72,16 +73,17 @@ pub fn Tracker.observe(edit self, reports: [Report]) {
 }
 
 fn Tracker.learn(edit self, work: Work) {
-  // A window of nothing but waiting mustn't even age the curve, or use up any of the warm-up.
+  // A window of nothing but waiting mustn't even age the results, or use up any of the warm-up.
   if work == Work {} { return }
 
   @meter.add(work)
   cost = @meter.cost() else return
   @in_hand = max(@meter.latest_items() / F64(@stage.workers), 1.0)
-  if edit @curve is some(curve) {
-    curve.record(@stage.workers, cost, @settings.memory, @settings.min_gain)
+  latest = Point { workers: @stage.workers, cost }
+  if edit @results is some(known) {
+    known.record(latest, @settings)
   } else {
-    @curve = Curve(@stage.workers, cost)
+    @results = Results(latest)
   }
 }
 
@@ -121,7 +123,7 @@ pub fn Tracker.inherit(edit self, earlier: Tracker) {
 // Whether two trackers know the same of their stage's speed, at this count and at others.
 pub spec fn Tracker.knows_same_speed(self, other: Tracker) -> Bool {
   @meter.has_same_cost(other.meter)
-    and identical(@curve, other.curve)
+    and identical(@results, other.results)
     and identical(@in_hand, other.in_hand)
 }
 
@@ -135,9 +137,9 @@ pub fn Tracker.is_hung(self) -> Bool { @is_measured() and @meter.is_overdue() }
 // learned, unless the stage is held and its workers have since been busy for too long with too
 // little to show for it. That isn't learned, since it's only a limit and not a measurement.
 pub fn Tracker.forecast(self) -> Curve? {
-  claim (result is none) == (@curve is none)
+  claim (result is none) == (@results is none)
 
-  learned = try @curve
+  learned = (try @results).curve(@settings.memory)
   if @is_measured() { return learned }
   workers = @stage.workers
   cost = @meter.least_cost(@in_hand * F64(workers))

@@ -54,7 +54,7 @@ test "each worker of a resized stage gets time for one item, before it's thought
   tracker.resize(1000)
   minute = List.filled(1000, Report { items_in: 0, items_out: 0, busy: 1m })
   tracker.observe(minute)
-  expect tracker.forecast() == tracker.curve
+  expect tracker.forecast() == Curve(500, 60.0)
   tracker.observe(minute)
   expect tracker.forecast() is some(curve) and curve.capacity(1000).is_near(1030.0 / 120.0, 1e-9)
 

@@ -1,16 +1,20 @@
+// Checks what's learned from a run of measurements, by the curve that they give.
 const memory = 10
 const min_gain = 0.05
 
 // Each measurement is a worker count and the capacity that it gave.
-fn learned(measurements: [(Int, F64)]) -> Curve {
-  (first_count, first_capacity) = measurements[0]
-  var curve = Curve(first_count, F64(first_count) / first_capacity)
-  for (count, capacity) in measurements[1..] {
-    curve.record(count, F64(count) / capacity, memory, min_gain)
-  }
-
-  curve
+fn recorded(
+  measurements: [(Int, F64)],
+  options: Settings = Settings { memory, min_gain },
+) -> Results {
+  points =
+    measurements.map(((workers, capacity)) => Point { workers, cost: F64(workers) / capacity })
+  var results = Results(points[0])
+  for point in points[1..] { results.record(point, options) }
+  results
 }
+
+fn learned(measurements: [(Int, F64)]) -> Curve { recorded(measurements).curve(memory) }
 
 fn useful(curve: Curve, load: F64) -> Int { curve.most_useful(load, 1, Int.max_value(), min_gain) }
 
@@ -74,8 +78,8 @@ test "being slower on going back scales the results from before, but being faste
 }
 
 test "a lesson is kept until the cost has doubled or halved" {
-  expect learned([(8, 400.0), (16, 400.0), (16, each(201.0, 799.0))]).points.size == 2
-  expect learned([(8, 400.0), (16, 400.0), (16, each(199.0, 801.0))]).points.size == 1
+  expect recorded([(8, 400.0), (16, 400.0), (16, each(201.0, 799.0))]).earlier.size == 1
+  expect recorded([(8, 400.0), (16, 400.0), (16, each(199.0, 801.0))]).earlier.is_empty()
 }
 
 test "a lesson is forgotten when the workload is very different" {
@@ -85,11 +89,9 @@ test "a lesson is forgotten when the workload is very different" {
 }
 
 test "a lesson is forgotten when it's old" {
-  var curve = learned([(16, 400.0)])
-  for _ in 0..memory { curve.record(8, 0.02, memory, min_gain) }
-  expect useful(curve, 600.0) == 8
-  curve.record(8, 0.02, memory, min_gain)
-  expect useful(curve, 600.0) == 12
+  measurements = [(16, 400.0)] + List.filled(memory, (8, 400.0))
+  expect useful(learned(measurements), 600.0) == 8
+  expect useful(learned(measurements + [(8, 400.0)]), 600.0) == 12
 }
 
 // Each count starts at 440 items a second and falls to 360, so each looks better than the last.
@@ -110,22 +112,20 @@ test "a stage that has tripled its count for nothing is judged by its base" {
 }
 
 test "a count that really beats the base is still known" {
-  curve = learned([(4, 400.0), (6, 600.0), (12, 600.0), (12, 590.0)])
-  expect curve.plateau.is_suspect and useful(curve, 1000.0) == 6
+  results = recorded([(4, 400.0), (6, 600.0), (12, 600.0), (12, 590.0)])
+  expect results.base.is_suspect and useful(results.curve(memory), 1000.0) == 6
 }
 
 test "a suspect stage is tried with more once its memory has run out, and then sent back" {
   // Moving between counts doesn't put that off.
-  var curve = learned(creep + [(13, 360.0), (12, 360.0), (13, 360.0), (12, 360.0)])
-  expect useful(curve, 900.0) == 4
-  curve.record(12, 12.0 / 360.0, memory, min_gain)
-  expect useful(curve, 900.0) == 30
-  curve.record(30, 30.0 / 360.0, memory, min_gain)
-  expect useful(curve, 900.0) == 4
+  moving = creep + [(13, 360.0), (12, 360.0), (13, 360.0), (12, 360.0)]
+  expect useful(learned(moving), 900.0) == 4
+  expect useful(learned(moving + [(12, 360.0)]), 900.0) == 30
+  expect useful(learned(moving + [(12, 360.0), (30, 360.0)]), 900.0) == 4
 }
 
-test "a plateau ends at its base, with a large gain or loss, or with a cut that costs a fifth" {
-  (workers, capacity, base) = each(
+test "a base moves at or under its count, with a large gain or loss, or a cut that costs a fifth" {
+  (workers, capacity, base_count) = each(
     (4, 360.0, 4),
     (3, 360.0, 3),
     (12, 719.0, 4),
@@ -136,8 +136,8 @@ test "a plateau ends at its base, with a large gain or loss, or with a cut that 
     (10, 287.0, 10),
   )
 
-  plateau = learned(creep + [(12, 360.0), (workers, capacity)]).plateau
-  expect plateau.base.workers == base and plateau.is_suspect == (workers > base)
+  base = recorded(creep + [(12, 360.0), (workers, capacity)]).base
+  expect base.point.workers == base_count and base.is_suspect == (workers > base_count)
 }
 
 type Count = Int where 1 <= it <= 40
@@ -195,11 +195,8 @@ test "where a stage stops doesn't depend on the counts that it was tried at" (
   others: List<Capacity>,
 ) {
   // The nth worker adds 7 / (7 + n) of an average one, so the 109th is the last to add 6%.
-  counts: List<Int> = [2, 6] + others.map(count => Int(count))
-  var curve = Curve(1, 1.0 / amdahl(1))
-  for count in counts {
-    curve.record(count, F64(count) / amdahl(count), counts.size, 0.06)
-  }
-
+  counts: List<Int> = [1, 2, 6] + others.map(count => Int(count))
+  options = Settings { memory: counts.size - 1, min_gain: 0.06 }
+  curve = recorded(counts.map(count => (count, amdahl(count))), options).curve(options.memory)
   expect curve.most_useful(1e6, 1, Int.max_value(), 0.06) == 109
 }
