@@ -1,3 +1,5 @@
+import ./tests/helpers { counts, is_short }
+
 // read feeds parse, which sends every item to both index and archive.
 fn described(max_parsers: Int = 100) -> List<Stage> {
   [
@@ -30,15 +32,6 @@ fn observed(max_parsers: Int = 100, except: Str = "", options: Settings = Settin
 }
 
 const goal: List<(Str, F64)> = [("read", 1000.0)]
-
-fn counts(plan: Advice) -> List<Int> { plan.stages.map(row => row.workers) }
-
-fn is_short(plan: Advice, name: Str, cause: Cause, achievable: F64) -> Bool {
-  plan.outlook is :short([only])
-    and only.stage == name
-    and only.cause == cause
-    and only.achievable.is_near(achievable, 1e-6)
-}
 
 test "one pass sizes every stage, including a bottleneck that's hidden behind another" {
   plan = observed().advise(goal, 100)

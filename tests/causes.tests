@@ -1,24 +1,25 @@
 // Checks that, with one source, the budget is blamed just if a larger one would give it more.
 import adviser { Advice, Adviser, Link, Report, Settings, Shortfall, Stage }
+import ./helpers { Lone, lone_stage }
 
 // Each window has a count, and the items that each of its workers takes in during a busy minute.
-fn lone(windows: [(Int, Int)], options: Settings = Settings {}) -> Adviser {
-  var pipeline = Adviser([Stage { name: "0", workers: 1 }], [], options)
+fn after_windows(windows: [(Int, Int)], options: Settings = Settings {}) -> Lone {
+  var lone = Lone(1, options)
   for (workers, items_in) in windows {
-    pipeline.resize("0", workers)
-    pipeline.observe("0", List.filled(workers, Report { items_in, items_out: 0, busy: 60s }))
+    lone.resize(workers)
+    lone.report(Report { items_in, items_out: 0, busy: 60s })
   }
 
-  pipeline
+  lone
 }
 
 fn shortfall(plan: Advice) -> Shortfall? {
   if plan.outlook is :short([only]) { only } else { none }
 }
 
-fn expect_true_cause(pipeline: Adviser, rate: F64, budget: Int) {
-  now = shortfall(pipeline.advise([("0", rate)], budget)) else return
-  most = shortfall(pipeline.advise([("0", rate)], Int.max_value()))?.achievable else rate
+fn expect_true_cause(pipeline: Adviser, source: Str, rate: F64, budget: Int) {
+  now = shortfall(pipeline.advise([(source, rate)], budget)) else return
+  most = shortfall(pipeline.advise([(source, rate)], Int.max_value()))?.achievable else rate
 
   // A rounding error is no gain, and one of a billionth or so may count or not.
   if now.cause == :budget {
@@ -29,20 +30,20 @@ fn expect_true_cause(pipeline: Adviser, rate: F64, budget: Int) {
 }
 
 test "workers that recover from a dip, but not as far as an earlier count, aren't asked for" {
-  plan = lone([(1, 6000), (10, 672), (20, 300), (50, 132)]).advise([("0", 10_000.0)], 1000)
+  plan = after_windows([(1, 6000), (10, 672), (20, 300), (50, 132)]).ask(10_000.0, 1000)
   expect plan.stages[0].workers == 2 and shortfall(plan)?.cause == :diminishing_returns
 }
 
 test "nor are workers that only get back to what an earlier count did" {
   // 10 workers and 30 both take in 113 items a second.
-  pipeline = lone([(1, 6000), (10, 678), (20, 150), (30, 226), (100, 30)])
-  plan = pipeline.advise([("0", each(777.0, 1000.0))], 1000)
+  lone = after_windows([(1, 6000), (10, 678), (20, 150), (30, 226), (100, 30)])
+  plan = lone.ask(each(777.0, 1000.0), 1000)
   expect shortfall(plan)?.cause == :diminishing_returns and plan.stages[0].workers == 2
 }
 
 test "the budget isn't blamed when more workers would add too little to compute" {
-  pipeline = lone([(1, 6000), (10, 1200)], Settings { min_gain: 1e-9 })
-  plan = pipeline.advise([("0", 1000.0)], Int.max_value())
+  lone = after_windows([(1, 6000), (10, 1200)], Settings { min_gain: 1e-9 })
+  plan = lone.ask(1000.0, Int.max_value())
   expect shortfall(plan)?.cause == :diminishing_returns
 }
 
@@ -51,19 +52,21 @@ test "the cause is true of a stage whose capacity creeps up, dips and recovers" 
   peak = each(6010, 6410, 6720, 7010, 9010)
   dip = each(3000, 6000, 6600)
   recovered = each(5000, 6300, 6500, 6600, 6900, 7500, 12_000)
-  pipeline = lone([(1, 6000), (10, peak / 10), (20, dip / 20), (50, recovered / 50)])
-  for budget in [1, 2, 9, 10, 30, 50, 1000] { expect_true_cause(pipeline, 10_000.0, budget) }
+  lone = after_windows([(1, 6000), (10, peak / 10), (20, dip / 20), (50, recovered / 50)])
+  for budget in [1, 2, 9, 10, 30, 50, 1000] {
+    expect_true_cause(lone.pipeline, "only", 10_000.0, budget)
+  }
 }
 
 test "a later count that ties with an earlier one gets no workers, however the two round" {
   (peak, later) = (each(101..125), each(25, 30, 60))
-  var pipeline = lone([(1, 6000), (10, peak * 6), (20, 150)])
-  pipeline.resize("0", later)
-  pipeline.observe("0", [Report { items_in: peak * 60, items_out: 0, busy: 60s * later }])
-  pipeline.revise([Stage { name: "0", workers: later, max_workers: later }], [])
+  var lone = after_windows([(1, 6000), (10, peak * 6), (20, 150)])
+  lone.resize(later)
+  lone.pipeline.observe("only", [Report { items_in: peak * 60, items_out: 0, busy: 60s * later }])
+  lone.revise(lone_stage(later, max_workers: later))
   for rate in [333.0, 777.0, 1000.0, 10_000.0] {
-    expect_true_cause(pipeline, rate, 1000)
-    expect pipeline.advise([("0", rate)], 1000).stages[0].workers <= 10
+    expect_true_cause(lone.pipeline, "only", rate, 1000)
+    expect lone.ask(rate, 1000).stages[0].workers <= 10
   }
 }
 
@@ -125,7 +128,7 @@ test "the cause is true of any curves, bounds and budget" (nodes: [Node; 3]) {
       (pipeline, least) = observed(nodes[..size], Settings { min_gain })
       for rate in [111.0, 777.0, 10_000.0] {
         for spare in [0, 1, 2, 5, 9, 30, 1000, 1 << 60] {
-          expect_true_cause(pipeline, rate, least + spare)
+          expect_true_cause(pipeline, "0", rate, least + spare)
         }
       }
     }
@@ -148,7 +151,7 @@ test "it's true with any steps too" (nodes: [Node; 3], steps: [Count?; 3], min_g
 
   least = stepped.advise([("0", 0.0)], 1000).total_workers()
   for rate in [111.0, 777.0, 10_000.0] {
-    for spare in [0, 1, 2, 5, 9, 30, 1000] { expect_true_cause(stepped, rate, least + spare) }
+    for spare in [0, 1, 2, 5, 9, 30, 1000] { expect_true_cause(stepped, "0", rate, least + spare) }
   }
 }
 
@@ -169,6 +172,6 @@ test "the cause is true of counts that are too large for a float to tell apart" 
 
   needed = 2 * min(maximums[0], maximums[1])
   for budget in [needed / 2, needed - spare, needed + spare] {
-    expect_true_cause(pipeline, 1e30, budget)
+    expect_true_cause(pipeline, "0", 1e30, budget)
   }
 }

@@ -1,13 +1,9 @@
 // Checks that a measured stage that stays busy and finishes nothing isn't given more workers.
-import adviser { Advice, Cause, Settings, Stage }
-import ./helpers { Lone, is_about }
-
-fn is_short(plan: Advice, cause: Cause, achievable: F64) -> Bool {
-  plan.outlook is :short([only]) and only.cause == cause and is_about(only.achievable, achievable)
-}
+import adviser { Cause, Settings, Stage }
+import ./helpers { Lone, is_about, is_short }
 
 test "a hung stage stops growing after twice its latest stretch, until it ends another" {
-  var lone = Lone(10, Settings {})
+  var lone = Lone(10)
   lone.run_at(100)
   for workers in [20, 30] {
     lone.run_at(0)
@@ -18,7 +14,7 @@ test "a hung stage stops growing after twice its latest stretch, until it ends a
     lone.run_at(0)
     plan = lone.ask(1000.0)
     expect plan.stages[0].workers == 10
-    expect is_short(plan, :diminishing_returns, 1000.0 / F64(1 + hung))
+    expect is_short(plan, "only", :diminishing_returns, 1000.0 / F64(1 + hung))
   }
 
   for _ in 0..2 { lone.run_at(100) }
@@ -29,7 +25,7 @@ test "a hung stage stops growing after twice its latest stretch, until it ends a
 // A stage of 10 workers that has run a window at 100 items a second each, and then three empty
 // ones.
 fn hung_stage() -> Lone {
-  var lone = Lone(10, Settings {})
+  var lone = Lone(10)
   for rate in [100, 0, 0, 0] { lone.run_at(rate) }
   lone
 }
@@ -89,7 +85,7 @@ test "whatever its past and its settings, a stage that stays hung is named and d
     max_step: step,
   }
 
-  lone.pipeline.revise([stage], [])
+  lone.revise(stage)
   for hung in 1..=20 {
     lone.run_at(0)
     if hung <= 2 { continue }

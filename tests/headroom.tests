@@ -1,65 +1,39 @@
 // Checks the spare workers that `headroom` and `tolerance` ask for, by example.
-import adviser { Advice, Adviser, Link, Report, Settings, Stage }
-import ./helpers { Lone, is_about, minute_at }
-
-const roomy = Settings { headroom: 0.2, tolerance: 0.15 }
-
-fn at_100(workers: Int, max_workers: Int = Int.max_value(), options: Settings = roomy) -> Lone {
-  var lone = Lone(workers, options, max_workers)
-  lone.run_at(100)
-  lone
-}
-
-fn counts(plan: Advice) -> List<Int> { plan.stages.map(row => row.workers) }
-
-fn spares(plan: Advice) -> List<Int> { plan.stages.map(row => row.spare) }
+import adviser { Adviser, Link, Report, Settings, Stage }
+import ./helpers { Lone, at_100, counts, is_about, linked, lone_stage, minute_at, roomy, spares }
 
 test "a count that's within the tolerance is kept" {
   workers = each(11, 12, 13, 14)
-  plan = at_100(workers).ask(1000.0)
+  plan = at_100(lone_stage(workers), roomy).ask(1000.0)
   expect counts(plan) == [workers] and spares(plan) == [workers - 10] and plan.outlook == :met
 }
 
 test "any other gets the headroom" {
-  plan = at_100(each(10, 15)).ask(1000.0)
+  plan = at_100(lone_stage(each(10, 15)), roomy).ask(1000.0)
   expect counts(plan) == [12] and spares(plan) == [2] and plan.outlook == :met
   expect is_about(plan.stages[0].capacity, 1200.0)
 }
 
 test "missing headroom is no bottleneck and no shortfall" {
-  row = at_100(10).ask(1000.0).stages[0]
+  row = at_100(lone_stage(10), roomy).ask(1000.0).stages[0]
   expect row.load == 1000.0 and row.condition == :busy
 
-  plan = at_100(10, max_workers: 11).ask(1000.0)
+  plan = at_100(lone_stage(10, max_workers: 11), roomy).ask(1000.0)
   expect counts(plan) == [11] and plan.outlook == :met
 }
 
 test "a stage with no load has none spare, however large the headroom" {
   huge = Settings { headroom: F64.max_value(), tolerance: F64.max_value() }
-  plan = at_100(14, options: each(roomy, huge)).ask(0.0)
+  plan = at_100(lone_stage(14), each(roomy, huge)).ask(0.0)
   expect counts(plan) == [1] and plan.outlook == :met and not "{plan}".contains("spare")
 }
 
-// a takes in 100 items a second for each worker, and feeds b, which takes in 50. c is like a, but
-// has no links.
-fn linked(a: Int, b: Int, most_b: Int = Int.max_value(), c: Int? = none) -> Adviser {
-  var stages: List<Stage> = [
-    Stage { name: "a", workers: a },
-    Stage { name: "b", workers: b, max_workers: most_b },
-  ]
-
-  if c is some(workers) { stages.push(Stage { name: "c", workers }) }
-  var pipeline = Adviser(stages, [Link { from: "a", to: "b" }], roomy)
-  for stage in stages {
-    rate = if stage.name == "b" { 50 } else { 100 }
-    pipeline.observe(stage.name, List.filled(stage.workers, minute_at(rate)))
-  }
-
-  pipeline
+fn pair(a: Int, b: Int, most_b: Int = Int.max_value()) -> List<Stage> {
+  [Stage { name: "a", workers: a }, Stage { name: "b", workers: b, max_workers: most_b }]
 }
 
 test "the table has a last column for the spare workers" {
-  expect "{linked(10, 20).advise([("a", 1000.0)], 36)}" == """
+  expect "{linked(pair(10, 20), roomy).advise([("a", 1000.0)], 36)}" == """
     stage  condition  true rate  ratio  load  now  advised  spare
     a      busy             100      1  1000   10       12      2
     b      busy              50      1  1000   20       24      4
@@ -69,12 +43,12 @@ test "the table has a last column for the spare workers" {
 
 test "a budget that's too small for the headroom gives every stage the same margin" {
   (budget, expected) = each((36, [12, 24]), (33, [11, 22]), (32, [11, 21]), (31, [10, 20]))
-  plan = linked(10, 20).advise([("a", 1000.0)], budget)
+  plan = linked(pair(10, 20), roomy).advise([("a", 1000.0)], budget)
   expect counts(plan) == expected and plan.outlook == :met
 }
 
 test "a budget that's too small for the rate leaves none spare" {
-  plan = linked(10, 20).advise([("a", 1000.0)], 27)
+  plan = linked(pair(10, 20), roomy).advise([("a", 1000.0)], 27)
   expect counts(plan) == [9, 18]
     and plan.outlook is :short([only])
     and only.source == "a"
@@ -84,7 +58,7 @@ test "a budget that's too small for the rate leaves none spare" {
 
 test "a count that's kept by the tolerance is the first to give way to the budget" {
   (budget, expected) = each((38, [14, 24]), (37, [13, 24]))
-  expect counts(linked(14, 20).advise([("a", 1000.0)], budget)) == expected
+  expect counts(linked(pair(14, 20), roomy).advise([("a", 1000.0)], budget)) == expected
 }
 
 test "stages that tie for a last spare worker all go without it, however their rates round" {
@@ -99,12 +73,13 @@ test "stages that tie for a last spare worker all go without it, however their r
 
 test "the largest headroom takes the budget, and no more" {
   huge = Settings { headroom: F64.max_value(), tolerance: each(0.0, F64.max_value()) }
-  expect counts(at_100(1, options: huge).ask(1000.0)) == [100]
+  expect counts(at_100(lone_stage(1), huge).ask(1000.0)) == [100]
 }
 
 test "a stage that a short source feeds keeps spare workers, but doesn't grow for them" {
   (current, advised) = each((7, 8), (8, 8), (10, 10), (11, 11), (12, 10))
-  plan = linked(current, 16, most_b: 16, c: 10).advise([("a", 1000.0), ("c", 1000.0)], 100)
+  stages = pair(current, 16, most_b: 16) + [Stage { name: "c", workers: 10 }]
+  plan = linked(stages, roomy).advise([("a", 1000.0), ("c", 1000.0)], 100)
   expect counts(plan) == [advised, 16, 12] and spares(plan) == [advised - 8, 0, 2]
   expect "{plan.outlook}" == "a will get 800 of 1000 items/s: b is at its maximum."
 }
@@ -128,7 +103,7 @@ test "a short source feeds a stage through an unknown ratio, but not through a r
 }
 
 test "diminishing returns limit the spare workers too" {
-  var lone = at_100(10)
+  var lone = at_100(lone_stage(10), roomy)
   lone.resize(20)
   lone.run_at(50)
   within = lone.ask(900.0)
@@ -141,7 +116,7 @@ test "diminishing returns limit the spare workers too" {
 
 test "a count that's within the tolerance isn't kept if it carries no more than the plain one" {
   // 10 workers take in 1000 items a second, 12 no more than that, and 14 take in 1400.
-  var lone = at_100(14, options: Settings { headroom: 0.2, tolerance: 0.2 })
+  var lone = at_100(lone_stage(14), Settings { headroom: 0.2, tolerance: 0.2 })
   lone.resize(10)
   lone.run_at(100)
   lone.resize(12)
@@ -162,7 +137,7 @@ test "nor if it only seems to carry more by rounding" {
 }
 
 test "a held stage gets none spare" {
-  var lone = at_100(1)
+  var lone = at_100(lone_stage(1), roomy)
   lone.resize(10)
   plan = lone.ask(1000.0)
   expect counts(plan) == [10] and spares(plan) == [0] and plan.outlook == :met

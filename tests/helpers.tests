@@ -1,14 +1,25 @@
-// Shorthand that the tests in this folder share.
-import adviser { Advice, Adviser, Report, Settings, Stage }
+// Shorthand that the tests of the public calls share.
+import adviser { Advice, Adviser, Cause, Link, Report, Settings, Stage }
 
 // The values that README.md suggests.
 pub const unattended = Settings { warm_up: 1, smoothing: 3, headroom: 0.2, tolerance: 0.15 }
 
-// A pipeline of one stage, and the count that it's running.
-pub data Lone { pipeline: Adviser, workers: Int }
+pub const roomy = Settings { headroom: 0.2, tolerance: 0.15 }
 
-pub fn Lone.new(workers: Int, options: Settings, max_workers: Int = Int.max_value()) -> Lone {
-  Lone { pipeline: Adviser([Stage { name: "only", workers, max_workers }], [], options), workers }
+pub fn counts(plan: Advice) -> List<Int> { plan.stages.map(row => row.workers) }
+
+pub fn spares(plan: Advice) -> List<Int> { plan.stages.map(row => row.spare) }
+
+// Whether there's just one shortfall, and it names this stage.
+pub fn is_short(plan: Advice, name: Str, cause: Cause, achievable: F64) -> Bool {
+  plan.outlook is :short([only])
+    and only.stage == name
+    and only.cause == cause
+    and is_about(only.achievable, achievable)
+}
+
+pub fn is_about(number: F64?, expected: F64) -> Bool {
+  number is some(known) and known.is_near(expected, 1e-6)
 }
 
 // A busy minute in which a worker takes in this many items a second, and passes them on.
@@ -25,6 +36,44 @@ pub fn minute_of(total: F64, workers: Int) -> List<Report> {
   })
 }
 
+// a feeds b, and any other stage has no links. They've run a window in which each of b's workers
+// took in 50 items a second, and any other's 100.
+pub fn linked(stages: [Stage], options: Settings = Settings {}) -> Adviser {
+  var pipeline = Adviser(stages, [Link { from: "a", to: "b" }], options)
+  for stage in stages {
+    rate = if stage.name == "b" { 50 } else { 100 }
+    pipeline.observe(stage.name, List.filled(stage.workers, minute_at(rate)))
+  }
+
+  pipeline
+}
+
+// A pipeline of one stage, which is named "only", and the count that it's running.
+pub type Lone { pub pipeline: Adviser, pub readonly workers: Int }
+
+pub fn lone_stage(
+  workers: Int,
+  max_workers: Int = Int.max_value(),
+  max_step: Int = Int.max_value(),
+) -> Stage {
+  Stage { name: "only", workers, max_workers, max_step }
+}
+
+pub fn Lone.new(workers: Int, options: Settings = Settings {}) -> Lone {
+  Lone.of(lone_stage(workers), options)
+}
+
+pub fn Lone.of(stage: Stage, options: Settings = Settings {}) -> Lone {
+  Lone { pipeline: Adviser([stage], [], options), workers: stage.workers }
+}
+
+// A lone stage that has run a window in which each worker took in 100 items a second.
+pub fn at_100(stage: Stage, options: Settings = Settings {}) -> Lone {
+  var lone = Lone.of(stage, options)
+  lone.run_at(100)
+  lone
+}
+
 // Every worker gives this report.
 pub fn Lone.report(edit self, report: Report) {
   @pipeline.observe("only", List.filled(@workers, report))
@@ -35,6 +84,11 @@ pub fn Lone.run_at(edit self, rate: Int) { @report(minute_at(rate)) }
 pub fn Lone.resize(edit self, workers: Int) {
   @pipeline.resize("only", workers)
   @workers = workers
+}
+
+pub fn Lone.revise(edit self, stage: Stage) {
+  @pipeline.revise([stage], [])
+  @workers = stage.workers
 }
 
 pub fn Lone.ask(self, rate: F64, budget: Int = 100) -> Advice {
@@ -58,16 +112,12 @@ pub fn counts_over(
   rate: F64,
   carried: fn(Int, Int) -> F64,
 ) -> List<Int> {
-  var lone = Lone { pipeline: Adviser([stage], [], options), workers: stage.workers }
-  var counts = List<Int>()
+  var lone = Lone.of(stage, options)
+  var seen = List<Int>()
   for window in 1..=windows {
     lone.pipeline.observe("only", minute_of(carried(lone.workers, window), lone.workers))
-    counts.push(lone.follow(rate, budget: 1000).stages[0].workers)
+    seen.push(lone.follow(rate, budget: 1000).stages[0].workers)
   }
 
-  counts
-}
-
-pub fn is_about(number: F64?, expected: F64) -> Bool {
-  number is some(known) and known.is_near(expected, 1e-6)
+  seen
 }

@@ -19,7 +19,7 @@ test "a saturated stage that meets its rate stays near the workers that it has" 
 
 test "a stage is only suspected of being saturated at over twice its base's cost" {
   (last_rate, workers) = each((55, 6), (45, 4))
-  var lone = Lone(4, Settings {})
+  var lone = Lone(4)
   lone.run_at(100)
   lone.resize(12)
   lone.run_at(66)
@@ -29,7 +29,7 @@ test "a stage is only suspected of being saturated at over twice its base's cost
 }
 
 test "a suspect stage's cost is expected to rise at least as fast as it has from its base" {
-  var lone = Lone(4, Settings {})
+  var lone = Lone(4)
   for (workers, rate) in [(4, 100), (12, 25), (12, 40), (20, 30)] {
     lone.resize(workers)
     lone.run_at(rate)

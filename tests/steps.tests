@@ -1,43 +1,29 @@
 // Checks how far `max_step` lets a stage move in one advice, by example.
-import adviser { Advice, Adviser, Cause, Link, Settings, Stage }
-import ./helpers { Lone, is_about, minute_at }
+import adviser { Adviser, Cause, Stage }
+import ./helpers { at_100, counts, is_short, linked, roomy, spares }
 
 const careful = Stage { name: "only", workers: 10, max_step: 4 }
 
-fn at_100(stage: Stage = careful, options: Settings = Settings {}) -> Lone {
-  var lone = Lone { pipeline: Adviser([stage], [], options), workers: stage.workers }
-  lone.run_at(100)
-  lone
-}
-
-fn counts(plan: Advice) -> List<Int> { plan.stages.map(row => row.workers) }
-
-fn spares(plan: Advice) -> List<Int> { plan.stages.map(row => row.spare) }
-
-fn is_short(plan: Advice, cause: Cause, achievable: F64) -> Bool {
-  plan.outlook is :short([only]) and only.cause == cause and is_about(only.achievable, achievable)
-}
-
 test "a stage gets what it needs within its step, and the workers it can't shed aren't spare" {
   (rate, workers) = each((1300.0, 13), (1400.0, 14), (800.0, 8), (600.0, 6), (100.0, 6), (0.0, 6))
-  plan = at_100().ask(rate)
+  plan = at_100(careful).ask(rate)
   expect counts(plan) == [workers] and spares(plan) == [0] and plan.outlook == :met
 }
 
 test "a stage that needs more than a step is named" {
-  plan = at_100().ask(1401.0)
-  expect counts(plan) == [14] and is_short(plan, :max_step, 1400.0)
+  plan = at_100(careful).ask(1401.0)
+  expect counts(plan) == [14] and is_short(plan, "only", :max_step, 1400.0)
 }
 
 test "a large change takes several advices, with the stage held after each" {
-  var lone = at_100()
+  var lone = at_100(careful)
   expect counts(lone.follow(2000.0)) == [14]
   held = lone.ask(2000.0)
-  expect counts(held) == [14] and is_short(held, :unmeasured, 1400.0)
+  expect counts(held) == [14] and is_short(held, "only", :unmeasured, 1400.0)
 
   lone.run_at(100)
   second = lone.follow(2000.0)
-  expect counts(second) == [18] and is_short(second, :max_step, 1800.0)
+  expect counts(second) == [18] and is_short(second, "only", :max_step, 1800.0)
 
   lone.run_at(100)
   last = lone.ask(2000.0)
@@ -48,24 +34,13 @@ test "the step is only blamed under the maximum" {
   (max_workers, workers, cause) =
     each((12, 12, Cause.max_workers), (14, 14, Cause.max_workers), (15, 14, Cause.max_step))
   plan = at_100(Stage { ..careful, max_workers }).ask(2000.0)
-  expect counts(plan) == [workers] and is_short(plan, cause, 100.0 * F64(workers))
+  expect counts(plan) == [workers] and is_short(plan, "only", cause, 100.0 * F64(workers))
 }
 
 test "the budget is only blamed short of the whole step" {
   (budget, workers, cause) = each((13, 13, Cause.budget), (14, 14, Cause.max_step))
-  plan = at_100().ask(2000.0, budget)
-  expect counts(plan) == [workers] and is_short(plan, cause, 100.0 * F64(workers))
-}
-
-// a feeds b. Each of b's workers takes in 50 items a second, and any other's 100.
-fn linked(stages: [Stage], options: Settings = Settings {}) -> Adviser {
-  var pipeline = Adviser(stages, [Link { from: "a", to: "b" }], options)
-  for stage in stages {
-    rate = if stage.name == "b" { 50 } else { 100 }
-    pipeline.observe(stage.name, List.filled(stage.workers, minute_at(rate)))
-  }
-
-  pipeline
+  plan = at_100(careful).ask(2000.0, budget)
+  expect counts(plan) == [workers] and is_short(plan, "only", cause, 100.0 * F64(workers))
 }
 
 const pair: List<Stage> = [
@@ -91,13 +66,13 @@ test "a source that doesn't feed the stage isn't held back by its step" {
 }
 
 test "a revised step keeps the measurements, and a resize by hand may be of any size" {
-  var lone = at_100()
-  lone.pipeline.revise([Stage { ..careful, max_step: 7 }], [])
+  var lone = at_100(careful)
+  lone.revise(Stage { ..careful, max_step: 7 })
   expect counts(lone.ask(2000.0)) == [17]
-  lone.pipeline.revise([Stage { name: "only", workers: 10 }], [])
+  lone.revise(Stage { name: "only", workers: 10 })
   expect counts(lone.ask(2000.0)) == [20]
 
-  lone.pipeline.revise([careful], [])
+  lone.revise(careful)
   lone.resize(30)
   expect lone.ask(2000.0).stages[0].current == 30 and counts(lone.ask(2000.0)) == [30]
   lone.run_at(100)
@@ -108,10 +83,10 @@ test "a step under 1 is refused, and the message names the stage" {
   bad = Stage { ..careful, max_step: each(0, -1, Int.min_value()) }
   expect Adviser([bad], []) fails :bad_max_step("only")
 
-  var lone = at_100()
-  expect lone.pipeline.revise([bad], []) fails :bad_max_step("only")
-  expect lone.pipeline == at_100().pipeline
-  lone.pipeline.revise([bad], []) catch problem {
+  var lone = at_100(careful)
+  expect lone.revise(bad) fails :bad_max_step("only")
+  expect lone.pipeline == at_100(careful).pipeline
+  lone.revise(bad) catch problem {
     expect "{problem}" == "the max_step of only must be at least 1"
   }
 }
@@ -136,11 +111,9 @@ test "if it can't, there's no advice, since any count would break a rule" {
 }
 
 test "nor is there for a budget that the stages can't shrink to in one step" {
-  expect is_short(at_100().ask(1000.0, budget: 6), :budget, 600.0)
-  expect at_100().ask(1000.0, budget: 5) fails :budget_too_small(6)
+  expect is_short(at_100(careful).ask(1000.0, budget: 6), "only", :budget, 600.0)
+  expect at_100(careful).ask(1000.0, budget: 5) fails :budget_too_small(6)
 }
-
-const roomy = Settings { headroom: 0.2, tolerance: 0.15 }
 
 test "only workers that a stage could shed are spare" {
   (workers, max_step, advised, spare) = each((20, 4, 16, 0), (16, 4, 12, 0), (13, 1, 13, 1))
