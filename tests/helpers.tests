@@ -6,6 +6,16 @@ pub const unattended = Settings { warm_up: 1, smoothing: 3, headroom: 0.2, toler
 
 pub const roomy = Settings { headroom: 0.2, tolerance: 0.15 }
 
+type Few = Int where 0 <= it <= 2
+
+// Settings for a test to generate, which lie around those for running unattended.
+pub data DrawnSettings { warm_up: Few, more_stretches: Few, has_headroom: Bool }
+
+pub fn DrawnSettings.options(self) -> Settings {
+  margins = if @has_headroom { unattended } else { Settings {} }
+  Settings { ..margins, warm_up: @warm_up, smoothing: 1 + @more_stretches }
+}
+
 pub fn counts(plan: Advice) -> List<Int> { plan.stages.map(row => row.workers) }
 
 pub fn spares(plan: Advice) -> List<Int> { plan.stages.map(row => row.spare) }
@@ -103,8 +113,55 @@ pub fn Lone.follow(edit self, rate: F64, budget: Int = 100) -> Advice {
   plan
 }
 
-// Follows the advice for a lone stage, with a budget of 1000, and returns its count after each
-// window. `carried` is given its count and the window's number, which starts at 1.
+// A pipeline whose every advice is applied.
+pub data Trial {
+  stages: List<Stage>,
+  links: List<Link> = [],
+  options: Settings = Settings {},
+  budget: Int = 1000,
+}
+
+// Returns the advice after each window. `rates` is given the window's number, which starts at 1.
+// `reports` is given a stage's position, its count and that number.
+pub fn Trial.run(
+  self,
+  windows: Int,
+  rates: fn(Int) -> List<(Str, F64)>,
+  reports: fn(Int, Int, Int) -> List<Report>,
+) -> List<Advice> {
+  var pipeline = Adviser(@stages, @links, @options), plans = List<Advice>()
+  var running = @stages.map(stage => stage.workers)
+  for window in 1..=windows {
+    for at, stage in @stages {
+      pipeline.observe(stage.name, reports(at, running[at], window))
+    }
+
+    plan = pipeline.advise(rates(window), @budget)
+    pipeline.apply(plan)
+    running = counts(plan)
+    plans.push(plan)
+  }
+
+  plans
+}
+
+// A lone stage's advice after each window of a trial. `carried` is given its count and the window's
+// number, and returns the items a second that its workers share.
+pub fn advice_over(
+  windows: Int,
+  stage: Stage,
+  options: Settings,
+  rate: F64,
+  carried: fn(Int, Int) -> F64,
+) -> List<Advice> {
+  Trial { stages: [stage], options }.run(
+    windows,
+    _ => [("only", rate)],
+    (_, workers, window) => minute_of(carried(workers, window), workers),
+  )
+}
+
+// The counts in that advice.
 pub fn counts_over(
   windows: Int,
   stage: Stage,
@@ -112,12 +169,5 @@ pub fn counts_over(
   rate: F64,
   carried: fn(Int, Int) -> F64,
 ) -> List<Int> {
-  var lone = Lone.of(stage, options)
-  var seen = List<Int>()
-  for window in 1..=windows {
-    lone.pipeline.observe("only", minute_of(carried(lone.workers, window), lone.workers))
-    seen.push(lone.follow(rate, budget: 1000).stages[0].workers)
-  }
-
-  seen
+  advice_over(windows, stage, options, rate, carried).map(plan => plan.stages[0].workers)
 }

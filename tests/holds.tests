@@ -1,41 +1,32 @@
 // Follows the advice for a chain whose rate changes while some of its stages are held.
-import adviser { Advice, Adviser, Link, Settings, Stage }
-import ./helpers { minute_at, unattended }
+import adviser { Advice, Adviser, Link, Report, Settings, Stage }
+import ./helpers { DrawnSettings, Trial, counts, minute_at, unattended }
 
 // Each of a stage's workers takes in `rate` items a second. It reports once in `period` windows,
 // whenever the window's number leaves this remainder.
 data Node { workers: Int, rate: Int, period: Int = 1, remainder: Int = 0 }
 
+fn Node.reports(self, workers: Int, window: Int) -> List<Report> {
+  if window % @period != @remainder % @period { return [] }
+  List.filled(workers, minute_at(@rate))
+}
+
 // The advice after each window, for the rate that's asked then.
-fn follow(nodes: [Node], options: Settings, rates: [F64]) -> List<Advice> {
-  names = List.filled_by(nodes.size, at => "{at}")
-  var pipeline = Adviser(
-    List.filled_by(nodes.size, at => Stage { name: names[at], workers: nodes[at].workers }),
-    List.filled_by(nodes.size - 1, at => Link { from: names[at], to: names[at + 1] }),
-    options,
+fn advice_for_chain(nodes: [Node], options: Settings, rates: [F64]) -> List<Advice> {
+  stages = List.filled_by(nodes.size, at => Stage { name: "{at}", workers: nodes[at].workers })
+  links = List.filled_by(nodes.size - 1, at => Link { from: "{at}", to: "{at + 1}" })
+  Trial { stages, links, options, budget: 10_000 }.run(
+    rates.size,
+    window => [("0", rates[window - 1])],
+    (at, workers, window) => nodes[at].reports(workers, window),
   )
-
-  var plans = List<Advice>(), counts = nodes.map(node => node.workers)
-  for done, rate in rates {
-    for at, node in nodes {
-      if (done + 1) % node.period != node.remainder % node.period { continue }
-      pipeline.observe(names[at], List.filled(counts[at], minute_at(node.rate)))
-    }
-
-    plan = pipeline.advise([("0", rate)], 10_000)
-    pipeline.apply(plan)
-    counts = plan.stages.map(row => row.workers)
-    plans.push(plan)
-  }
-
-  plans
 }
 
 const pair: List<Node> = [Node { workers: 6, rate: 100 }, Node { workers: 17, rate: 37 }]
 
 test "a rate that rises while a stage is held is met within two holds" {
   rates = List.filled(10, 500.0) + [580.0] + List.filled(150, 5000.0)
-  for plan in follow(pair, unattended, rates)[19..] {
+  for plan in advice_for_chain(pair, unattended, rates)[19..] {
     expect plan.outlook == :met and plan.stages[0].workers >= 50 and plan.stages[1].workers >= 136
   }
 }
@@ -43,8 +34,8 @@ test "a rate that rises while a stage is held is met within two holds" {
 test "so it is when the stages report in turn" {
   nodes = [Node { ..pair[0], period: 2, remainder: 1 }, Node { ..pair[1], period: 2 }]
   rates = List.filled(8, 600.0) + [620.0] + List.filled(80, 5000.0)
-  for plan in follow(nodes, Settings {}, rates)[13..] {
-    expect plan.outlook == :met and plan.stages.map(row => row.workers) == [50, 136]
+  for plan in advice_for_chain(nodes, Settings {}, rates)[13..] {
+    expect plan.outlook == :met and counts(plan) == [50, 136]
   }
 }
 
@@ -57,7 +48,7 @@ test "growing early takes nothing from another source" {
   pipeline.resize("a", 5)
   (budget, early) = each((30, 5), (36, 8), (100, 10))
   plan = pipeline.advise([("a", 1000.0), ("c", 2000.0)], budget)
-  expect plan.stages.map(row => row.workers) == [5, early, 20]
+  expect counts(plan) == [5, early, 20]
   expect "{plan.outlook}"
     == "a will get 500 of 1000 items/s: a hasn't been measured at its new count."
 }
@@ -75,19 +66,16 @@ test "whatever was asked before, any chain gets its rate within two holds, and k
   others: [Drawn?; 5],
   earlier: List<Rate>,
   rate: Rate,
-  warm_up: Few,
-  more_stretches: Few,
-  has_headroom: Bool,
+  settings: DrawnSettings,
 ) {
   nodes = ([first] + others.filter_map(one => one)).map(one => {
     Node { workers: one.workers, rate: one.rate, period: one.period, remainder: one.remainder }
   })
 
-  roomy = Settings { ..unattended, warm_up, smoothing: 1 + more_stretches }
-  options = if has_headroom { roomy } else { Settings { ..roomy, headroom: 0.0, tolerance: 0.0 } }
-  hold = (warm_up + options.smoothing) * (nodes.map(node => node.period).max() else 1)
+  options = settings.options()
+  hold = (options.warm_up + options.smoothing) * (nodes.map(node => node.period).max() else 1)
   rates = earlier.map(one => F64(one)) + List.filled(5 * hold, F64(rate))
-  for plan in follow(nodes, options, rates)[earlier.size + 2 * hold - 1..] {
+  for plan in advice_for_chain(nodes, options, rates)[earlier.size + 2 * hold - 1..] {
     expect plan.outlook == :met
     for at, node in nodes { expect plan.stages[at].workers * node.rate >= rate }
   }

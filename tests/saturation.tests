@@ -1,7 +1,7 @@
 // Follows the advice for a stage whose shared resource is saturated, and whose reports are noisy.
-import adviser { Advice, Adviser, Settings, Stage }
+import adviser { Advice, Settings, Stage }
 import random
-import ./helpers { Lone, counts_over, minute_of, unattended }
+import ./helpers { Lone, Trial, counts_over, minute_of, unattended }
 
 const four = Stage { name: "only", workers: 4 }
 
@@ -44,18 +44,13 @@ test "a suspect stage's cost is expected to rise at least as fast as it has from
 // Two unlinked sources share a budget of 200. a is asked for 1000 items a second, and b for 5000.
 fn beside_another(windows: Int, carried_by_a: fn(Int, Int) -> F64) -> List<Advice> {
   stages = [Stage { name: "a", workers: 4 }, Stage { name: "b", workers: 50 }]
-  var pipeline = Adviser(stages, [], unattended), plans = List<Advice>(), a = 4, b = 50
-  for window in 1..=windows {
-    pipeline.observe("a", minute_of(carried_by_a(a, window), a))
-    pipeline.observe("b", minute_of(100.0 * F64(b), b))
-    plan = pipeline.advise([("a", 1000.0), ("b", 5000.0)], 200)
-    pipeline.apply(plan)
-    a = plan.stages[0].workers
-    b = plan.stages[1].workers
-    plans.push(plan)
-  }
-
-  plans
+  Trial { stages, options: unattended, budget: 200 }.run(
+    windows,
+    _ => [("a", 1000.0), ("b", 5000.0)],
+    (at, workers, window) => {
+      minute_of(if at == 0 { carried_by_a(workers, window) } else { 100.0 * F64(workers) }, workers)
+    },
+  )
 }
 
 test "one that can't meet its rate gives workers back, and doesn't take another source's" {

@@ -1,6 +1,6 @@
 // Follows the advice for a stage whose workers all slow down, and never get in each other's way.
 import adviser { Settings, Stage }
-import ./helpers { counts_over, unattended }
+import ./helpers { DrawnSettings, counts_over, unattended }
 
 test "a stage with a step is only cut back to where it was, and then grows" {
   (rate, needed, by_window) = each((50.0, 100, 65), (33.0, 152, 89))
@@ -17,19 +17,15 @@ type Start = Int where 1 <= it <= 60
 type Step = Int where 5 <= it <= 30
 type Percent = Int where 20 <= it <= 95
 type Window = Int where 1 <= it <= 80
-type Few = Int where 0 <= it <= 2
 
 test "after any slowdown, a stage is only cut back to where it was, and then grows" (
   workers: Start,
   max_step: Step?,
   percent: Percent,
   last_fast: Window,
-  warm_up: Few,
-  more_stretches: Few,
-  has_headroom: Bool,
+  settings: DrawnSettings,
 ) {
-  roomy = Settings { ..unattended, warm_up, smoothing: 1 + more_stretches }
-  options = if has_headroom { roomy } else { Settings { ..roomy, headroom: 0.0, tolerance: 0.0 } }
+  options = settings.options()
   stage = Stage { name: "only", workers, max_step: max_step else Int.max_value() }
   counts = counts_over(600, stage, options, 5000.0, (count, window) => {
     F64(count * if window <= last_fast { 100 } else { percent })
@@ -37,7 +33,7 @@ test "after any slowdown, a stage is only cut back to where it was, and then gro
 
   // A stage that was being held may go back to the count before. Its result from that hold is only
   // partly slow, so that can mislead it again.
-  hold = warm_up + options.smoothing
+  hold = options.warm_up + options.smoothing
   now = counts[last_fast - 1]
   before = if last_fast > hold { counts[last_fast - hold - 1] } else { 1 }
   var cuts = 0
