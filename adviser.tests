@@ -81,7 +81,7 @@ test "a stage that was just resized is held, and named if that's too few" {
   expect counts(plan)[1] == 5 and is_short(plan, "parse", :unmeasured, 500.0)
 }
 
-test "the others then grow early, as far as the held stage's maximum and the budget will let it" {
+test "beside a held limit, the other stages grow early, as far as its maximum and the budget allow" {
   (max_parsers, budget, indexers) = each((100, 100, 4), (7, 100, 3), (100, 13, 3), (100, 10, 2))
   var adviser = observed(max_parsers)
   adviser.resize("parse", 5)

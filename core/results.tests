@@ -56,7 +56,7 @@ test "a trend is followed from a count that's a fifth lower, and no closer" {
   expect learned([(81, 800.0), (100, 800.0)]).capacity(200).is_near(1600.0, 1e-9)
 }
 
-test "it doesn't count on workers getting faster at counts that it hasn't seen" {
+test "workers aren't expected to get faster at counts that haven't been seen" {
   curve = learned([(4, 200.0), (8, 800.0)])
   expect curve.capacity(16).is_near(1600.0, 1e-9) and curve.capacity(2).is_near(100.0, 1e-9)
 }

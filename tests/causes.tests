@@ -34,7 +34,7 @@ test "workers that recover from a dip, but not as far as an earlier count, aren'
   expect plan.stages[0].workers == 2 and shortfall(plan)?.cause == :diminishing_returns
 }
 
-test "nor are workers that only get back to what an earlier count did" {
+test "workers that only get back to what an earlier count did aren't asked for" {
   // 10 workers and 30 both take in 113 items a second.
   lone = after_windows([(1, 6000), (10, 678), (20, 150), (30, 226), (100, 30)])
   plan = lone.ask(each(777.0, 1000.0), 1000)
@@ -135,7 +135,11 @@ test "the cause is true of any curves, bounds and budget" (nodes: [Node; 3]) {
   }
 }
 
-test "it's true with any steps too" (nodes: [Node; 3], steps: [Count?; 3], min_gain_is_tiny: Bool) {
+test "the cause is true of any curves, steps and budget" (
+  nodes: [Node; 3],
+  steps: [Count?; 3],
+  min_gain_is_tiny: Bool,
+) {
   (pipeline, _) =
     observed(nodes, Settings { min_gain: if min_gain_is_tiny { 1e-12 } else { 0.05 } })
   rows = pipeline.advise([("0", 0.0)], 1000).stages

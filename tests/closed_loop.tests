@@ -122,7 +122,7 @@ test "a saturated resource doesn't soak up the budget over time" {
   expect total / 1000 <= 30
 }
 
-test "it follows the workload as it gets heavier and lighter" {
+test "the advice follows the workload as it gets heavier and lighter" {
   var world = World(Truth { rate: 110.0 })
   for (rate, needed) in [(110.0, 19), (70.0, 29), (30.0, 67), (210.0, 10)] {
     world.truths[1].rate = rate
@@ -131,7 +131,7 @@ test "it follows the workload as it gets heavier and lighter" {
   }
 }
 
-test "noise of 5% doesn't strand it short of the rate or far over" {
+test "noise of 5% doesn't strand a pipeline short of the rate or far over" {
   var world = World(Truth { rate: 110.0, contention: each(0.0, 0.02) })
   world.noise = 0.05
   world.rng = random.new(each(0..20))
@@ -166,7 +166,7 @@ test "the suggested settings are steady with 10% noise and slow starts, where th
   expect usual_resizes + usual_misses >= 60
 }
 
-test "with those settings, a real slowdown is still made up for" {
+test "with the suggested settings, a real slowdown is still made up for" {
   var world = World(Truth { rate: 110.0 }, unattended)
   for _ in 0..10 { _ = world.step(1000.0) }
   world.truths[1].rate = 55.0
@@ -174,7 +174,7 @@ test "with those settings, a real slowdown is still made up for" {
   expect world.throughput() >= 1000.0
 }
 
-test "with a step, it gets to the same counts, both up and down" {
+test "a pipeline gets to the same counts with a step as without, both up and down" {
   max_step = each(1, 4, 100)
   var world = World(Truth { rate: 110.0, contention: 0.03 }, Settings {}, max_step)
   for (desired, expected) in [(1000.0, [4, 39, 5]), (200.0, [1, 4, 1])] {

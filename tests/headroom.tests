@@ -8,7 +8,7 @@ test "a count that's within the tolerance is kept" {
   expect counts(plan) == [workers] and spares(plan) == [workers - 10] and plan.outlook == :met
 }
 
-test "any other gets the headroom" {
+test "a count that's outside the tolerance gets the headroom" {
   plan = at_100(lone_stage(each(10, 15)), roomy).ask(1000.0)
   expect counts(plan) == [12] and spares(plan) == [2] and plan.outlook == :met
   expect is_about(plan.stages[0].capacity, 1200.0)
@@ -102,7 +102,7 @@ test "a short source feeds a stage through an unknown ratio, but not through a r
   expect counts(pipeline.advise([("short", 1000.0), ("other", 1000.0)], 100)) == [1, 12, joiners]
 }
 
-test "diminishing returns limit the spare workers too" {
+test "diminishing returns limit the spare workers" {
   var lone = at_100(lone_stage(10), roomy)
   lone.resize(20)
   lone.run_at(50)
@@ -124,7 +124,7 @@ test "a count that's within the tolerance isn't kept if it carries no more than 
   expect counts(lone.ask(1000.0)) == [10]
 }
 
-test "nor if it only seems to carry more by rounding" {
+test "a count that's within the tolerance isn't kept if it only seems to carry more by rounding" {
   // 10 workers and 12 take in the same between them.
   items = each(100..130) * 600
   var lone = Lone(1, Settings { headroom: 0.2, tolerance: 0.2 })
@@ -153,7 +153,7 @@ fn steady() -> Lone {
   lone
 }
 
-test "with all four settings, noise doesn't resize a stage" {
+test "with warm-up, smoothing, headroom and tolerance, noise doesn't resize a stage" {
   var lone = steady()
   rates = each([90, 115], [115, 90])
   for window in 0..20 {

@@ -123,7 +123,7 @@ type Few = Int where 0 <= it <= 2
 type Quarters = Int where 0 <= it <= 4
 type Choice = Int where 0 <= it <= 5
 
-test "they hold with any warm-up, smoothing and headroom too" (
+test "the rules hold after any history, with any warm-up, smoothing and headroom" (
   bounds: [(Count, Count); 4],
   first: [Window; 4],
   steps: List<Step>,
@@ -138,7 +138,7 @@ test "they hold with any warm-up, smoothing and headroom too" (
   expect_history(bounds, first, steps, options)
 }
 
-test "they hold when every stage starts with a max_step" (
+test "the rules hold after any history, when every stage starts with a max_step" (
   bounds: [(Count, Count); 4],
   first: [Window; 4],
   max_steps: [Count; 4],

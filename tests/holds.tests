@@ -31,7 +31,7 @@ test "a rate that rises while a stage is held is met within two holds" {
   }
 }
 
-test "so it is when the stages report in turn" {
+test "a rate that rises while the stages report in turn is met within two holds" {
   nodes = [Node { ..pair[0], period: 2, remainder: 1 }, Node { ..pair[1], period: 2 }]
   rates = List.filled(8, 600.0) + [620.0] + List.filled(80, 5000.0)
   for plan in advice_for_chain(nodes, Settings {}, rates)[13..] {

@@ -54,7 +54,7 @@ test "a rare output after a silence leaves the next stage too small for longer" 
 
 type Few = Int where 1 <= it <= 40
 
-test "that ends by the time that the stage has sent min_items, and then that many again" (
+test "after a silence, the next stage is right once min_items have been sent twice over" (
   items: Few,
   min_items: Few,
   more_windows: Few,

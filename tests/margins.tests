@@ -202,12 +202,12 @@ fn expect_model(nodes: [Node], options: Settings, budget: Int) {
   expect advised(nodes, options, budget) == expected
 }
 
-test "the advice is the model's, with any curves and any budget" (seed: Int) {
+test "the spare workers are the slow model's, with any curves and any budget" (seed: Int) {
   var rng = random.new(seed)
   for _ in 0..10 { expect_random_pipeline(edit rng) }
 }
 
-test "so it is when most of the stages have a step" (seed: Int) {
+test "the spare workers are the slow model's when most of the stages have a step" (seed: Int) {
   var rng = random.new(seed)
   for _ in 0..10 { expect_random_pipeline(edit rng, has_steps: true) }
 }

@@ -112,7 +112,7 @@ fn written(billionths: Int, extra: Int) -> Text {
 
 type Power = Int where 0 <= it <= 6
 
-test "both numbers get the fewest extra places that tell them apart" (
+test "a shortfall's two numbers get the fewest extra places that tell them apart" (
   down: Digits,
   up: Digits,
   power: Power,

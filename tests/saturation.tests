@@ -53,7 +53,7 @@ fn beside_another(windows: Int, carried_by_a: fn(Int, Int) -> F64) -> List<Advic
   )
 }
 
-test "one that can't meet its rate gives workers back, and doesn't take another source's" {
+test "a saturated stage that can't meet its rate gives workers back, and takes no other source's" {
   plans = beside_another(1000, (_, window) => saturated(window))
   expect plans.count(plan => plan.stages[0].workers <= 20) >= 900
   for plan in plans {
@@ -62,7 +62,7 @@ test "one that can't meet its rate gives workers back, and doesn't take another 
   }
 }
 
-test "it gets its rate once the resource is no longer the limit" {
+test "a saturated stage gets its rate once its resource is no longer the limit" {
   plans = beside_another(1000, (workers, window) => {
     if window <= 500 { saturated(window) } else { 100.0 * F64(workers) }
   })
@@ -70,7 +70,7 @@ test "it gets its rate once the resource is no longer the limit" {
   expect plans[649..].all(plan => plan.outlook == :met)
 }
 
-test "a week of random noise doesn't grow it" {
+test "a week of random noise doesn't grow a saturated stage" {
   (rate, options) = each((350.0, unattended), (1000.0, unattended), (1000.0, Settings {}))
   for seed in 0..10 {
     var rng = random.new(seed)
@@ -101,7 +101,7 @@ test "a real, slow decline isn't taken for saturation" {
   expect windows_short(400, max_step: each(10, Int.max_value())) <= 40
 }
 
-test "one that triples the count costs a few holds, as README.md says" {
+test "a slow decline that triples a stage's count costs a few holds, as README.md says" {
   (max_step, most) = each((Int.max_value(), 8), (10, 40))
   expect 0 < windows_short(1200, max_step) <= most
 }

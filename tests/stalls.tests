@@ -69,7 +69,7 @@ test "a stage that stays busy and finishes next to nothing is named, after any c
   expect world.is_named()
 }
 
-test "so is one that stalls while it warms up, or before it has all its stretches" (
+test "a stage that stalls while it warms up, or before it has all its stretches, is named" (
   workers: Count,
   batch: Batch,
   minutes: Minutes,

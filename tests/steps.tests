@@ -48,7 +48,7 @@ const pair: List<Stage> = [
   Stage { name: "b", workers: 4, max_step: 4 },
 ]
 
-test "the other stages are sized for the rate that results" {
+test "the other stages are sized for the rate that a stage's step allows" {
   expect "{linked(pair).advise([("a", 1000.0)], 100)}" == """
     stage  condition   true rate  ratio  load  now  advised
     a      bottleneck        100      1  1000    2        4
@@ -57,7 +57,7 @@ test "the other stages are sized for the rate that results" {
     """
 }
 
-test "a source that doesn't feed the stage isn't held back by its step" {
+test "a source isn't held back by the step of a stage that it doesn't feed" {
   without = linked(pair).advise([("a", 1000.0)], 100)
   c = Stage { name: "c", workers: 1 }
   plan = linked(pair + [c]).advise([("a", 1000.0), ("c", 3000.0)], 100)
@@ -102,7 +102,7 @@ test "a stage that's outside its bounds is brought within them, if one step can 
   expect counts(at_100(Stage { ..careful, min_workers: 14 }).ask(rate)) == [14]
 }
 
-test "if it can't, there's no advice, since any count would break a rule" {
+test "there's no advice if one step can't bring a stage within its bounds" {
   lone = at_100(each(Stage { ..careful, max_workers: 5 }, Stage { ..careful, min_workers: 15 }))
   expect lone.ask(1000.0) fails :too_far_out_of_bounds("only")
   _ = lone.ask(1000.0) catch problem {
@@ -110,7 +110,7 @@ test "if it can't, there's no advice, since any count would break a rule" {
   }
 }
 
-test "nor is there for a budget that the stages can't shrink to in one step" {
+test "there's no advice for a budget that the stages can't shrink to in one step" {
   expect is_short(at_100(careful).ask(1000.0, budget: 6), "only", :budget, 600.0)
   expect at_100(careful).ask(1000.0, budget: 5) fails :budget_too_small(6)
 }
