@@ -17,6 +17,7 @@ import ./core/problem
 import ./core/settings
 import ./core/sizing
 import ./core/stage { Tracker, activity_of }
+import ./core/stretches
 import ./core/topology { Load, Topology }
 
 pub type Stage = stage.Stage
@@ -46,7 +47,9 @@ pub type Adviser {
 
   // Every stage goes by the settings that the adviser was made with. It isn't told the headroom, so
   // its plain count can't depend on that.
-  claim every tracker in @trackers { identical(tracker.settings, @options.without_headroom()) }
+  claim every tracker in @trackers {
+    identical(tracker.meter.settings, @options.without_headroom())
+  }
   claim every pub method { identical(@options, old @options) }
 
   // Only `revise` changes the links.
@@ -71,10 +74,10 @@ spec fn account_of(tracker: Tracker) -> Account {
   Account {
     stage: tracker.stage,
     warm_up_used: tracker.meter.warm_up_used,
-    stretches: tracker.meter.stretches_counted(),
-    items: tracker.meter.pending().items_in,
-    busy_micros: tracker.meter.pending().busy_micros,
-    stretch_micros: tracker.meter.latest_stretch().busy_micros,
+    stretches: tracker.meter.for_cost.count(),
+    items: tracker.meter.for_cost.pending.items,
+    busy_micros: tracker.meter.for_cost.pending.amount,
+    stretch_micros: tracker.meter.for_cost.latest.amount,
     was_measured: tracker.results is not none,
     has_sent: tracker.meter.has_sent(),
   }
@@ -160,7 +163,7 @@ fn inherit(edit trackers: List<Tracker>, earlier_topology: Topology, earlier: [T
   proved require earlier.size == earlier_topology.size()
   claim trackers.size == old trackers.size and every at, tracker in old trackers {
     match earlier_topology.find(tracker.stage.name) {
-      some(found) => identical(trackers[at].settings, earlier[found].settings)
+      some(found) => identical(trackers[at].meter.settings, earlier[found].meter.settings)
         and identical(account_of(trackers[at]), account_of(earlier[found]).revised(tracker.stage))
       none => identical(trackers[at], tracker)
     }
@@ -176,7 +179,7 @@ fn inherit(edit trackers: List<Tracker>, earlier_topology: Topology, earlier: [T
 pub fn Adviser.observe(edit self, name: Str, reports: [Report]) fails Problem {
   spec before = (old self).accounts()
 
-  claim never panics except [meter.sum_of]
+  claim never panics except [stretches.sum_of]
   claim terminates
   claim succeeds
     == (reports.all(report => report.is_valid())
@@ -257,7 +260,7 @@ fn resized(numbering: Topology, trackers: [Tracker], rows: [StageAdvice]) -> Lis
 spec fn are_resized(changed: [Tracker], trackers: [Tracker], rows: [StageAdvice]) -> Bool {
   changed.size == trackers.size and every at, tracker in trackers {
     changed[at].stage.name == tracker.stage.name
-      and identical(changed[at].settings, tracker.settings)
+      and identical(changed[at].meter.settings, tracker.meter.settings)
       and identical(account_of(changed[at]), account_of(tracker).applied(rows))
   }
 }

@@ -1,4 +1,4 @@
-fn new_meter() -> Meter { Meter(Threshold { items: 100, busy: 1s }) }
+fn new_meter() -> Meter { Meter(Settings { min_items: 100, min_busy: 1s }) }
 
 fn work(items_in: Int, items_out: Int, busy: Duration) -> Work {
   Work.of([Report { items_in, items_out, busy }])

@@ -2,7 +2,7 @@
 
 import ./allocation { Room }
 import ./curve { Curve, Point }
-import ./meter { Meter, Report, Threshold, Work }
+import ./meter { Meter, Report, Work }
 import ./problem { Problem }
 import ./results { Results }
 import ./settings { Settings }
@@ -35,16 +35,11 @@ pub type Tracker {
   pub readonly stage: Stage,
   pub readonly meter: Meter,
   pub readonly results: Results? = none,  // It's none until the stage is first measured.
-  pub readonly settings: Settings,
 
   // The most items that a worker is taken to have in hand and not yet reported. It's a worker's
   // share of the last stretch measured, which would have held at least one whole batch.
   in_hand: F64 = 1.0,
 } where stage.workers >= 1 and 1 <= stage.min_workers <= stage.max_workers and stage.max_step >= 1
-  claim @meter.threshold.items == @settings.min_items
-    and @meter.threshold.busy == @settings.min_busy
-    and @meter.threshold.warm_up == @settings.warm_up
-    and @meter.threshold.stretches == @settings.smoothing
   claim if @stage.assumed_ratio is some(ratio) { ratio.is_finite() and ratio >= 0.0 }
   claim if @is_measured() { @results is not none }
 
@@ -53,14 +48,7 @@ pub fn Tracker.new(take stage: Stage, settings: Settings) -> Tracker {
   claim if succeeds { not result.is_measured() }
 
   stage.check()
-  meter = Meter(Threshold {
-    items: settings.min_items,
-    busy: settings.min_busy,
-    warm_up: settings.warm_up,
-    stretches: settings.smoothing,
-  })
-
-  Tracker { stage, meter, settings }
+  Tracker { stage, meter: Meter(settings) }
 }
 
 pub fn Tracker.observe(edit self, reports: [Report]) {
@@ -81,7 +69,7 @@ fn Tracker.learn(edit self, work: Work) {
   @in_hand = max(@meter.latest_items() / F64(@stage.workers), 1.0)
   latest = Point { workers: @stage.workers, cost }
   if edit @results is some(known) {
-    known.record(latest, @settings)
+    known.record(latest, @meter.settings)
   } else {
     @results = Results(latest)
   }
@@ -122,13 +110,13 @@ pub fn Tracker.inherit(edit self, earlier: Tracker) {
 
 // Whether two trackers know the same of their stage's speed, at this count and at others.
 pub spec fn Tracker.knows_same_speed(self, other: Tracker) -> Bool {
-  @meter.has_same_cost(other.meter)
+  identical(@meter.for_cost, other.meter.for_cost)
     and identical(@results, other.results)
     and identical(@in_hand, other.in_hand)
 }
 
 // Whether the stage has enough measurements at its current count.
-pub fn Tracker.is_measured(self) -> Bool { @meter.cost() is not none }
+pub fn Tracker.is_measured(self) -> Bool { @meter.is_measured() }
 
 // Whether the stage is measured, but has stopped finishing its work. More workers wouldn't help it.
 pub fn Tracker.is_hung(self) -> Bool { @is_measured() and @meter.is_overdue() }
@@ -139,7 +127,7 @@ pub fn Tracker.is_hung(self) -> Bool { @is_measured() and @meter.is_overdue() }
 pub fn Tracker.forecast(self) -> Curve? {
   claim (result is none) == (@results is none)
 
-  learned = (try @results).curve(@settings.memory)
+  learned = (try @results).curve(@meter.settings.memory)
   if @is_measured() { return learned }
   workers = @stage.workers
   cost = @meter.least_cost(@in_hand * F64(workers))
@@ -232,5 +220,5 @@ pub fn Tracker.choices_after_hold(self) -> Choices {
 fn Tracker.choices_between(self, low: Int, high: Int) -> Choices {
   proved require 0 < low <= high
 
-  Choices { low, high, curve: @forecast(), min_gain: @settings.min_gain }
+  Choices { low, high, curve: @forecast(), min_gain: @meter.settings.min_gain }
 }
