@@ -15,6 +15,31 @@ pub data Room { floor: Int, ceiling: Int, curve: Curve? } where 0 < floor <= cei
 // the ceiling doesn't show that, since the last workers may add only a rounding error.
 pub data Limit { stage: Size, fraction: F64, is_at_ceiling: Bool, could_gain: Bool }
 
+// The rate that a source gets under this limit.
+pub fn Limit.achievable(self, desired: F64) -> F64 {
+  // A fraction of the very smallest floats can round back up to the whole.
+  min(desired * @fraction, desired.nextafter(0.0))
+}
+
+// Flags each stage that's named in a limit.
+pub fn limiting_stages(limits: [Limit?]) -> List<Bool> {
+  proved require names_stages(limits, limits.size)
+  claim result.size == limits.size and every limit in limits {
+    if limit is some(reached) { result[reached.stage] }
+  }
+
+  var is_limiting = List.filled(limits.size, false)
+  for done, limit in limits {
+    invariant is_limiting.size == limits.size and every earlier in limits[..done] {
+      if earlier is some(reached) { is_limiting[reached.stage] }
+    }
+
+    if limit is some(reached) { is_limiting[reached.stage] = true }
+  }
+
+  is_limiting
+}
+
 // Both lists have an item for each stage. Only a source that falls short has a limit.
 pub data Allocation { counts: List<Int>, limits: List<Limit?> }
 

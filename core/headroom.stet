@@ -1,10 +1,11 @@
 // Adds the spare workers that `headroom` and `tolerance` ask for, to a sizing that's done without
 // them. It only ever raises a count to one that carries more, so the outlook stays true.
 
+import ./allocation
 import ./settings { Settings }
 import ./sizing { Sizing }
 import ./stage { Choices, Tracker }
-import ./topology { Topology }
+import ./topology { Load, Topology }
 
 // Two stages tie for a worker if the scales at which they need it are this few floats apart. That's
 // about a part in 10^11, and far more than rounding can put between them.
@@ -20,8 +21,10 @@ pub spec fn is_no_worse(tracker: Tracker, plain: Int, count: Int) -> Bool {
       and curve.capacity(count) > curve.capacity(plain))
 }
 
-// A stage, the items a second that will really reach it, and its count with no headroom.
-data Basis { tracker: read Tracker, choices: Choices, rate: F64, plain: Int } where plain > 0
+// A stage, the items a second that will really reach it, and its count with no headroom. `most` is
+// as far as the shortfalls let spare workers take it.
+data Basis { tracker: read Tracker, choices: Choices, rate: F64, plain: Int, most: Int }
+  where plain > 0
 
 spec fn Basis.is_valid(self) -> Bool {
   @tracker.allows(@plain)
@@ -48,9 +51,9 @@ fn Basis.if_useful(self, count: Int) -> Int {
 }
 
 // What the stage gets if the budget allows.
-fn Basis.wanted(self, options: Settings, is_fed_short: Bool) -> Int {
+fn Basis.wanted(self, options: Settings) -> Int {
   proved require @is_valid()
-  claim is_no_worse(@tracker, @plain, result)
+  claim is_no_worse(@tracker, @plain, result) and result <= max(@most, @plain)
 
   // No margin adds to a load of nothing, even one that overflows.
   if @rate == 0.0 { return @plain }
@@ -60,15 +63,15 @@ fn Basis.wanted(self, options: Settings, is_fed_short: Bool) -> Int {
   is_close =
     @count_for(1.0 + (headroom - tolerance)) <= current <= @count_for(1.0 + (headroom + tolerance))
   count = if is_close { current } else { @count_for(1.0 + headroom) }
-  @if_useful(if is_fed_short { min(count, current) } else { count })
+  @if_useful(min(count, @most))
 }
 
-// The fewest workers up to `most` that carry this many times the load, or else `most`.
-fn Basis.up_to(self, most: Int, scale: F64) -> Int {
-  if most > @plain and @choices.curve is some(curve) {
-    curve.fewest(@rate * scale, @plain, most) else most
+// The fewest workers up to `cap` that carry this many times the load, or else `cap`.
+fn Basis.up_to(self, cap: Int, scale: F64) -> Int {
+  if cap > @plain and @choices.curve is some(curve) {
+    curve.fewest(@rate * scale, @plain, cap) else cap
   } else {
-    most
+    cap
   }
 }
 
@@ -80,8 +83,7 @@ pub fn with_spare(
   options: Settings,
   budget: Int,
 ) -> List<Int> {
-  proved require trackers.size == topology.size() and plain.ratios.size == trackers.size
-  proved require plain.loads.size == trackers.size and plain.counts.size == trackers.size
+  proved require trackers.size == topology.size() and plain.has_size(trackers.size)
   proved require every at, count in plain.counts { trackers[at].allows(count) }
   proved require plain.counts.sum() <= budget
   claim result.size == trackers.size and result.sum() <= budget
@@ -89,45 +91,72 @@ pub fn with_spare(
   claim if options.headroom == 0.0 { result == plain.counts }
 
   // A stage that's named in a shortfall has none.
-  claim if plain.outlook is :short(all) {
-    every one in all {
-      every at, tracker in trackers {
-        if tracker.stage.name == one.stage { result[at] == plain.counts[at] }
-      }
-    }
+  claim every limit in plain.limits {
+    if limit is some(reached) { result[reached.stage] == plain.counts[reached.stage] }
   }
 
   if options.headroom == 0.0 { return plain.counts }
 
-  shortfalls = if plain.outlook is :short(all) { all } else { [] }
-  named = Set.of(shortfalls.map(one => one.stage))
-  achievable = Map.of(shortfalls, one => (one.source, one.achievable))
-
-  // A source's load is its desired rate.
-  var real_rates = List.filled(trackers.size, 0.0), short_rates = List.filled(trackers.size, 0.0)
-  for at, tracker in trackers {
-    if achievable.get(tracker.stage.name) is some(rate) {
-      real_rates[at] = rate
-      short_rates[at] = plain.loads[at].rate
-    } else if topology.is_source[at] {
-      real_rates[at] = plain.loads[at].rate
-    }
-  }
-
-  real_loads = topology.carry(real_rates, plain.ratios)
-  short_loads = topology.carry(short_rates, plain.ratios)
-  bases = List.filled_by(trackers.size, at => {
-    choices = trackers[at].choices(real_loads[at])
-    Basis { tracker: trackers[at], choices, rate: real_loads[at].rate, plain: plain.counts[at] }
-  })
-
-  wanted = List.filled_by(trackers.size, at => {
-    if named.has(trackers[at].stage.name) { return plain.counts[at] }
-    bases[at].wanted(options, is_fed_short: not short_loads[at].is_nothing())
-  })
-
+  bases = bases_of(topology, trackers, plain)
+  wanted = bases.map(basis => basis.wanted(options))
   if wanted.sum(count => i128(count)) <= budget { return wanted }
   at_common_margin(bases, wanted, 1.0 + (options.headroom + options.tolerance), budget)
+}
+
+// A limiting stage has no spare workers. Any other that a short source feeds may keep them, but
+// doesn't grow for them.
+fn bases_of(topology: Topology, trackers: [Tracker], plain: Sizing) -> List<Basis> {
+  proved require trackers.size == topology.size() and plain.has_size(trackers.size)
+  proved require every at, count in plain.counts { trackers[at].allows(count) }
+
+  is_limiting = allocation.limiting_stages(plain.limits)
+  real = real_loads(topology, plain)
+  short = loads_from_short_sources(topology, plain)
+  List.filled_by(trackers.size, at => {
+    tracker = trackers[at]
+    most = if is_limiting[at] {
+      plain.counts[at]
+    } else if not short[at].is_nothing() {
+      tracker.stage.workers
+    } else {
+      Int.max_value()
+    }
+
+    Basis {
+      tracker,
+      choices: tracker.choices(real[at]),
+      rate: real[at].rate,
+      plain: plain.counts[at],
+      most,
+    }
+  })
+}
+
+// What will reach each stage, with each short source at its achievable rate. A source's own load is
+// its desired rate.
+fn real_loads(topology: Topology, plain: Sizing) -> List<Load> {
+  proved require plain.has_size(topology.size())
+
+  rates = List.filled_by(topology.size(), at => {
+    if not topology.is_source[at] { return 0.0 }
+    desired = plain.loads[at].rate
+    if plain.limits[at] is some(limit) { limit.achievable(desired) } else { desired }
+  })
+
+  topology.carry(rates, plain.ratios)
+}
+
+// What the short sources alone would send to each stage, at their desired rates.
+fn loads_from_short_sources(topology: Topology, plain: Sizing) -> List<Load> {
+  proved require plain.has_size(topology.size())
+
+  rates = List.filled_by(topology.size(), at => if plain.limits[at] is none {
+    0.0
+  } else {
+    plain.loads[at].rate
+  })
+
+  topology.carry(rates, plain.ratios)
 }
 
 // Caps each stage at its count for one scale, which is the highest up to `top` at which they fit.
@@ -162,15 +191,15 @@ fn at_common_margin(bases: [Basis], wanted: [Int], top: F64, budget: Int) -> Lis
   bases.map(basis => basis.plain)
 }
 
-// Bisects the scales from 1 to one that's too high, by their bits, with no stage passing `most`.
-fn highest_to_try(bases: [Basis], most: [Int], too_high: u64, budget: Int) -> u64 {
-  proved require most.size == bases.size and too_high > F64.bits(1.0)
+// Bisects the scales from 1 to one that's too high, by their bits, with no stage passing `caps`.
+fn highest_to_try(bases: [Basis], caps: [Int], too_high: u64, budget: Int) -> u64 {
+  proved require caps.size == bases.size and too_high > F64.bits(1.0)
   claim F64.bits(1.0) <= result < too_high
 
   var possible = F64.bits(1.0), impossible = too_high
   while impossible - possible > 1 {
     middle = possible + (impossible - possible) / 2
-    counts = List.filled_by(bases.size, at => bases[at].up_to(most[at], F64.from_bits(middle)))
+    counts = List.filled_by(bases.size, at => bases[at].up_to(caps[at], F64.from_bits(middle)))
     if counts.sum(count => i128(count)) <= budget { possible = middle } else { impossible = middle }
   }
 

@@ -7,8 +7,21 @@ import ./problem { Problem }
 import ./stage { Tracker }
 import ./topology { Load, Topology }
 
-// Each list has an item for each stage.
-pub data Sizing { ratios: List<F64?>, loads: List<Load>, counts: List<Int>, outlook: Outlook }
+// Each list has an item for each stage. The outlook has a shortfall for each source with a limit.
+pub data Sizing {
+  ratios: List<F64?>,
+  loads: List<Load>,
+  counts: List<Int>,
+  limits: List<Limit?>,
+  outlook: Outlook,
+}
+
+pub spec fn Sizing.has_size(self, size: Int) -> Bool {
+  @ratios.size == size
+    and @loads.size == size
+    and @counts.size == size
+    and allocation.names_stages(@limits, size)
+}
 
 pub spec fn is_allowed_as_it_is(trackers: [Tracker], budget: Int) -> Bool {
   (every tracker in trackers { tracker.allows(tracker.stage.workers) })
@@ -61,9 +74,7 @@ pub fn size_stages(
 ) -> Sizing {
   proved require trackers.size == topology.size()
   claim if succeeds {
-    identical(result.ratios, ratios_of(topology, trackers))
-      and result.loads.size == trackers.size
-      and result.counts.size == trackers.size
+    identical(result.ratios, ratios_of(topology, trackers)) and result.has_size(trackers.size)
   }
 
   claim if succeeds {
@@ -88,6 +99,7 @@ pub fn size_stages(
       any source in 0..trackers.size {
         any at in 0..trackers.size {
           shortfall.source == trackers[source].stage.name
+            and result.limits[source]?.stage == at
             and topology.feeders(at, ratios_of(topology, trackers))[source]
             and blames(shortfall, trackers[at], result.counts[at])
             and result.counts[at] > 0
@@ -117,6 +129,7 @@ pub fn size_stages(
     loads,
     counts: grown_early(request, trackers, plan),
     outlook: outlook(trackers, desired, ratios, loads, plan),
+    limits: plan.limits,
   }
 }
 
@@ -138,35 +151,39 @@ fn grown_early(request: Request, trackers: [Tracker], plan: Allocation) -> List<
     if limit is some(reached) { result[reached.stage] == plan.counts[reached.stage] }
   }
 
-  if not plan.limits.any(limit => limit is some(one) and not trackers[one.stage].is_measured()) {
-    return plan.counts
-  }
+  if not is_limited_by_hold(trackers, plan.limits) { return plan.counts }
 
-  var is_named = List.filled(trackers.size, false)
-  for done, limit in plan.limits {
-    invariant is_named.size == trackers.size and every earlier in plan.limits[..done] {
-      if earlier is some(reached) { is_named[reached.stage] }
-    }
+  // The held stages are given their later counts too, but keep their current ones for now.
+  rooms = rooms_after_holds(request, trackers, plan)
+  later = allocation.allocate(Request { ..request, rooms }).counts
+  List.filled_by(trackers.size, at => {
+    if trackers[at].is_measured() { later[at] } else { plan.counts[at] }
+  })
+}
 
-    if limit is some(reached) { is_named[reached.stage] = true }
-  }
+fn is_limited_by_hold(trackers: [Tracker], limits: [Limit?]) -> Bool {
+  proved require allocation.names_stages(limits, trackers.size)
 
-  rooms = List.filled_by(trackers.size, at => {
+  limits.any(limit => limit is some(one) and not trackers[one.stage].is_measured())
+}
+
+// The counts that each stage could have once the holds end, with none under its count in the plan.
+// A limiting stage that isn't held stays at that.
+fn rooms_after_holds(request: Request, trackers: [Tracker], plan: Allocation) -> List<Room> {
+  proved require request.is_valid() and trackers.size == request.rooms.size
+  proved require allocation.fits(plan.counts, request.rooms, request.budget)
+  proved require allocation.names_stages(plan.limits, trackers.size)
+  proved require every at, count in plan.counts { trackers[at].allows(count) }
+
+  is_limiting = allocation.limiting_stages(plan.limits)
+  List.filled_by(trackers.size, at => {
     if not trackers[at].is_measured() {
       return trackers[at].choices_after_hold().into_room(request.loads[at].rate)
     }
 
-    floor = plan.counts[at]
-    Room {
-      ..request.rooms[at],
-      floor,
-      ceiling: if is_named[at] { floor } else { request.rooms[at].ceiling },
-    }
-  })
-
-  later = allocation.allocate(Request { ..request, rooms }).counts
-  List.filled_by(trackers.size, at => {
-    if trackers[at].is_measured() { later[at] } else { plan.counts[at] }
+    room = request.rooms[at]
+    planned = plan.counts[at]
+    Room { ..room, floor: planned, ceiling: if is_limiting[at] { planned } else { room.ceiling } }
   })
 }
 
@@ -262,8 +279,7 @@ fn outlook(
     shortfalls.push(Shortfall {
       source: tracker.stage.name,
       desired: desired[at],
-      // A fraction of the very smallest floats can round back up to the whole.
-      achievable: min(desired[at] * limit.fraction, desired[at].nextafter(0.0)),
+      achievable: limit.achievable(desired[at]),
       stage: trackers[limit.stage].stage.name,
       cause: cause_of(trackers[limit.stage], plan.counts[limit.stage], limit),
     })
