@@ -15,7 +15,7 @@ import ./core/headroom
 import ./core/meter
 import ./core/problem
 import ./core/settings
-import ./core/sizing
+import ./core/sizing { Sizing }
 import ./core/stage { Tracker, activity_of }
 import ./core/stretches
 import ./core/topology { Load, Topology }
@@ -357,23 +357,36 @@ pub fn Adviser.advise(self, rates: [(Str, F64)], budget: Int) -> Advice fails Pr
 
   sized = sizing.size_stages(@topology, @trackers, rates, budget)
   counts = headroom.with_spare(@topology, @trackers, sized, @options, budget)
-  stages = List.filled_by(
-    @trackers.size,
-    at => describe(
-      @trackers[at],
-      @activities[at],
+  Advice { stages: rows_of(@trackers, @activities, sized, counts), outlook: sized.outlook }
+}
+
+// `counts` has the spare workers, and `sized` doesn't.
+fn rows_of(
+  trackers: [Tracker],
+  activities: [Condition],
+  sized: Sizing,
+  counts: [Int],
+) -> List<StageAdvice> {
+  proved require sized.has_size(trackers.size) and activities.size == trackers.size
+  proved require every activity in activities { activity is :starved | :blocked | :busy }
+  proved require counts.size == trackers.size
+    and every at, count in counts { 0 < sized.counts[at] <= count }
+  claim result.size == trackers.size and every at, row in result {
+    describes(row, trackers[at], sized.ratios[at], sized.loads[at], counts[at])
+      and row.condition == trackers[at].condition(sized.loads[at], activities[at])
+      and row.spare == counts[at] - sized.counts[at]
+  }
+
+  List.filled_by(trackers.size, at => {
+    describe(
+      trackers[at],
+      activities[at],
       sized.ratios[at],
       sized.loads[at],
       sized.counts[at],
       counts[at],
-    ),
-  )
-
-  prove every at, row in stages {
-    describes(row, @trackers[at], sized.ratios[at], sized.loads[at], counts[at])
-  }
-
-  Advice { stages, outlook: sized.outlook }
+    )
+  })
 }
 
 spec fn describes(
@@ -389,6 +402,7 @@ spec fn describes(
     and (row.condition == :unmeasured) == not tracker.is_measured()
     and identical(row.load, load.rate)
     and row.is_load_complete == load.is_complete
+    and identical(row.true_rate, tracker.true_rate())
     and identical(row.output_ratio, ratio)
     and (row.capacity is none) == (tracker.results is none)
     and workers > 0
@@ -414,7 +428,7 @@ fn describe(
     condition: tracker.condition(load, activity),
     load: load.rate,
     is_load_complete: load.is_complete,
-    true_rate: tracker.meter.cost().map(cost => 1.0 / cost),
+    true_rate: tracker.true_rate(),
     output_ratio: ratio,
     capacity: tracker.forecast().map(curve => curve.capacity(workers)),
     spare: workers - plain,

@@ -174,6 +174,16 @@ fn rooms_after_holds(request: Request, trackers: [Tracker], plan: Allocation) ->
   proved require allocation.fits(plan.counts, request.rooms, request.budget)
   proved require allocation.names_stages(plan.limits, trackers.size)
   proved require every at, count in plan.counts { trackers[at].allows(count) }
+  claim result.size == trackers.size and every at, room in result {
+    room.floor == plan.counts[at]
+      and if trackers[at].is_measured() { room.ceiling <= request.rooms[at].ceiling }
+  }
+
+  claim every limit in plan.limits {
+    if limit is some(reached) and trackers[reached.stage].is_measured() {
+      result[reached.stage].ceiling == plan.counts[reached.stage]
+    }
+  }
 
   is_limiting = allocation.limiting_stages(plan.limits)
   List.filled_by(trackers.size, at => {

@@ -121,6 +121,9 @@ pub fn Tracker.is_measured(self) -> Bool { @meter.is_measured() }
 // Whether the stage is measured, but has stopped finishing its work. More workers wouldn't help it.
 pub fn Tracker.is_hung(self) -> Bool { @is_measured() and @meter.is_overdue() }
 
+// The items a second that a worker takes in while it's busy, if the stage is measured.
+pub fn Tracker.true_rate(self) -> F64? { @meter.cost().map(cost => 1.0 / cost) }
+
 // What the stage is expected to carry, which is all that an advice goes by. It's what has been
 // learned, unless the stage is held and its workers have since been busy for too long with too
 // little to show for it. That isn't learned, since it's only a limit and not a measurement.
