@@ -21,30 +21,30 @@ pub spec fn is_no_worse(tracker: Tracker, plain: Int, count: Int) -> Bool {
       and curve.capacity(count) > curve.capacity(plain))
 }
 
-// A stage, the items a second that will really reach it, and its count with no headroom. `most` is
-// as far as the shortfalls let spare workers take it.
-data Basis { tracker: read Tracker, choices: Choices, rate: F64, plain: Int, most: Int }
-  where plain > 0
+// What decides a stage's spare workers. `rate` is the items a second that will really reach it, and
+// `plain` is its count with no headroom. `most` is as far as the shortfalls let spare workers take
+// it.
+data Basis { choices: Choices, rate: F64, current: Int, plain: Int, most: Int } where plain > 0
 
-spec fn Basis.is_valid(self) -> Bool {
-  @tracker.allows(@plain)
-    and @tracker.allows(@choices.low)
-    and @tracker.allows(@choices.high)
-    and identical(@choices.curve, @tracker.forecast())
+// Whether a count is the plain one, or else a higher choice that carries more.
+spec fn Basis.may_have(self, count: Int) -> Bool {
+  count == @plain
+    or (@plain < count <= @choices.high
+      and @choices.curve is some(curve)
+      and curve.capacity(count) > curve.capacity(@plain))
 }
 
 // The stage's count for this many times its load, which is 1 plus a margin.
 fn Basis.count_for(self, scale: F64) -> Int {
-  proved require @is_valid()
-  claim @tracker.allows(result)
+  claim @plain <= result <= max(@choices.high, @plain)
 
   max(@choices.most_useful(@rate * scale), @plain)
 }
 
 // This count, or the plain one if that would carry as much.
 fn Basis.if_useful(self, count: Int) -> Int {
-  proved require @is_valid() and (count <= @plain or @tracker.allows(count))
-  claim is_no_worse(@tracker, @plain, result)
+  proved require count <= max(@choices.high, @plain)
+  claim @may_have(result)
 
   curve = @choices.curve else return @plain
   if count > @plain and curve.gains(@plain, count) { count } else { @plain }
@@ -52,17 +52,15 @@ fn Basis.if_useful(self, count: Int) -> Int {
 
 // What the stage gets if the budget allows.
 fn Basis.wanted(self, options: Settings) -> Int {
-  proved require @is_valid()
-  claim is_no_worse(@tracker, @plain, result) and result <= max(@most, @plain)
+  claim @may_have(result) and result <= max(@most, @plain)
 
   // No margin adds to a load of nothing, even one that overflows.
   if @rate == 0.0 { return @plain }
 
   Settings { headroom, tolerance, .. } = options
-  current = @tracker.stage.workers
   is_close =
-    @count_for(1.0 + (headroom - tolerance)) <= current <= @count_for(1.0 + (headroom + tolerance))
-  count = if is_close { current } else { @count_for(1.0 + headroom) }
+    @count_for(1.0 + (headroom - tolerance)) <= @current <= @count_for(1.0 + (headroom + tolerance))
+  count = if is_close { @current } else { @count_for(1.0 + headroom) }
   @if_useful(min(count, @most))
 }
 
@@ -108,27 +106,31 @@ pub fn with_spare(
 fn bases_of(topology: Topology, trackers: [Tracker], plain: Sizing) -> List<Basis> {
   proved require trackers.size == topology.size() and plain.has_size(trackers.size)
   proved require every at, count in plain.counts { trackers[at].allows(count) }
+  claim result.size == trackers.size and every at, basis in result {
+    basis.plain == plain.counts[at]
+      and trackers[at].allows(basis.choices.high)
+      and identical(basis.choices.curve, trackers[at].forecast())
+  }
+
+  claim every limit in plain.limits {
+    if limit is some(reached) { result[reached.stage].most == plain.counts[reached.stage] }
+  }
 
   is_limiting = allocation.limiting_stages(plain.limits)
   real = real_loads(topology, plain)
   short = loads_from_short_sources(topology, plain)
   List.filled_by(trackers.size, at => {
-    tracker = trackers[at]
+    current = trackers[at].stage.workers
     most = if is_limiting[at] {
       plain.counts[at]
     } else if not short[at].is_nothing() {
-      tracker.stage.workers
+      current
     } else {
       Int.max_value()
     }
 
-    Basis {
-      tracker,
-      choices: tracker.choices(real[at]),
-      rate: real[at].rate,
-      plain: plain.counts[at],
-      most,
-    }
+    choices = trackers[at].choices(real[at])
+    Basis { choices, rate: real[at].rate, current, plain: plain.counts[at], most }
   })
 }
 
@@ -166,11 +168,9 @@ fn loads_from_short_sources(topology: Topology, plain: Sizing) -> List<Load> {
 // without that, and the next one tries the highest that's left. There's seldom a third.
 fn at_common_margin(bases: [Basis], wanted: [Int], top: F64, budget: Int) -> List<Int> {
   proved require wanted.size == bases.size and bases.sum(basis => basis.plain) <= budget
-  proved require every basis in bases { basis.is_valid() }
   claim result.size == bases.size and result.sum() <= budget
   claim every at, basis in bases {
-    is_no_worse(basis.tracker, basis.plain, result[at])
-      and result[at] <= max(wanted[at], basis.plain)
+    basis.may_have(result[at]) and result[at] <= max(wanted[at], basis.plain)
   }
 
   claim terminates
