@@ -324,9 +324,13 @@ pub fn Adviser.advise(self, rates: [(Str, F64)], budget: Int) -> Advice fails Pr
     not names.is_empty() and every row in result.stages { names.has(row.name) == row.is_unknown() }
   }
 
-  // Each shortfall names a stage that's too slow, and that its source feeds. It says that the stage
-  // is at its maximum just if it is. Otherwise it says that it's unmeasured just if it is, that
-  // it gains too little if it has hung, and else blames its step just if it's to grow by all of it.
+  // Each shortfall names a stage that's too slow, and that its source feeds. Its cause is the first
+  // of these that applies:
+  // - `:max_workers`, if the stage is advised its maximum.
+  // - `:unmeasured`, if it's held.
+  // - `:diminishing_returns`, if it has hung.
+  // - `:max_step`, if it's advised to grow by its whole step.
+  // - `:budget` or `:diminishing_returns`. The claim doesn't say which.
   claim if succeeds and result.outlook is :short(shortfalls) {
     not shortfalls.is_empty() and every shortfall in shortfalls {
       any at, one in @accounts() {

@@ -90,7 +90,7 @@ test "beside a held limit, the other stages grow early, as far as its maximum an
   expect is_short(plan, "parse", :unmeasured, 500.0)
 }
 
-test "a stage that hangs after a resize is held, and named" {
+test "a stage that stalls after a resize stays held, and is named" {
   var adviser = observed()
   adviser.resize("parse", 10)
   for _ in 0..5 {

@@ -2,7 +2,7 @@
 
 import ./adviser { Advice, Adviser, Link, Report, Settings, Stage, StageAdvice }
 
-// Advice and problems can be read and printed without a panic or a hang.
+// Advice and problems can be read and printed without a panic or an endless loop.
 pub fn reading_is_safe(asked: Adviser, rates: [(Str, F64)], budget: Int, name: Str) -> Text {
   claim never panics
   claim terminates

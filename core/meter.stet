@@ -95,10 +95,11 @@ pub fn Meter.cost(self) -> F64? {
   F64(busy_micros) / F64(items) / 1e6
 }
 
-// Whether the workers have been busy for over twice as long as the latest stretch took, without
-// ending another. A shorter wait may only be a batch.
-pub fn Meter.is_overdue(self) -> Bool {
-  @for_cost.pending.amount - @for_cost.latest.amount > @for_cost.latest.amount
+// Whether the stage is measured, and has since been busy for over twice as long as its latest
+// stretch took. A shorter wait may only be a batch.
+pub fn Meter.is_hung(self) -> Bool {
+  latest = @for_cost.latest.amount
+  @is_measured() and @for_cost.pending.amount - latest > latest
 }
 
 // The items in of the latest stretch, and of any windows since.

@@ -77,18 +77,18 @@ test "being slower on going back scales the results from before, but being faste
   expect curve.capacity(4).is_near(expected, 1e-9) and curve.capacity(16).is_near(1200.0, 1e-9)
 }
 
-test "a lesson is kept until the cost has doubled or halved" {
+test "a result is kept until the cost has doubled or halved" {
   expect recorded([(8, 400.0), (16, 400.0), (16, each(201.0, 799.0))]).earlier.size == 1
   expect recorded([(8, 400.0), (16, 400.0), (16, each(199.0, 801.0))]).earlier.is_empty()
 }
 
-test "a lesson is forgotten when the workload is very different" {
+test "a result is forgotten when the workload is very different" {
   expect useful(learned([(8, 400.0), (16, 400.0), (16, 250.0)]), 2000.0) == 8
   expect useful(learned([(8, 400.0), (16, 400.0), (16, 100.0)]), 2000.0) == 320
   expect useful(learned([(8, 400.0), (16, 400.0), (16, 1000.0)]), 2000.0) == 32
 }
 
-test "a lesson is forgotten when it's old" {
+test "a result is forgotten when it's old" {
   measurements = [(16, 400.0)] + List.filled(memory, (8, 400.0))
   expect useful(learned(measurements), 600.0) == 8
   expect useful(learned(measurements + [(8, 400.0)]), 600.0) == 12

@@ -54,7 +54,7 @@ pub fn Tracker.new(take stage: Stage, settings: Settings) -> Tracker {
 pub fn Tracker.observe(edit self, reports: [Report]) {
   if reports.any(report => not report.is_valid()) { fail Problem.negative_report(@stage.name) }
 
-  // This means that the stage grew without a resize, so the lesson would go to the wrong count.
+  // This means that the stage grew without a resize, so the result would go to the wrong count.
   if reports.size > @stage.workers { fail Problem.too_many_reports(@stage.name, @stage.workers) }
 
   @learn(Work.of(reports))
@@ -115,18 +115,18 @@ pub spec fn Tracker.knows_same_speed(self, other: Tracker) -> Bool {
     and identical(@in_hand, other.in_hand)
 }
 
-// Whether the stage has enough measurements at its current count.
+// Whether the stage has enough measurements at its current count. Until it has, it's held.
 pub fn Tracker.is_measured(self) -> Bool { @meter.is_measured() }
 
 // Whether the stage is measured, but has stopped finishing its work. More workers wouldn't help it.
-pub fn Tracker.is_hung(self) -> Bool { @is_measured() and @meter.is_overdue() }
+pub fn Tracker.is_hung(self) -> Bool { @meter.is_hung() }
 
 // The items a second that a worker takes in while it's busy, if the stage is measured.
 pub fn Tracker.true_rate(self) -> F64? { @meter.cost().map(cost => 1.0 / cost) }
 
 // What the stage is expected to carry, which is all that an advice goes by. It's what has been
-// learned, unless the stage is held and its workers have since been busy for too long with too
-// little to show for it. That isn't learned, since it's only a limit and not a measurement.
+// learned, unless the stage has stalled: it's held, and has been busy for too long with too little
+// to show for it. That isn't learned, since it's only a limit and not a measurement.
 pub fn Tracker.forecast(self) -> Curve? {
   claim (result is none) == (@results is none)
 

@@ -99,7 +99,7 @@ test "contention is learned from the first change" {
   expect world.throughput() >= 1000.0 and world.truths[1].capacity(38) < 2000.0
 }
 
-test "a saturated resource is named, and tried again once the lesson is old" {
+test "a saturated resource is named, and tried again once its result is old" {
   var world = World(Truth { rate: 100.0, most: 1500.0 })
   for _ in 0..5 { _ = world.step(1000.0) }
   :short([only]) = world.step(1000.0).outlook else panic("expected one shortfall")

@@ -1,4 +1,5 @@
-// Checks that a measured stage that stays busy and finishes nothing isn't given more workers.
+// Checks a stage that has hung: it's measured, and has since been busy for over twice as long as
+// its latest stretch took. stalls.tests has the held stages that finish nothing.
 import adviser { Cause, Settings, Stage }
 import ./helpers { Lone, is_about, is_short }
 
@@ -10,11 +11,11 @@ test "a hung stage stops growing after twice its latest stretch, until it ends a
     expect lone.ask(1000.0).stages[0].workers == workers
   }
 
-  for hung in 3..=10 {
+  for empty_windows in 3..=10 {
     lone.run_at(0)
     plan = lone.ask(1000.0)
     expect plan.stages[0].workers == 10
-    expect is_short(plan, "only", :diminishing_returns, 1000.0 / F64(1 + hung))
+    expect is_short(plan, "only", :diminishing_returns, 1000.0 / F64(1 + empty_windows))
   }
 
   for _ in 0..2 { lone.run_at(100) }
@@ -86,9 +87,9 @@ test "whatever its past and its settings, a stage that stays hung is named and d
   }
 
   lone.revise(stage)
-  for hung in 1..=20 {
+  for empty_windows in 1..=20 {
     lone.run_at(0)
-    if hung <= 2 { continue }
+    if empty_windows <= 2 { continue }
 
     // No count that it has run at ever carried this much.
     plan = lone.ask(10_000.0, budget else 1_000_000) catch problem {

@@ -164,7 +164,7 @@ test "with warm-up, smoothing, headroom and tolerance, noise doesn't resize a st
   }
 }
 
-test "with all four settings, a hang is still noticed" {
+test "with warm-up, smoothing, headroom and tolerance, a stall is still noticed" {
   var lone = steady()
   for _ in 0..5 {
     lone.run_at(0)

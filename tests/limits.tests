@@ -78,7 +78,7 @@ test "a stage looks slower between its batches, unless each window has a whole o
   expect row(by_minute, 1000.0).workers == 15
 }
 
-test "a short hang still grows a stage, and a long wait for a batch or for input stops it" {
+test "a busy stage that finishes nothing grows until it has hung, but a starved one hasn't hung" {
   var lone = Lone(1)
   lone.report(Report { items_in: 6000, items_out: 0, busy: 1m })
   (busy, workers) = each((2m, 3), (2m + 1us, 1))

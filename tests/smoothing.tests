@@ -21,7 +21,7 @@ test "the true rate is over the latest stretches, and the stage is held until it
   expect is_about(lone.ask(1000.0).stages[0].true_rate, 60.0)
 }
 
-test "a hang after a resize is seen as soon, however many stretches a measurement takes" {
+test "a stall after a resize is seen as soon, however many stretches a measurement takes" {
   smoothing = each(1, 2, 50)
   var lone = Lone(1, Settings { smoothing })
   for _ in 0..smoothing { lone.run_at(100) }
@@ -32,7 +32,7 @@ test "a hang after a resize is seen as soon, however many stretches a measuremen
   expect lone.ask(1000.0).outlook is :short([only]) and only.cause == :unmeasured
 }
 
-test "a stage that hangs before it's first measured is listed, and the rate isn't promised" {
+test "a stage that stalls before it's first measured is listed, and the rate isn't promised" {
   var lone = Lone(12, Settings { smoothing: each(2, Int.max_value()) })
   lone.run_at(100)
   for _ in 0..10 { lone.run_at(0) }

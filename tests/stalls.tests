@@ -1,4 +1,6 @@
-// Checks that a stage that has stalled is told from one whose items are only reported late.
+// Checks a stage that has stalled: it's held, and stays busy but finishes next to nothing. It has
+// to be told from one whose items are only reported late. Some generated runs leave the stage
+// measured, so that it has hung instead (hangs.tests), and it has to be named then too.
 import adviser { Advice, Adviser, Report, Settings, Stage }
 
 type Count = Int where 1 <= it <= 50
@@ -65,7 +67,7 @@ test "a stage that stays busy and finishes next to nothing is named, after any c
 ) {
   var world = measured(workers, batch, minutes, Settings {})
   for (how, count) in changes { world.change(how, count) }
-  world.stall(trickle, windows: 10)
+  world.finish_only(trickle, windows: 10)
   expect world.is_named()
 }
 
@@ -83,7 +85,7 @@ test "a stage that stalls while it warms up, or before it has all its stretches,
   for (how, count) in changes { world.change(how, count) }
   for minute in 1..=healthy * minutes { world.work(minute) }
   was_held = not world.is_measured()
-  world.stall(trickle, windows: warm_up + 10)
+  world.finish_only(trickle, windows: warm_up + 10)
 
   // A trickle may end its last stretch. It's then measured as slow at this count, and an earlier
   // count may be expected to do better.
@@ -98,12 +100,12 @@ test "a stage that's first measured by a trickle is sent back, and named if it s
   var world = measured(3, 3, 1, Settings { smoothing: 2 })
   world.change(:apply, 5)
   for minute in 1..=3 { world.work(minute) }
-  world.stall(2, windows: 10)
+  world.finish_only(2, windows: 10)
   row = world.advice(part: 0.5).stages[0]
   expect row.condition == :bottleneck and row.workers == 3
 
   world.change(:apply, 3)
-  world.stall(2, windows: 1)
+  world.finish_only(2, windows: 1)
   expect world.is_named()
 }
 
@@ -111,10 +113,11 @@ fn World.is_named(self) -> Bool {
   @advice(part: 0.5).outlook is :short([one]) and one.stage == "only"
 }
 
-fn World.stall(edit self, trickle: Int, windows: Int) {
+// The workers stay busy, and between them finish just this trickle of items in each window.
+fn World.finish_only(edit self, trickle: Int, windows: Int) {
   // In each of these windows, one worker alone would have taken in enough to be measured.
-  stuck = Report { items_in: 0, items_out: 0, busy: 30m * @minutes }
-  var reports = List.filled(@workers, stuck)
+  empty = Report { items_in: 0, items_out: 0, busy: 30m * @minutes }
+  var reports = List.filled(@workers, empty)
   reports[0].items_in = trickle
   for _ in 0..windows { @pipeline.observe("only", reports) }
 }
