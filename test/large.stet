@@ -47,6 +47,7 @@ fn main() {
   run("1,000 sources, short of budget", 1000, 3, chain => 1000.0 + F64(chain), 20_000, 19_998)
   run("1,000 sources that all tie", 1000, 3, _ => 1000.0, 20_000, 19_998)
   run("100,000 stages, short of a step", 1, 100_000, _ => 1000.0, 2_000_000, 500_000, max_step: 4)
+  run("1,000 sources, short of a step", 1000, 3, _ => 1000.0, 100_000, 15_000, max_step: 4)
   run(
     "100,000 stages, growing early",
     1,
