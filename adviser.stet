@@ -11,6 +11,7 @@ must only panic explicitly
 
 import ./core/account { Account }
 import ./core/advice
+import ./core/curve { Curve }
 import ./core/headroom
 import ./core/meter
 import ./core/problem
@@ -376,26 +377,42 @@ fn rows_of(
   proved require counts.size == trackers.size
     and every at, count in counts { 0 < sized.counts[at] <= count }
   claim result.size == trackers.size and every at, row in result {
-    describes(row, trackers[at], sized.ratios[at], sized.loads[at], counts[at])
-      and row.condition == trackers[at].condition(sized.loads[at], activities[at])
+    describes(
+      row,
+      trackers[at],
+      sized.rooms[at].curve,
+      sized.ratios[at],
+      sized.loads[at],
+      counts[at],
+    )
+      and row.condition
+        == trackers[at].condition(sized.rooms[at].curve, sized.loads[at], activities[at])
       and row.spare == counts[at] - sized.counts[at]
   }
 
   List.filled_by(trackers.size, at => {
-    describe(
-      trackers[at],
-      activities[at],
-      sized.ratios[at],
-      sized.loads[at],
-      sized.counts[at],
-      counts[at],
-    )
+    tracker = trackers[at]
+    forecast = sized.rooms[at].curve
+    load = sized.loads[at]
+    StageAdvice {
+      name: tracker.stage.name,
+      workers: counts[at],
+      current: tracker.stage.workers,
+      condition: tracker.condition(forecast, load, activities[at]),
+      load: load.rate,
+      is_load_complete: load.is_complete,
+      true_rate: tracker.true_rate(),
+      output_ratio: sized.ratios[at],
+      capacity: forecast.map(curve => curve.capacity(counts[at])),
+      spare: counts[at] - sized.counts[at],
+    }
   })
 }
 
 spec fn describes(
   row: StageAdvice,
   tracker: Tracker,
+  forecast: Curve?,
   ratio: F64?,
   load: Load,
   workers: Int,
@@ -403,38 +420,12 @@ spec fn describes(
   row.name == tracker.stage.name
     and row.workers == workers
     and row.current == tracker.stage.workers
-    and (row.condition == :unmeasured) == not tracker.is_measured()
+    and (row.condition == :unmeasured) == (forecast is none or not tracker.is_measured())
     and identical(row.load, load.rate)
     and row.is_load_complete == load.is_complete
     and identical(row.true_rate, tracker.true_rate())
     and identical(row.output_ratio, ratio)
-    and (row.capacity is none) == (tracker.results is none)
+    and (row.capacity is none) == (forecast is none)
     and workers > 0
-    and if tracker.forecast() is some(curve) {
-      identical(row.capacity, some(curve.capacity(workers)))
-    }
-}
-
-fn describe(
-  tracker: Tracker,
-  activity: Condition,
-  ratio: F64?,
-  load: Load,
-  plain: Int,
-  workers: Int,
-) -> StageAdvice {
-  proved require 0 < plain <= workers
-
-  StageAdvice {
-    name: tracker.stage.name,
-    workers,
-    current: tracker.stage.workers,
-    condition: tracker.condition(load, activity),
-    load: load.rate,
-    is_load_complete: load.is_complete,
-    true_rate: tracker.true_rate(),
-    output_ratio: ratio,
-    capacity: tracker.forecast().map(curve => curve.capacity(workers)),
-    spare: workers - plain,
-  }
+    and if forecast is some(curve) { identical(row.capacity, some(curve.capacity(workers))) }
 }

@@ -76,6 +76,7 @@ fn Results.earlier_at(self, workers: Workers, memory: Int) -> Point? {
 }
 
 pub fn Results.curve(self, memory: Int) -> Curve {
+  // This runs in every advice, so it makes room at once for the latest result and the base.
   var points = List<Point>()
   points.reserve(@earlier.size + 2)
   for one in @earlier { points.push(one.point()) }
@@ -89,5 +90,5 @@ pub fn Results.curve(self, memory: Int) -> Curve {
 fn insert_in_order(edit points: List<Point>, new: Point) {
   claim points.size == old points.size + 1
 
-  points.insert(points.count(point => point.workers < new.workers), new)
+  points.insert(points.partition_point(point => point.workers < new.workers), new)
 }

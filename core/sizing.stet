@@ -8,9 +8,11 @@ import ./stage { Tracker }
 import ./topology { Load, Topology }
 
 // Each list has an item for each stage. The outlook has a shortfall for each source with a limit.
+// `rooms` is kept for its forecasts, so that they needn't be drawn again.
 pub data Sizing {
   ratios: List<F64?>,
   loads: List<Load>,
+  rooms: List<Room>,
   counts: List<Int>,
   limits: List<Limit?>,
   outlook: Outlook,
@@ -19,6 +21,7 @@ pub data Sizing {
 pub spec fn Sizing.has_size(self, size: Int) -> Bool {
   @ratios.size == size
     and @loads.size == size
+    and @rooms.size == size
     and @counts.size == size
     and allocation.names_stages(@limits, size)
 }
@@ -81,6 +84,13 @@ pub fn size_stages(
     every at, count in result.counts { trackers[at].allows(count) }
   }
 
+  claim if succeeds {
+    every at, room in result.rooms {
+      identical(room.curve, trackers[at].forecast())
+        and (room.curve is none) == (trackers[at].results is none)
+    }
+  }
+
   claim if succeeds { result.counts.sum() <= budget }
   claim if succeeds and result.outlook is not :short(_) {
     every at, load in result.loads {
@@ -124,13 +134,9 @@ pub fn size_stages(
 
   request = Request { topology, desired, ratios, loads, rooms, budget }
   plan = allocation.allocate(request)
-  Sizing {
-    ratios,
-    loads,
-    counts: grown_early(request, trackers, plan),
-    outlook: outlook(trackers, desired, ratios, loads, plan),
-    limits: plan.limits,
-  }
+  counts = grown_early(request, trackers, plan)
+  told = outlook(trackers, desired, ratios, loads, plan)
+  Sizing { ratios, loads, rooms, counts, limits: plan.limits, outlook: told }
 }
 
 // While a held stage limits a source, the other stages grow for what it can carry once its hold
@@ -235,6 +241,7 @@ fn rooms_of(trackers: [Tracker], loads: [Load]) -> List<Room> {
       trackers[at].allows(room.floor)
         and trackers[at].allows(room.ceiling)
         and identical(room.curve, trackers[at].forecast())
+        and (room.curve is none) == (trackers[at].results is none)
     }
   }
 

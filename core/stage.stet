@@ -144,9 +144,9 @@ pub fn Tracker.ratio(self, feeds_another: Bool) -> F64? {
   @meter.ratio() else @stage.assumed_ratio
 }
 
-pub fn Tracker.condition(self, load: Load, activity: Condition) -> Condition {
+pub fn Tracker.condition(self, forecast: Curve?, load: Load, activity: Condition) -> Condition {
+  curve = forecast else return :unmeasured
   if not @is_measured() { return :unmeasured }
-  curve = @forecast() else return :unmeasured
   if curve.covers(@stage.workers, load.rate) { activity } else { :bottleneck }
 }
 
@@ -192,6 +192,7 @@ pub data Choices { low: Int, high: Int, curve: Curve?, min_gain: F64 } where 0 <
 pub fn Choices.most_useful(self, rate: F64) -> Int {
   claim @low <= result <= @high
 
+  if @low == @high { return @low }
   curve = @curve else return @low
   curve.most_useful(rate, @low, @high, @min_gain)
 }
@@ -204,6 +205,7 @@ pub fn Choices.into_room(take self, rate: F64) -> Room {
 pub fn Tracker.choices(self, load: Load) -> Choices {
   proved require @has_choices()
   claim @allows(result.low) and @allows(result.high) and identical(result.curve, @forecast())
+  claim (result.curve is none) == (@results is none)
 
   workers = @stage.workers
   if not @is_measured() { return @choices_between(workers, workers) }

@@ -12,8 +12,12 @@ fn measured(stage: Stage = parse, given: Report = report()) -> Tracker {
 }
 
 fn condition_after(given: Report, load: Load) -> Condition {
-  measured(given: given)
-    .condition(load, activity_of([given]) else panic("the report has some time"))
+  tracker = measured(given: given)
+  tracker.condition(
+    tracker.forecast(),
+    load,
+    activity_of([given]) else panic("the report has some time"),
+  )
 }
 
 fn Tracker.range(self, rate: F64, is_complete: Bool = true) -> (Int, Int) {
@@ -42,7 +46,7 @@ test "a stage is held until it's measured, and again after each resize" {
   expect tracker.range(650.0) == (2, 7)
   tracker.resize(5)
   expect tracker.range(650.0) == (5, 5)
-    and tracker.condition(Load { rate: 650.0 }, :busy) == :unmeasured
+    and tracker.condition(tracker.forecast(), Load { rate: 650.0 }, :busy) == :unmeasured
   tracker.resize(each(1, 11))
   expect tracker.range(650.0) fails :held_out_of_bounds("parse")
 }
