@@ -1,8 +1,8 @@
-// Checks limits that README.md gives, most of them with what it says to do about them.
+// Checks many of the limits that README.md gives, and what it says to do about them.
 //
-// Its others are in saturation.tests (noise, and a gradual slowdown), slowdowns.tests, hangs.tests,
-// steps.tests and printing.tests (refusals), and test/large.stet (speed). Nothing tests the one
-// about noise of over 20%.
+// Others are beside their rules, in saturation.tests, slowdowns.tests, smoothing.tests and
+// steps.tests, and test/large.stet has those of speed. A few have no test, such as the one about
+// noise of over 20%.
 import adviser { Adviser, Link, Report, Settings, Stage, StageAdvice }
 import ./helpers {
   Lone, Trial, advice_over, at_100, counts, counts_over, is_short, lone_stage, minute_at, minute_of,
