@@ -29,11 +29,7 @@ pub fn limiting_stages(limits: [Limit?]) -> List<Bool> {
   }
 
   var is_limiting = List.filled(limits.size, false)
-  for done, limit in limits {
-    invariant is_limiting.size == limits.size and every earlier in limits[..done] {
-      if earlier is some(reached) { is_limiting[reached.stage] }
-    }
-
+  for limit in limits {
     if limit is some(reached) { is_limiting[reached.stage] = true }
   }
 

@@ -152,10 +152,9 @@ fn real_loads(topology: Topology, plain: Sizing) -> List<Load> {
 fn loads_from_short_sources(topology: Topology, plain: Sizing) -> List<Load> {
   proved require plain.has_size(topology.size())
 
-  rates = List.filled_by(topology.size(), at => if plain.limits[at] is none {
-    0.0
-  } else {
-    plain.loads[at].rate
+  rates = List.filled_by(topology.size(), at => {
+    is_short = plain.limits[at] is not none
+    if is_short { plain.loads[at].rate } else { 0.0 }
   })
 
   topology.carry(rates, plain.ratios)

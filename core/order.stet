@@ -47,6 +47,7 @@ pub fn downstream_first(names: [Text], outlets: [List<Outlet>]) -> List<Size> {
   var marks = List.filled(outlets.size, Mark.unseen), cleared = List<Size>.filled(outlets.size, 0)
   var placed = List<Size>()
   for start in 0..outlets.size {
+    // Each search starts from a sound order, with no stage on its path.
     invariant is_sound(outlets, marks, cleared, placed)
     invariant every mark in marks { mark is not :on_path(_) }
 

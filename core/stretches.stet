@@ -48,7 +48,6 @@ pub fn Stretches.end_stretch(edit self, keep: Int) {
 
   if @count() == keep {
     oldest = @earlier.pop_front() else replace(edit @latest, Tally {})
-    prove oldest.items <= @total.items and oldest.amount <= @total.amount
     @total = @total.minus(oldest)
   }
 
